@@ -1,0 +1,22 @@
+// The one way to the coils, which package.stet enforces. Every tick's current is checked here.
+import ./board { Board, Milliamps, Outputs, Reading }
+import ./fault { Fault }
+
+// In milliamps. The board's switches are rated for 30 A.
+pub type Limit = Int where 100 <= it <= 30_000
+
+const max_test_current = 4000
+
+// The current to aim for. It leaves room for what a swinging rotor adds.
+pub fn test_current(limit: Limit) -> Milliamps { min(limit / 2, max_test_current) }
+
+// Drives the outputs for one tick.
+pub fn drive(outputs: Outputs, limit: Limit) -> Reading {
+  reading = Board.drive(outputs)
+  if reading.milliamps > limit {
+    Board.cut()
+    fail Fault.overcurrent(reading.milliamps)
+  }
+
+  reading
+}

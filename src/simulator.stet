@@ -1,0 +1,122 @@
+// A direct-drive hub motor in a lifted 20-inch wheel, which stands in for the real Board.
+// Quantities are in SI units. Angles are electrical, unless they're said to be the wheel's.
+import arrays
+import math { tau }
+import ./board { Board, Direction, Outputs, Pattern, Reading, Sensor, Wire }
+
+const pole_pairs = 23.0
+const winding_ohms = 0.2
+const winding_henries = 0.0003
+const magnet_webers = 0.025
+const wheel_inertia = 0.1
+const bearing_torque = 0.5
+const hysteresis = 0.02    // A sensor switches when the field is this far past zero: about 1°.
+const roller_slack = 0.05  // The roller doesn't notice a smaller movement than this.
+const tick_seconds = 1.0 / F64(board.ticks_per_second)
+const supply_volts = F64(board.supply_millivolts) / 1000.0
+
+// The motor's own windings, in the order that turns it forward. Each has a sensor.
+pub type Winding = u | v | w
+
+// The hidden facts that the identifier has to find.
+pub data Motor {
+  windings: [Winding; 3] = [:u, :v, :w],  // by Wire
+  sensors: [Winding; 3] = [:u, :v, :w],   // by Sensor
+  inverted: [Bool; 3] = [false; 3],       // by Sensor
+  degrees_late: [F64; 3] = [0.0; 3],      // by Sensor
+}
+
+// A unit vector. With one for each part, a tick needs just the rotor's sine and cosine.
+data Axis { x: F64, y: F64 }
+
+fn Axis.at(radians: F64) -> Axis { Axis { x: radians.cos(), y: radians.sin() } }
+fn Axis.dot(self, other: Axis) -> F64 { @x * other.x + @y * other.y }
+
+fn Winding.axis(self, degrees_on: F64) -> Axis {
+  Axis.at(F64(Int(self)) * tau / 3.0 + degrees_on.to_radians())
+}
+
+pub type Simulator {
+  motor: Motor,
+  torque_axes: [Axis; 3],  // where the rotor gets the most torque from each Wire
+  sensor_axes: [Axis; 3],  // the middle of the half turn in which each Sensor is active
+  is_active: [Bool; 3] = [false; 3],
+  amps: [F64; 3] = [0.0; 3],
+  speed: F64 = 0.0,
+  roller_angle: F64 = 0.0,
+  pub readonly angle: F64 = 0.0,
+  pub readonly ticks: Int = 0,
+  pub readonly outputs: Outputs = board.all_floating,
+}
+
+pub fn Simulator.new(motor: Motor) -> Simulator {
+  Simulator {
+    motor,
+    torque_axes: arrays.map(motor.windings, winding => winding.axis(60.0)),
+    sensor_axes: arrays.filled_by(i => motor.sensors[i].axis(90.0 + motor.degrees_late[i])),
+  }
+}
+
+pub Simulator is Board {
+  fn drive(edit self, outputs: Outputs) -> Reading {
+    @outputs = outputs
+    @ticks += 1
+
+    rotor = Axis.at(@angle)
+    coupling = arrays.map(@torque_axes, axis => magnet_webers * axis.dot(rotor))
+    @update_currents(coupling)
+    @update_rotor(coupling)
+    Reading { pattern: @read_sensors(rotor), milliamps: @read_ammeter() }
+  }
+
+  fn cut(edit self) { @outputs = board.all_floating }
+
+  fn wheel_motion(edit self) -> Direction? {
+    moved = @angle - replace(edit @roller_angle, @angle)
+    if moved > roller_slack { :forward } else if moved < -roller_slack { :backward } else { none }
+  }
+}
+
+// One implicit Euler step for three windings in a star. `coupling` is each one's volts per rad/s.
+// A floating wire's current dies in the switches' diodes in less than a tick.
+fn Simulator.update_currents(edit self, coupling: [F64; 3]) {
+  var siemens = [0.0; 3], volts = [0.0; 3]
+  for i in 0..3 {
+    duty = @outputs[i] else continue
+    inductive_ohms = winding_henries / tick_seconds
+    siemens[i] = 1.0 / (winding_ohms + inductive_ohms)
+    applied = supply_volts * F64(duty) / F64(board.full_duty)
+    volts[i] = applied - coupling[i] * @speed + inductive_ohms * @amps[i]
+  }
+
+  // The star point settles at the voltage that makes the currents add up to zero.
+  total = siemens.sum()
+  star_volts = if total > 0.0 { math.dot(siemens, volts) / total } else { 0.0 }
+  for i in 0..3 { @amps[i] = siemens[i] * (volts[i] - star_volts) }
+}
+
+fn Simulator.update_rotor(edit self, coupling: [F64; 3]) {
+  speed_per_torque = pole_pairs * tick_seconds / wheel_inertia
+  free_speed = @speed + pole_pairs * math.dot(coupling, @amps) * speed_per_torque
+
+  // Friction can stop the wheel, but never turns it back.
+  friction = bearing_torque * speed_per_torque
+  @speed = free_speed - free_speed.clamp(-friction, friction)
+  @angle += @speed * tick_seconds
+}
+
+fn Simulator.read_sensors(edit self, rotor: Axis) -> Pattern {
+  var pattern: u8 = 0
+  for i, sensor in Sensor.all {
+    field = @sensor_axes[i].dot(rotor)
+    if field.abs() > hysteresis { @is_active[i] = field > 0.0 }
+    if @is_active[i] != @motor.inverted[i] { pattern |= sensor.mask }
+  }
+
+  pattern
+}
+
+fn Simulator.read_ammeter(self) -> board.Milliamps {
+  peak = max(@amps[0].abs(), max(@amps[1].abs(), @amps[2].abs()))
+  (peak * 1000.0).round().to_int() else panic("the simulated current isn't finite")
+}

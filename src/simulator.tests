@@ -1,0 +1,42 @@
+import ./board { Coils }
+
+// Puts 1.44 V across two wires for a second, which is long enough for the wheel to settle.
+fn hold(high: Wire, low: Wire) -> Reading {
+  outputs = Coils { high, low }.outputs(400)
+  for _ in 1..board.ticks_per_second { _ = Board.drive(outputs) }
+  Board.drive(outputs)
+}
+
+test "a settled current follows Ohm's law" with Board = Simulator(Motor {}) {
+  expect hold(:a, :b).milliamps == 3600
+  expect Board.drive(board.all_floating).milliamps == 0
+}
+
+test "the rotor lines up with the powered coils, short of friction"
+    with Board = Simulator(Motor {}) {
+  _ = hold(:a, :b)
+  expect (Board.angle.to_degrees() - 120.0).abs() < 9.0
+  expect Board.wheel_motion() == :forward
+  expect Board.wheel_motion() is none
+}
+
+test "two swapped power wires turn the wheel the other way" {
+  with Board = Simulator(Motor { windings: [:u, :w, :v] }) {
+    _ = hold(:c, :a)
+    _ = Board.wheel_motion()
+    _ = hold(:a, :b)
+    expect Board.wheel_motion() == :backward
+  }
+}
+
+fn first_pattern(motor: Motor) -> Pattern {
+  with Board = Simulator(motor) { Board.drive(board.all_floating).pattern }
+}
+
+test "the sensors' order, polarity and placing all show in the pattern" {
+  early = Motor { degrees_late: [-10.0; 3] }
+  expect first_pattern(early) == 0b101
+  expect first_pattern(Motor { ..early, sensors: [:v, :u, :w] }) == 0b011
+  expect first_pattern(Motor { ..early, inverted: [false, true, false] }) == 0b111
+  expect first_pattern(Motor { degrees_late: [10.0; 3] }) == 0b001
+}
