@@ -1,11 +1,23 @@
 import cli
+import io
+import ./board { Board }
+import ./identify
+import ./options { Options }
+import ./report
+import ./simulator { Simulator }
 
-// Finds out how a simulated hub motor is wired, then builds and tests its commutation table.
-data Options {}
-
-Options is cli.Cli
+fn print(text: Str, exit_code: u8) -> u8 {
+  io.write_stdout(text) catch e { return io.report(3, "motorid: output was lost: {e}") }
+  exit_code
+}
 
 fn main() -> u8 {
-  _ = cli.read<Options>("motorid") catch e { return cli.report(e) }
-  0
+  given = cli.read<Options>("motorid") catch e { return cli.report(e) }
+  with Board = Simulator(given.motor()) {
+    findings = identify.run(given.limit_milliamps()) catch fault {
+      return print(report.refused(fault), 1)
+    }
+
+    print(report.accepted(findings), 0)
+  }
 }

@@ -7,6 +7,8 @@ import ./board { Board, Direction, Outputs, Pattern, Reading, Sensor, Wire }
 const pole_pairs = 23.0
 const winding_ohms = 0.2
 const winding_henries = 0.0003
+const shorted_turns = 0.3  // the part of a shorted winding that still works
+const pinch_ohms = 0.6
 const magnet_webers = 0.025
 const wheel_inertia = 0.1
 const bearing_torque = 0.5
@@ -18,12 +20,20 @@ const supply_volts = F64(board.supply_millivolts) / 1000.0
 // The motor's own windings, in the order that turns it forward. Each has a sensor.
 pub type Winding = u | v | w
 
+pub type WindingDamage = open | shorted
+
+pub data Damage {
+  windings: [WindingDamage?; 3] = [none; 3],  // by Wire
+  is_pinched: Bool = false,                   // The power wires touch inside the cable.
+}
+
 // The hidden facts that the identifier has to find.
 pub data Motor {
   windings: [Winding; 3] = [:u, :v, :w],  // by Wire
   sensors: [Winding; 3] = [:u, :v, :w],   // by Sensor
   inverted: [Bool; 3] = [false; 3],       // by Sensor
   degrees_late: [F64; 3] = [0.0; 3],      // by Sensor
+  damage: Damage = Damage {},
 }
 
 // A unit vector. With one for each part, a tick needs just the rotor's sine and cosine.
@@ -63,8 +73,8 @@ pub Simulator is Board {
     @ticks += 1
 
     rotor = Axis.at(@angle)
-    coupling = arrays.map(@torque_axes, axis => magnet_webers * axis.dot(rotor))
-    @update_currents(coupling)
+    var coupling = arrays.map(@torque_axes, axis => magnet_webers * axis.dot(rotor))
+    @update_currents(edit coupling)
     @update_rotor(coupling)
     Reading { pattern: @read_sensors(rotor), milliamps: @read_ammeter() }
   }
@@ -77,14 +87,21 @@ pub Simulator is Board {
   }
 }
 
-// One implicit Euler step for three windings in a star. `coupling` is each one's volts per rad/s.
-// A floating wire's current dies in the switches' diodes in less than a tick.
-fn Simulator.update_currents(edit self, coupling: [F64; 3]) {
+// One implicit Euler step for three windings in a star. `coupling` is each one's volts per rad/s,
+// which a short lowers. A floating wire's current dies in the switches' diodes in less than a tick.
+fn Simulator.update_currents(edit self, edit coupling: [F64; 3]) {
   var siemens = [0.0; 3], volts = [0.0; 3]
   for i in 0..3 {
     duty = @outputs[i] else continue
-    inductive_ohms = winding_henries / tick_seconds
-    siemens[i] = 1.0 / (winding_ohms + inductive_ohms)
+    turns = match @motor.damage.windings[i] {
+      none => 1.0
+      some(:shorted) => shorted_turns
+      some(:open) => continue
+    }
+
+    coupling[i] *= turns
+    inductive_ohms = winding_henries * turns * turns / tick_seconds
+    siemens[i] = 1.0 / (winding_ohms * turns + inductive_ohms)
     applied = supply_volts * F64(duty) / F64(board.full_duty)
     volts[i] = applied - coupling[i] * @speed + inductive_ohms * @amps[i]
   }
@@ -117,6 +134,14 @@ fn Simulator.read_sensors(edit self, rotor: Axis) -> Pattern {
 }
 
 fn Simulator.read_ammeter(self) -> board.Milliamps {
-  peak = max(@amps[0].abs(), max(@amps[1].abs(), @amps[2].abs()))
+  var peak = max(@amps[0].abs(), max(@amps[1].abs(), @amps[2].abs()))
+
+  // A pinch has no inductance to smooth the PWM, so the briefest pulse draws the whole current.
+  if @motor.damage.is_pinched and has_pulses(@outputs) { peak += supply_volts / pinch_ohms }
   (peak * 1000.0).round().to_int() else panic("the simulated current isn't finite")
+}
+
+// Whether two driven wires are ever at different voltages.
+fn has_pulses(outputs: Outputs) -> Bool {
+  outputs.any(one => one is not none and outputs.any(other => other is not none and other != one))
 }
