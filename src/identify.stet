@@ -1,9 +1,11 @@
 // The whole test of a motor, from the first current to the last.
 import ./board { Board }
+import ./field { Order }
 import ./power { Limit }
+import ./sweep
 import ./windings { Milliohms }
 
-pub data Findings { milliohms: [Milliohms; 3] }
+pub data Findings { milliohms: [Milliohms; 3], order: Order }
 
 pub fn run(limit: Limit) -> Findings {
   findings = examine(limit) catch fault {
@@ -15,4 +17,15 @@ pub fn run(limit: Limit) -> Findings {
   findings
 }
 
-fn examine(limit: Limit) -> Findings { Findings { milliohms: windings.check(limit) } }
+fn examine(limit: Limit) -> Findings {
+  milliohms = windings.check(limit)
+  sweeps = sweep.both_ways(test_duty(milliohms, limit) / 2, limit)
+  Findings { milliohms, order: sweeps.order }
+}
+
+// The duty that sends the test current through two of these windings at rest, or as near as the
+// supply can get.
+fn test_duty(milliohms: [Milliohms; 3], limit: Limit) -> board.Duty {
+  millivolts = 2 * milliohms.sum() * power.test_current(limit) / 3000
+  min(millivolts * board.full_duty / board.supply_millivolts, board.full_duty)
+}

@@ -1,16 +1,23 @@
 // Puts the findings into words for a mechanic.
-import ./board { Wire }
+import ./board { Sensor, Wire }
 import ./fault { Fault }
 import ./identify { Findings }
+import ./recorder
 import ./windings
 
 pub fn accepted(findings: Findings) -> Text {
-  windings_section(findings.milliohms.map(milliohms => windings.Health.ok(milliohms)))
+  sections = [
+    windings_section(findings.milliohms.map(milliohms => windings.Health.ok(milliohms))),
+    wiring_section(findings),
+  ]
+
+  sections.join("\n")
 }
 
 pub fn refused(fault: Fault) -> Text {
   details = match fault {
     :bad_windings(health) => "{windings_section(health)}\n"
+    :bad_sensors(health) => "{sensors_section(health)}\n"
     else => ""
   }
 
@@ -26,6 +33,22 @@ fn explain(fault: Fault) -> Text {
     :bad_windings(_) => """
       the windings failed their test.
       Check the power wires and their plug before you open the hub.
+      """
+    :bad_sensors(_) => """
+      the sensors failed their test.
+      Check the sensor wires and their plug before you open the hub.
+      """
+    :blocked => """
+      the wheel didn't turn freely.
+      Check the lock and the brake. A very low current limit can cause this too.
+      """
+    :impossible_patterns => """
+      the sensors gave patterns that a turning wheel can't.
+      Look for a loose sensor or a bad contact.
+      """
+    :sweeps_disagree => """
+      the sweeps didn't agree on where the positions are.
+      Look for a loose sensor or a rubbing brake, or allow more current.
       """
   }
 }
@@ -44,6 +67,27 @@ fn describe_winding(health: windings.Health) -> Text {
     :conducts => "carries current, but couldn't be measured"
     :unknown => "no current: two or more are open, or the motor is unplugged"
   }
+}
+
+fn sensors_section(health: [recorder.Health]) -> Text {
+  var text = "Sensors\n"
+  for i, sensor in Sensor.all { text.add("  {sensor.label}  {describe_sensor(health[i])}\n") }
+  text
+}
+
+fn describe_sensor(health: recorder.Health) -> Text {
+  match health {
+    :ok => "ok"
+    :stuck_low => "FAILED: stuck low"
+    :stuck_high => "FAILED: stuck high, or not connected"
+    :erratic => "FAILED: switches erratically"
+    :bridged(other) => "FAILED: always reads the same as {other.label}"
+  }
+}
+
+fn wiring_section(findings: Findings) -> Text {
+  order = findings.order.wires.map(wire => wire.label).join(", ")
+  "Wiring\n  Powering {order} in turn drives the wheel forward.\n"
 }
 
 fn amps(milliamps: Int) -> Text { (F64(milliamps) / 1000.0).to_fixed(2) }

@@ -14,6 +14,7 @@ const wheel_inertia = 0.1
 const bearing_torque = 0.5
 const hysteresis = 0.02    // A sensor switches when the field is this far past zero: about 1°.
 const roller_slack = 0.05  // The roller doesn't notice a smaller movement than this.
+const flicker_ticks = 701  // A flickering sensor is wrong for one tick in this many.
 const tick_seconds = 1.0 / F64(board.ticks_per_second)
 const supply_volts = F64(board.supply_millivolts) / 1000.0
 
@@ -22,9 +23,15 @@ pub type Winding = u | v | w
 
 pub type WindingDamage = open | shorted
 
+// All the sensors that are bridged touch each other.
+pub type SensorDamage = stuck_low | stuck_high | flickering | bridged
+
 pub data Damage {
   windings: [WindingDamage?; 3] = [none; 3],  // by Wire
-  is_pinched: Bool = false,                   // The power wires touch inside the cable.
+  is_pinched: Bool = false,  // The power wires touch inside the cable.
+  sensors: [SensorDamage?; 3] = [none; 3],  // by Sensor
+  lock_play: F64? = none,  // A lock stops the wheel after this many of its degrees, either way.
+  brake_torque: F64 = 0.0,
 }
 
 // The hidden facts that the identifier has to find.
@@ -117,20 +124,35 @@ fn Simulator.update_rotor(edit self, coupling: [F64; 3]) {
   free_speed = @speed + pole_pairs * math.dot(coupling, @amps) * speed_per_torque
 
   // Friction can stop the wheel, but never turns it back.
-  friction = bearing_torque * speed_per_torque
+  friction = (bearing_torque + @motor.damage.brake_torque) * speed_per_torque
   @speed = free_speed - free_speed.clamp(-friction, friction)
+  if @motor.damage.lock_play is some(play) {
+    travel = @angle + @speed * tick_seconds
+    if travel.abs() > play.to_radians() * pole_pairs { @speed = 0.0 }
+  }
+
   @angle += @speed * tick_seconds
 }
 
 fn Simulator.read_sensors(edit self, rotor: Axis) -> Pattern {
-  var pattern: u8 = 0
+  var pattern: u8 = 0, bridge: u8 = 0
   for i, sensor in Sensor.all {
     field = @sensor_axes[i].dot(rotor)
     if field.abs() > hysteresis { @is_active[i] = field > 0.0 }
-    if @is_active[i] != @motor.inverted[i] { pattern |= sensor.mask }
+    var is_high = @is_active[i] != @motor.inverted[i]
+    match @motor.damage.sensors[i] {
+      none => {}
+      some(:stuck_low) => is_high = false
+      some(:stuck_high) => is_high = true
+      some(:flickering) => if @ticks % flicker_ticks == i { is_high = not is_high }
+      some(:bridged) => bridge |= sensor.mask
+    }
+
+    if is_high { pattern |= sensor.mask }
   }
 
-  pattern
+  // The outputs are open collectors, so a low one pulls down any that touch it.
+  if (pattern & bridge) == bridge { pattern } else { pattern & ~bridge }
 }
 
 fn Simulator.read_ammeter(self) -> board.Milliamps {

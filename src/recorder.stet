@@ -1,0 +1,84 @@
+// Watches the sensors through two turns of the field, and reduces what it saw to six crossings.
+import arrays
+import ./angle { Angle }
+import ./board { Pattern, Sensor }
+import ./fault { Fault }
+
+pub const turns = 2
+
+// An edge that lies where the sweep starts and ends may be seen once more, or once less.
+const edges_per_sensor = 2 * turns
+const min_crossings = 6 * turns - 1
+const max_crossings = 6 * turns + 1
+const max_drift = 3 * angle.degree  // of one crossing, from one turn to the next
+
+// The sensors changed to `pattern` while the field pointed `at` this angle.
+pub data Crossing { pattern: Pattern, at: Angle }
+
+// One turn's crossings, in the order that they came.
+pub type Sweep = [Crossing; 6]
+
+pub type Health = ok | stuck_low | stuck_high | erratic | bridged(Sensor)
+
+pub type Recorder {
+  pattern: Pattern,
+  crossings: [Crossing; max_crossings] = [Crossing { pattern: 0, at: 0 }; max_crossings],
+  crossing_count: Size = 0,          // This goes on counting when `crossings` is full.
+  edge_counts: [Size; 3] = [0; 3],   // by Sensor
+  was_seen: [Bool; 8] = [false; 8],  // by Pattern
+}
+
+pub fn Recorder.new(pattern: Pattern) -> Recorder {
+  var recorder = Recorder { pattern }
+  recorder.was_seen[pattern] = true
+  recorder
+}
+
+pub fn Recorder.note(edit self, pattern: Pattern, at: Angle) {
+  if pattern == @pattern { return }
+
+  for sensor in Sensor.all {
+    if sensor.is_high(pattern) != sensor.is_high(@pattern) { @edge_counts[Int(sensor)] += 1 }
+  }
+
+  if @crossing_count < max_crossings { @crossings[@crossing_count] = Crossing { pattern, at } }
+  @crossing_count += 1
+  @was_seen[pattern] = true
+  @pattern = pattern
+}
+
+// The caller has to know that the wheel turned, or a sensor would be blamed for standing still.
+pub fn Recorder.finish(self) -> Sweep {
+  health: [Health; 3] = arrays.filled_by(i => @health(Sensor.all[i]))
+  if health != [:ok, :ok, :ok] { fail Fault.bad_sensors(health) }
+  if not (min_crossings <= @crossing_count <= max_crossings) { fail Fault.impossible_patterns }
+
+  for i in 6..@crossing_count {
+    (first, again) = (@crossings[i - 6], @crossings[i])
+    if again.pattern != first.pattern { fail Fault.impossible_patterns }
+    if angle.between(first.at, again.at).abs() > max_drift { fail Fault.sweeps_disagree }
+  }
+
+  arrays.filled_by(i => @crossings[i])
+}
+
+fn Recorder.health(self, sensor: Sensor) -> Health {
+  edges = @edge_counts[Int(sensor)]
+  if edges == 0 {
+    return if sensor.is_high(@pattern) { :stuck_high } else { :stuck_low }
+  }
+
+  for other in Sensor.all {
+    if other != sensor and not @ever_differed(sensor, other) { return :bridged(other) }
+  }
+
+  if (edges - edges_per_sensor).abs() <= 1 { :ok } else { :erratic }
+}
+
+fn Recorder.ever_differed(self, one: Sensor, other: Sensor) -> Bool {
+  for pattern, was_seen in @was_seen {
+    if was_seen and one.is_high(u8(pattern)) != other.is_high(u8(pattern)) { return true }
+  }
+
+  false
+}

@@ -1,0 +1,35 @@
+const one_turn: List<Pattern> = [0b101, 0b100, 0b110, 0b010, 0b011, 0b001]
+
+// Plays patterns a sixth of a turn apart, with the second turn `drift` later.
+fn replay(patterns: [Pattern], drift: Int = 0) -> Sweep {
+  var recorder = Recorder(0b001)
+  for i, pattern in patterns {
+    recorder.note(pattern, angle.wrap(i * angle.sixth + i / 6 * drift))
+  }
+
+  recorder.finish()
+}
+
+test "two like turns give the first, even if an edge at the end comes or goes" {
+  sweep = replay((one_turn + one_turn + one_turn)[..each(11, 12, 13)])
+  expect sweep.map(crossing => crossing.pattern) == one_turn
+  expect sweep.map(crossing => crossing.at) == [0, 600, 1200, 1800, 2400, 3000]
+}
+
+test "the second turn has to repeat the first one's angles" {
+  expect replay(one_turn + one_turn, drift: each(-30, 30)) succeeds
+  expect replay(one_turn + one_turn, drift: each(-31, 31)) fails :sweeps_disagree
+}
+
+test "the second turn has to repeat the first one's patterns" {
+  expect replay(one_turn + [0b101, 0b111, 0b110, 0b010, 0b011, 0b001]) fails :impossible_patterns
+}
+
+test "two sensors that switch together leave too few positions" {
+  four: List<Pattern> = [0b100, 0b110, 0b011, 0b001]
+  expect replay(four + four) fails :impossible_patterns
+}
+
+test "a sensor that stops partway is erratic" {
+  expect replay(one_turn + [0b101, 0b100, 0b000, 0b001]) fails :bad_sensors([:ok, :erratic, :ok])
+}
