@@ -10,3 +10,4 @@ pub type Fault =
   | blocked
   | impossible_patterns
   | sweeps_disagree
+  | misplaced_sensors

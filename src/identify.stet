@@ -1,6 +1,7 @@
 // The whole test of a motor, from the first current to the last.
 import ./board { Board }
 import ./field { Order }
+import ./positions
 import ./power { Limit }
 import ./sweep
 import ./windings { Milliohms }
@@ -20,6 +21,7 @@ pub fn run(limit: Limit) -> Findings {
 fn examine(limit: Limit) -> Findings {
   milliohms = windings.check(limit)
   sweeps = sweep.both_ways(test_duty(milliohms, limit) / 2, limit)
+  _ = positions.agreed_by(sweeps.forward, sweeps.backward)
   Findings { milliohms, order: sweeps.order }
 }
 

@@ -50,6 +50,10 @@ fn explain(fault: Fault) -> Text {
       the sweeps didn't agree on where the positions are.
       Look for a loose sensor or a rubbing brake, or allow more current.
       """
+    :misplaced_sensors => """
+      the six positions are too uneven to correct.
+      A sensor has probably come out of its slot.
+      """
   }
 }
 

@@ -1,0 +1,104 @@
+// Decides whether two sweeps agree, and where the six positions really begin. The rotor trails the
+// field by the same angle in both directions, so the middle of two readings is the true one.
+import arrays
+import ./angle { Angle, Offset }
+import ./board { Pattern }
+import ./fault { Fault }
+import ./recorder { Sweep }
+
+const max_gap = 90 * angle.degree  // between an edge's forward and backward readings
+const max_gap_spread = 6 * angle.degree
+const min_width = 5 * angle.degree  // A narrower position could pass between two ticks.
+
+// Beyond this, the coils may be too weak to start the wheel.
+const max_lateness = 45 * angle.degree
+
+pub type Lateness = i16 where -max_lateness <= it <= max_lateness
+
+// `late` is how far past its ideal angle the position begins.
+pub data Position { pattern: Pattern, late: Lateness }
+
+// Position i ideally begins i sixths into the turn. Only `agreed_by` makes one of these.
+pub type Positions { pub readonly in_order: [Position; 6] }
+  claim is_possible(@in_order.map(position => position.pattern))
+
+// Six distinct patterns, in which one sensor switches at a time, and switches back half a turn on.
+spec fn is_possible(patterns: [Pattern]) -> Bool {
+  patterns.size == 6 and every i in 0..6 {
+    (patterns[i] ^ patterns[(i + 1) % 6]) is 1 | 2 | 4
+      and patterns[i] + patterns[(i + 3) % 6] == 0b111
+      and every j in 0..i { patterns[j] != patterns[i] }
+  }
+}
+
+// The forward sweep saw six possible positions, and the backward one saw the same in reverse.
+pub spec fn sweeps_agree(forward: Sweep, backward: Sweep) -> Bool {
+  is_possible(forward.map(crossing => crossing.pattern)) and any start in 0..6 {
+    every i in 0..6 { backward[(start + 6 - i) % 6].pattern == forward[i].pattern }
+  }
+}
+
+pub fn agreed_by(forward: Sweep, backward: Sweep) -> Positions {
+  claim if succeeds { sweeps_agree(forward, backward) }
+
+  if not switches_in_turn(forward) { fail Fault.impossible_patterns }
+  starts = true_starts(forward, backward)
+  first = first_position(starts)
+
+  var in_order = [Position { pattern: 0, late: 0 }; 6]
+  for i in 0..6 {
+    seen = (first + i) % 6
+    offset = angle.between(i * angle.sixth, starts[seen])
+    width = angle.between(starts[seen], starts[(seen + 1) % 6])
+    if offset.abs() > max_lateness or width < min_width { fail Fault.misplaced_sensors }
+    in_order[i] = Position { pattern: forward[seen].pattern, late: i16(offset) }
+  }
+
+  Positions { in_order }
+}
+
+// Whether each sensor switches once in the first three edges, and the last three repeat those.
+fn switches_in_turn(sweep: Sweep) -> Bool {
+  [a, b, c, d, e, f] = arrays.map(sweep, crossing => crossing.pattern)
+  (a ^ b).count_ones() == 1
+    and (b ^ c).count_ones() == 1
+    and (c ^ d).count_ones() == 1
+    and (a ^ d) == 0b111
+    and (b ^ e) == 0b111
+    and (c ^ f) == 0b111
+}
+
+// Where each of the forward sweep's positions begins.
+fn true_starts(forward: Sweep, backward: Sweep) -> [Angle; 6] {
+  start = backward.find_where(crossing => crossing.pattern == forward[0].pattern)
+    else fail Fault.sweeps_disagree
+
+  var gaps: [Offset; 6] = [0; 6]
+  for i in 0..6 {
+    // Going backward, this edge leads into the position before.
+    leaving = backward[(start + 7 - i) % 6]
+    if leaving.pattern != forward[(i + 5) % 6].pattern { fail Fault.sweeps_disagree }
+    gaps[i] = angle.between(leaving.at, forward[i].at)
+  }
+
+  (least, most) = extremes(gaps)
+  if least < 0 or most > max_gap or most - least > max_gap_spread { fail Fault.sweeps_disagree }
+  arrays.filled_by(i => angle.wrap(forward[i].at - gaps[i] / 2))
+}
+
+// Which of them to put at angle zero, so that the largest correction is as small as it can be.
+fn first_position(starts: [Angle; 6]) -> Size {
+  claim result < 6
+
+  (least, most) = extremes(
+    arrays.filled_by(i => angle.between(angle.wrap(starts[0] + i * angle.sixth), starts[i]))
+  )
+  sixths = (starts[0] + (least + most) / 2 + angle.sixth / 2).floor_div(angle.sixth)
+  (-sixths).floor_mod(6)
+}
+
+fn extremes(offsets: [Offset; 6]) -> (Offset, Offset) {
+  var least = offsets[0], most = offsets[0]
+  for offset in offsets { (least, most) = (min(least, offset), max(most, offset)) }
+  (least, most)
+}
