@@ -1,12 +1,13 @@
 // The whole test of a motor, from the first current to the last.
 import ./board { Board }
+import ./commutation { Table }
 import ./field { Order }
-import ./positions
+import ./positions { Positions }
 import ./power { Limit }
 import ./sweep
 import ./windings { Milliohms }
 
-pub data Findings { milliohms: [Milliohms; 3], order: Order }
+pub data Findings { milliohms: [Milliohms; 3], order: Order, agreed: Positions, table: Table }
 
 pub fn run(limit: Limit) -> Findings {
   findings = examine(limit) catch fault {
@@ -21,8 +22,8 @@ pub fn run(limit: Limit) -> Findings {
 fn examine(limit: Limit) -> Findings {
   milliohms = windings.check(limit)
   sweeps = sweep.both_ways(test_duty(milliohms, limit) / 2, limit)
-  _ = positions.agreed_by(sweeps.forward, sweeps.backward)
-  Findings { milliohms, order: sweeps.order }
+  agreed = positions.agreed_by(sweeps.forward, sweeps.backward)
+  Findings { milliohms, order: sweeps.order, agreed, table: Table(agreed, sweeps.order) }
 }
 
 // The duty that sends the test current through two of these windings at rest, or as near as the

@@ -1,14 +1,18 @@
 // Puts the findings into words for a mechanic.
 import ./board { Sensor, Wire }
+import ./commutation { Row }
 import ./fault { Fault }
 import ./identify { Findings }
+import ./positions { Lateness }
 import ./recorder
 import ./windings
+import ./wiring
 
 pub fn accepted(findings: Findings) -> Text {
   sections = [
     windings_section(findings.milliohms.map(milliohms => windings.Health.ok(milliohms))),
     wiring_section(findings),
+    table_section(findings),
   ]
 
   sections.join("\n")
@@ -91,7 +95,36 @@ fn describe_sensor(health: recorder.Health) -> Text {
 
 fn wiring_section(findings: Findings) -> Text {
   order = findings.order.wires.map(wire => wire.label).join(", ")
-  "Wiring\n  Powering {order} in turn drives the wheel forward.\n"
+  var text = "Wiring\n  Powering {order} in turn drives the wheel forward.\n"
+  for sensor in Sensor.all {
+    found = wiring.of_sensor(sensor, findings.agreed, findings.order)
+    polarity = if found.is_inverted { "inverted" } else { "normal" }
+    place = describe_angle(found.late, negative: "early", zero: "in line", positive: "late")
+    text.add("  {sensor.label}  goes with {found.wire.label}, {polarity}, {place}\n")
+  }
+
+  text
+}
+
+fn table_section(findings: Findings) -> Text {
+  var text = "Commutation table\n  H1 H2 H3  Coils  Switch\n"
+  for pattern in 0..8 {
+    levels = Sensor.all.map(sensor => "{Int(sensor.is_high(u8(pattern)))}").join("  ")
+    text.add("  {levels}   {describe_row(findings.table.lookup(u8(pattern)))}\n")
+  }
+
+  text
+}
+
+fn describe_row(found: Row?) -> Text {
+  row = found else return "off    impossible pattern"
+  timing = describe_angle(row.late, negative: "after", zero: "at", positive: "before")
+  "{row.coils.high.label}+ {row.coils.low.label}-  {timing} the edge"
+}
+
+fn describe_angle(tenths: Lateness, negative: Str, zero: Str, positive: Str) -> Text {
+  if tenths == 0 { return zero }
+  "{tenths.abs() / 10}.{tenths.abs() % 10}° {if tenths < 0 { negative } else { positive }}"
 }
 
 fn amps(milliamps: Int) -> Text { (F64(milliamps) / 1000.0).to_fixed(2) }

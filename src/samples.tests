@@ -2,6 +2,7 @@
 import arrays
 import ./angle
 import ./board { Pattern }
+import ./positions { Positions }
 import ./recorder { Crossing, Sweep }
 
 pub const standard: [Pattern; 6] = [0b101, 0b100, 0b110, 0b010, 0b011, 0b001]
@@ -20,4 +21,9 @@ pub fn sweeps(
   })
 
   (forward, backward)
+}
+
+pub fn agreed(late: [Int; 6] = [0; 6]) -> Positions {
+  (forward, backward) = sweeps(late)
+  positions.agreed_by(forward, backward)
 }
