@@ -3,6 +3,7 @@
 pub const ticks_per_second = 10_000  // A tick is one PWM period.
 pub const supply_millivolts = 36_000
 pub const full_duty = 10_000
+pub const max_milliamps = 1_000_000
 
 // The controller's three power outputs.
 pub table Wire | label: Str {
@@ -24,7 +25,7 @@ pub type Pattern = u8 where it < 8
 pub fn Sensor.is_high(self, pattern: Pattern) -> Bool { (pattern & @mask) != 0 }
 
 pub type Duty = Int where 0 <= it <= full_duty
-pub type Milliamps = Int where 0 <= it <= 1_000_000
+pub type Milliamps = Int where 0 <= it <= max_milliamps
 pub type Direction = forward | backward
 
 // The PWM duty of each Wire. With none, both of its switches are open and it floats.

@@ -11,3 +11,4 @@ pub type Fault =
   | impossible_patterns
   | sweeps_disagree
   | misplaced_sensors
+  | turned_backward

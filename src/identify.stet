@@ -4,10 +4,17 @@ import ./commutation { Table }
 import ./field { Order }
 import ./positions { Positions }
 import ./power { Limit }
+import ./spin { Cruise }
 import ./sweep
 import ./windings { Milliohms }
 
-pub data Findings { milliohms: [Milliohms; 3], order: Order, agreed: Positions, table: Table }
+pub data Findings {
+  milliohms: [Milliohms; 3],
+  order: Order,
+  agreed: Positions,
+  table: Table,
+  cruise: Cruise,
+}
 
 pub fn run(limit: Limit) -> Findings {
   findings = examine(limit) catch fault {
@@ -21,9 +28,11 @@ pub fn run(limit: Limit) -> Findings {
 
 fn examine(limit: Limit) -> Findings {
   milliohms = windings.check(limit)
-  sweeps = sweep.both_ways(test_duty(milliohms, limit) / 2, limit)
+  duty = test_duty(milliohms, limit)
+  sweeps = sweep.both_ways(duty / 2, limit)
   agreed = positions.agreed_by(sweeps.forward, sweeps.backward)
-  Findings { milliohms, order: sweeps.order, agreed, table: Table(agreed, sweeps.order) }
+  table = Table(agreed, sweeps.order)
+  Findings { milliohms, order: sweeps.order, agreed, table, cruise: spin.run(table, duty, limit) }
 }
 
 // The duty that sends the test current through two of these windings at rest, or as near as the

@@ -2,6 +2,43 @@ import server/scenarios { CommandResult, run_command }
 
 fn with_tool(scene: fn()) { scenarios.run(main, autostart: false, scene) }
 
+test "a scrambled motor gets its wiring, its corrections and a tested table" with scenarios {
+  with_tool(() => {
+    stdout = """
+      Windings
+        A   ok, 200 mΩ
+        B   ok, 200 mΩ
+        C   ok, 200 mΩ
+
+      Wiring
+        Powering A, C, B in turn drives the wheel forward.
+        H1  goes with C, normal, 12.0° late
+        H2  goes with B, inverted, in line
+        H3  goes with A, normal, 7.5° early
+
+      Commutation table
+        H1 H2 H3  Coils  Switch
+        0  0  0   B+ C-  12.0° before the edge
+        0  0  1   A+ C-  7.5° after the edge
+        0  1  0   off    impossible pattern
+        0  1  1   A+ B-  at the edge
+        1  0  0   B+ A-  at the edge
+        1  0  1   off    impossible pattern
+        1  1  0   C+ A-  7.5° after the edge
+        1  1  1   C+ B-  12.0° before the edge
+
+      Spin test
+        The wheel went forward through 360 edges, all in order.
+        It reached 201 edges a second, on 0.10 to 1.25 A.
+
+      Table accepted. No sensor or winding has failed.
+
+      """
+    expect run_command("--phases vuw --halls wuv --inverted h2 --late h1 12 --late h3 -7.5")
+      == CommandResult { stdout }
+  })
+}
+
 test "a failed winding is printed, with no table" with scenarios {
   with_tool(() => {
     stdout = """
@@ -34,7 +71,10 @@ test "each kind of damage gets its own message" with scenarios {
     expect_refusal("--stuck-high h2", "H2  FAILED: stuck high")
     expect_refusal("--flickering h3", "H3  FAILED: switches erratically")
     expect_refusal("--bridged h1 --bridged h2", "H1  FAILED: always reads the same as H2")
-    for arguments in ["--blocked", "--lock 10", "--brake 5", "--limit 0.5"] {
+    expect_refusal("--late h1 70", "too uneven")
+    expect_refusal("--brake 2", "the sweeps didn't agree")
+    expect_refusal("--lock 180", "something that stopped the wheel")
+    for arguments in ["--blocked", "--lock 10", "--lock 60", "--brake 5", "--limit 0.5"] {
       expect_refusal(arguments, "the wheel didn't turn freely")
     }
   })

@@ -1,11 +1,12 @@
 // The one way to the coils, which package.stet enforces. Every tick's current is checked here.
-import ./board { Board, Milliamps, Outputs, Reading }
+import ./board { Board, Milliamps, Outputs, Pattern, Reading }
 import ./fault { Fault }
 
 // In milliamps. The board's switches are rated for 30 A.
 pub type Limit = Int where 100 <= it <= 30_000
 
 const max_test_current = 4000
+const coasting_ticks = 3 * board.ticks_per_second
 
 // The current to aim for. It leaves room for what a swinging rotor adds.
 pub fn test_current(limit: Limit) -> Milliamps { min(limit / 2, max_test_current) }
@@ -19,4 +20,10 @@ pub fn drive(outputs: Outputs, limit: Limit) -> Reading {
   }
 
   reading
+}
+
+// Lets the wheel come to rest without power, and returns the pattern where it stops.
+pub fn coast(limit: Limit) -> Pattern {
+  for _ in 1..coasting_ticks { _ = drive(board.all_floating, limit) }
+  drive(board.all_floating, limit).pattern
 }

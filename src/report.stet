@@ -5,6 +5,7 @@ import ./fault { Fault }
 import ./identify { Findings }
 import ./positions { Lateness }
 import ./recorder
+import ./spin { Cruise }
 import ./windings
 import ./wiring
 
@@ -13,6 +14,8 @@ pub fn accepted(findings: Findings) -> Text {
     windings_section(findings.milliohms.map(milliohms => windings.Health.ok(milliohms))),
     wiring_section(findings),
     table_section(findings),
+    spin_section(findings.cruise),
+    "Table accepted. No sensor or winding has failed.\n",
   ]
 
   sections.join("\n")
@@ -58,6 +61,7 @@ fn explain(fault: Fault) -> Text {
       the six positions are too uneven to correct.
       A sensor has probably come out of its slot.
       """
+    :turned_backward => "the spin test didn't turn the wheel forward."
   }
 }
 
@@ -125,6 +129,15 @@ fn describe_row(found: Row?) -> Text {
 fn describe_angle(tenths: Lateness, negative: Str, zero: Str, positive: Str) -> Text {
   if tenths == 0 { return zero }
   "{tenths.abs() / 10}.{tenths.abs() % 10}° {if tenths < 0 { negative } else { positive }}"
+}
+
+fn spin_section(cruise: Cruise) -> Text {
+  """
+    Spin test
+      The wheel went forward through {spin.edges} edges, all in order.
+      It reached {cruise.edges_per_second} edges a second, on {amps(cruise.lowest)} to {amps(cruise.highest)} A.
+
+    """
 }
 
 fn amps(milliamps: Int) -> Text { (F64(milliamps) / 1000.0).to_fixed(2) }

@@ -1,0 +1,72 @@
+// Tests a table by spinning the wheel with it.
+import ./board { Board, Duty, Milliamps, Pattern }
+import ./commutation { Table }
+import ./commutator { Commutator }
+import ./fault { Fault }
+import ./power { Limit }
+
+// Sixty electrical turns take any hub motor's wheel most or all of the way around, so a spoke will
+// meet a lock that the sweeps were too short to reach.
+pub const edges = 6 * 60
+const measured_edges = 6 * 10  // the last ones, when the speed has settled
+const cruising_duty = board.full_duty / 4
+const stall_ticks = board.ticks_per_second
+
+// What was measured at full speed.
+pub data Cruise { edges_per_second: Int, lowest: Milliamps, highest: Milliamps }
+
+// The range of the current over some ticks.
+data Currents { lowest: Milliamps = board.max_milliamps, highest: Milliamps = 0 }
+
+fn Currents.add(edit self, milliamps: Milliamps) {
+  @lowest = min(@lowest, milliamps)
+  @highest = max(@highest, milliamps)
+}
+
+data Spinner { commutator: Commutator, duty: Duty, limit: Limit, now: u32 = 0 }
+
+// `test_duty` gives the test current while the wheel stands still.
+pub fn run(table: Table, test_duty: Duty, limit: Limit) -> Cruise {
+  var spinner = Spinner {
+    commutator: Commutator(table, power.coast(limit)),
+    duty: min(test_duty, cruising_duty),
+    limit,
+  }
+
+  _ = Board.wheel_motion()
+
+  // As the wheel speeds up, its own voltage lowers the current and makes room for more duty.
+  for _ in 0..edges - measured_edges {
+    if spinner.cross_position().highest < power.test_current(limit) {
+      spinner.duty = min(spinner.duty + test_duty / 8, cruising_duty)
+    }
+  }
+
+  began = spinner.now
+  var overall = Currents {}
+  for _ in 0..measured_edges {
+    currents = spinner.cross_position()
+    overall.add(currents.lowest)
+    overall.add(currents.highest)
+  }
+
+  if Board.wheel_motion() != :forward { fail Fault.turned_backward }
+  edges_per_second = measured_edges * board.ticks_per_second / Int(spinner.now - began)
+  Cruise { edges_per_second, lowest: overall.lowest, highest: overall.highest }
+}
+
+// Drives the wheel as far as the next edge.
+fn Spinner.cross_position(edit self) -> Currents {
+  var currents = Currents {}
+  for _ in 0..stall_ticks {
+    reading = power.drive(@commutator.coils(@now).outputs(@duty), @limit)
+    @now += 1
+    currents.add(reading.milliamps)
+    if reading.pattern != @commutator.pattern {
+      @commutator.on_edge(reading.pattern, @now)
+      return currents
+    }
+  }
+
+  fail Fault.blocked
+}
