@@ -42,3 +42,9 @@ test "any wiring is found, and each sensor's place to within 0.3°" (mystery: My
     expect Board.outputs == board.all_floating
   }
 }
+
+const scrambled = Mystery { phases: 4, halls: 2, inverted: [false, true, false], late: [12, 0, -7] }
+
+test "a low limit gives the same answer" {
+  with Board = Simulator(scrambled.motor()) { expect_truth(run(each(2500, 3000, 5000)), scrambled) }
+}

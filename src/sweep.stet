@@ -6,7 +6,9 @@ import ./field { Amplitude, Order }
 import ./power { Limit }
 import ./recorder { Recorder, Sweep }
 
-const ticks_per_step = 4  // A step is a tenth of a degree, so a turn takes 1.44 s.
+// A step is a tenth of a degree, so a turn takes 1.44 s at 4 A. A weaker field has to turn more
+// slowly, or the rotor's own voltage would hold it far behind.
+fn ticks_per_step(limit: Limit) -> Size { 16_000 / power.test_current(limit) }
 
 pub data Sweeps { order: Order, forward: Sweep, backward: Sweep }
 
@@ -34,7 +36,7 @@ fn Sweeper.record(self, direction: Direction) -> Sweep {
   for step in 1..=recorder.turns * angle.turn {
     at = angle_after(step, direction)
     outputs = field.pointing_at(at, @order, @amplitude)
-    for _ in 0..ticks_per_step { seen.note(power.drive(outputs, @limit).pattern, at) }
+    for _ in 0..ticks_per_step(@limit) { seen.note(power.drive(outputs, @limit).pattern, at) }
 
     // A locked wheel still rocks, so it has to be seen to follow the field all the way.
     if step % angle.sixth == 0 and Board.wheel_motion() != direction { fail Fault.blocked }
@@ -48,7 +50,7 @@ fn Sweeper.lead_in(self, direction: Direction) -> Pattern {
   var pattern: Pattern = 0
   for step in 1..=angle.turn {
     outputs = field.pointing_at(angle_after(step, direction), @order, @amplitude)
-    for _ in 0..ticks_per_step { pattern = power.drive(outputs, @limit).pattern }
+    for _ in 0..ticks_per_step(@limit) { pattern = power.drive(outputs, @limit).pattern }
   }
 
   pattern
