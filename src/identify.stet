@@ -1,6 +1,7 @@
 // The whole test of a motor, from the first current to the last.
 import ./board { Board }
 import ./commutation { Table }
+import ./fault { Fault }
 import ./field { Order }
 import ./positions { Positions }
 import ./power { Limit }
@@ -8,18 +9,18 @@ import ./spin { Cruise }
 import ./sweep
 import ./windings { Milliohms }
 
-pub data Findings {
-  milliohms: [Milliohms; 3],
-  order: Order,
-  agreed: Positions,
-  table: Table,
-  cruise: Cruise,
-}
+const max_retests = 2
+
+// What the winding test and the sweeps found.
+pub data Survey { milliohms: [Milliohms; 3], order: Order, agreed: Positions }
+
+pub data Findings { survey: Survey, table: Table, cruise: Cruise }
 
 pub fn run(limit: Limit) -> Findings {
-  findings = examine(limit) catch fault {
+  findings = examine(limit) catch symptom {
+    cause = diagnose(symptom, limit)
     Board.cut()
-    fail fault
+    fail cause
   }
 
   Board.cut()
@@ -27,12 +28,41 @@ pub fn run(limit: Limit) -> Findings {
 }
 
 fn examine(limit: Limit) -> Findings {
+  survey = take_survey(limit)
+  table = Table(survey.agreed, survey.order)
+  cruise = spin.run(table, test_duty(survey.milliohms, limit), limit)
+
+  // A spinning wheel would carry on past a winding that broke.
+  _ = power.coast(limit)
+  _ = windings.check(limit)
+  Findings { survey, table, cruise }
+}
+
+fn take_survey(limit: Limit) -> Survey {
   milliohms = windings.check(limit)
-  duty = test_duty(milliohms, limit)
-  sweeps = sweep.both_ways(duty / 2, limit)
+  sweeps = sweep.both_ways(test_duty(milliohms, limit) / 2, limit)
   agreed = positions.agreed_by(sweeps.forward, sweeps.backward)
-  table = Table(agreed, sweeps.order)
-  Findings { milliohms, order: sweeps.order, agreed, table, cruise: spin.run(table, duty, limit) }
+  Survey { milliohms, order: sweeps.order, agreed }
+}
+
+// A part that fails in the middle of a measurement can make another look guilty. So this surveys
+// the motor again until a fault repeats. One that has gone away still stands.
+fn diagnose(symptom: Fault, limit: Limit) -> Fault {
+  var latest = symptom
+  for _ in 0..max_retests {
+    if latest is :overcurrent(_) { break }
+    again = retest(limit) else break
+    if again == latest { break }
+    latest = again
+  }
+
+  latest
+}
+
+fn retest(limit: Limit) -> Fault? {
+  _ = power.coast(limit) catch fault { return fault }
+  _ = take_survey(limit) catch fault { return fault }
+  none
 }
 
 // The duty that sends the test current through two of these windings at rest, or as near as the

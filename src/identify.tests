@@ -1,5 +1,5 @@
-import ./board { Sensor }
-import ./simulator { Motor, Simulator, Winding }
+import ./board { Sensor, Wire }
+import ./simulator { Damage, Motor, SensorDamage, Simulator, Winding, WindingDamage }
 import ./wiring
 
 const arrangements: [[Winding; 3]; 6] = [
@@ -27,9 +27,9 @@ fn Mystery.motor(self) -> Motor {
 
 fn expect_truth(findings: Findings, mystery: Mystery) {
   motor = mystery.motor()
-  expect findings.order == if mystery.phases < 3 { :abc } else { :acb }
+  expect findings.survey.order == if mystery.phases < 3 { :abc } else { :acb }
   for i, sensor in Sensor.all {
-    found = wiring.of_sensor(sensor, findings.agreed, findings.order)
+    found = wiring.of_sensor(sensor, findings.survey.agreed, findings.survey.order)
     expect motor.windings[Int(found.wire)] == motor.sensors[i]
     expect found.is_inverted == motor.inverted[i]
     expect (Int(found.late) - 10 * mystery.late[i]).abs() <= 3
@@ -47,4 +47,84 @@ const scrambled = Mystery { phases: 4, halls: 2, inverted: [false, true, false],
 
 test "a low limit gives the same answer" {
   with Board = Simulator(scrambled.motor()) { expect_truth(run(each(2500, 3000, 5000)), scrambled) }
+}
+
+type Mishap = winding(Wire, WindingDamage) | sensor(Sensor, SensorDamage) | pinch | jam
+
+fn Mishap.damage(self) -> Damage {
+  var damage = Damage {}
+  match self {
+    :winding(wire, kind) => damage.windings[Int(wire)] = kind
+    :sensor(sensor, kind) => {
+      damage.sensors[Int(sensor)] = kind
+      if kind is :bridged { damage.sensors[(Int(sensor) + 1) % 3] = kind }
+    }
+    :pinch => damage.is_pinched = true
+    :jam => damage.lock_play = 0.0
+  }
+
+  damage
+}
+
+// Whether the fault names what's damaged, and nothing else.
+fn is_fair(fault: Fault, mishap: Mishap) -> Bool {
+  damage = mishap.damage()
+  match fault {
+    :bad_windings(health) => every i in 0..3 {
+      (health[i] is :open | :shorted(_)) == (damage.windings[i] is not none)
+    }
+    :bad_sensors(health) => every i in 0..3 { (health[i] is :ok) == (damage.sensors[i] is none) }
+    :blocked => mishap is :jam
+    :overcurrent(_) => mishap is :pinch | :jam | :winding(_, :shorted)
+    else => false
+  }
+}
+
+const spin_ends = 205_000  // A whole test takes about 290,000 ticks.
+
+fn try_mishap(mystery: Mystery, mishap: Mishap, healthy_ticks: Int) {
+  with Board = Simulator(Motor { ..mystery.motor(), damage: mishap.damage(), healthy_ticks }) {
+    findings = run(8000) catch fault {
+      expect is_fair(fault, mishap)
+      expect Board.outputs == board.all_floating
+      return
+    }
+
+    expect healthy_ticks > spin_ends
+    expect_truth(findings, mystery)
+  }
+}
+
+test "damage in any stage is blamed on the right part" {
+  mishap = each(
+    Mishap.winding(:a, :open),
+    Mishap.winding(:b, :shorted),
+    Mishap.sensor(:h1, :stuck_low),
+    Mishap.sensor(:h2, :flickering),
+    Mishap.sensor(:h3, :bridged),
+    Mishap.pinch,
+    Mishap.jam,
+  )
+
+  try_mishap(scrambled, mishap, each(20_000, 40_000, 90_000, 140_000, 170_000, 200_000))
+}
+
+type Second = Int where 0 <= it < 30
+type Tick = Int where 0 <= it < board.ticks_per_second
+
+test "damage at any moment never gives a wrong table" (
+  mystery: Mystery,
+  mishap: Mishap,
+  second: Second,
+  tick: Tick,
+) {
+  try_mishap(mystery, mishap, second * board.ticks_per_second + tick)
+}
+
+test "a short circuit in any stage is the last tick of the test" {
+  healthy_ticks = each(20_000, 60_000, 140_000, 200_000, 280_000)
+  with Board = Simulator(Motor { damage: Damage { is_pinched: true }, healthy_ticks }) {
+    expect run(8000) fails :overcurrent(_)
+    expect Board.ticks == healthy_ticks + 1
+  }
 }

@@ -31,7 +31,7 @@ test "a scrambled motor gets its wiring, its corrections and a tested table" wit
         The wheel went forward through 360 edges, all in order.
         It reached 201 edges a second, on 0.10 to 1.25 A.
 
-      Table accepted. No sensor or winding has failed.
+      Table accepted. Every sensor and winding passed its tests.
 
       """
     expect run_command("--phases vuw --halls wuv --inverted h2 --late h1 12 --late h3 -7.5")
@@ -66,6 +66,7 @@ test "each kind of damage gets its own message" with scenarios {
   with_tool(() => {
     expect_refusal("--open c", "C   FAILED: open")
     expect_refusal("--open a --open b", "C   no current")
+    expect_refusal("--open b --after 20s", "B   FAILED: open")
     expect_refusal("--pinched", "was cut at 60.00 A")
     expect_refusal("--stuck-low h1", "H1  FAILED: stuck low\n  H2  ok\n  H3  ok\n")
     expect_refusal("--stuck-high h2", "H2  FAILED: stuck high")
@@ -92,6 +93,7 @@ const impossible_motors = [
   "--late h1 181",
   "--late h1 1 --late h1 2",
   "--lock -1",
+  "--after -1s",
   "--brake inf",
 ]
 

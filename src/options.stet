@@ -9,6 +9,7 @@ type Amps = F64 where 0.1 <= it <= 30.0, "has to be from 0.1 to 30"
 type Shift = F64 where -180.0 <= it <= 180.0, "has to be from -180 to 180"
 type Play = F64 where 0.0 <= it <= 180.0, "has to be from 0 to 180"
 type Torque = F64 where 0.0 <= it <= F64.max_value(), "can't be negative"
+type Delay = Duration where it >= 0s, "can't be negative"
 type Arrangement = uvw | uwv | vuw | vwu | wuv | wvu
 
 // Finds out how a simulated hub motor is wired, then builds and tests its commutation table.
@@ -28,6 +29,7 @@ pub type Options {
   blocked: Bool,                // hold the wheel still
   lock: Play?,                  // let the wheel move only this far each way
   brake: Torque = 0.0,          // make the brake rub, in newton-meters
+  after: Delay = 0s,            // hold back all damage and blocking for this much simulated time
 }
   where is_unique(open + shorted), "a winding can only have one fault",
     is_unique(stuck_low + stuck_high + flickering + bridged), "a sensor can only have one fault",
@@ -47,7 +49,8 @@ pub Options is cli.Cli {
   flickering as "--flickering SENSOR",
   bridged as "--bridged SENSOR",
   lock as "--lock DEGREES",
-  brake as "--brake TORQUE"
+  brake as "--brake TORQUE",
+  after as "--after TIME"
 }
 
 fn is_unique<T: Equal>(items: [T]) -> Bool {
@@ -60,6 +63,7 @@ pub fn Options.limit_milliamps(self) -> Limit {
 
 pub fn Options.motor(self) -> Motor {
   var motor = Motor { windings: @phases.windings(), sensors: @halls.windings(), damage: @damage() }
+  motor.healthy_ticks = @after.micros() / (1_000_000 / board.ticks_per_second)
   for sensor in @inverted { motor.inverted[Int(sensor)] = true }
   for (sensor, degrees) in @late { motor.degrees_late[Int(sensor)] = degrees }
   motor

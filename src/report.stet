@@ -2,7 +2,7 @@
 import ./board { Sensor, Wire }
 import ./commutation { Row }
 import ./fault { Fault }
-import ./identify { Findings }
+import ./identify { Findings, Survey }
 import ./positions { Lateness }
 import ./recorder
 import ./spin { Cruise }
@@ -11,11 +11,11 @@ import ./wiring
 
 pub fn accepted(findings: Findings) -> Text {
   sections = [
-    windings_section(findings.milliohms.map(milliohms => windings.Health.ok(milliohms))),
-    wiring_section(findings),
+    windings_section(findings.survey.milliohms.map(milliohms => windings.Health.ok(milliohms))),
+    wiring_section(findings.survey),
     table_section(findings),
     spin_section(findings.cruise),
-    "Table accepted. No sensor or winding has failed.\n",
+    "Table accepted. Every sensor and winding passed its tests.\n",
   ]
 
   sections.join("\n")
@@ -97,11 +97,11 @@ fn describe_sensor(health: recorder.Health) -> Text {
   }
 }
 
-fn wiring_section(findings: Findings) -> Text {
-  order = findings.order.wires.map(wire => wire.label).join(", ")
+fn wiring_section(survey: Survey) -> Text {
+  order = survey.order.wires.map(wire => wire.label).join(", ")
   var text = "Wiring\n  Powering {order} in turn drives the wheel forward.\n"
   for sensor in Sensor.all {
-    found = wiring.of_sensor(sensor, findings.agreed, findings.order)
+    found = wiring.of_sensor(sensor, survey.agreed, survey.order)
     polarity = if found.is_inverted { "inverted" } else { "normal" }
     place = describe_angle(found.late, negative: "early", zero: "in line", positive: "late")
     text.add("  {sensor.label}  goes with {found.wire.label}, {polarity}, {place}\n")

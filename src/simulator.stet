@@ -41,6 +41,7 @@ pub data Motor {
   inverted: [Bool; 3] = [false; 3],       // by Sensor
   degrees_late: [F64; 3] = [0.0; 3],      // by Sensor
   damage: Damage = Damage {},
+  healthy_ticks: Int = 0,  // The damage appears after this many.
 }
 
 // A unit vector. With one for each part, a tick needs just the rotor's sine and cosine.
@@ -55,8 +56,10 @@ fn Winding.axis(self, degrees_on: F64) -> Axis {
 
 pub type Simulator {
   motor: Motor,
-  torque_axes: [Axis; 3],  // where the rotor gets the most torque from each Wire
-  sensor_axes: [Axis; 3],  // the middle of the half turn in which each Sensor is active
+  torque_axes: [Axis; 3],      // where the rotor gets the most torque from each Wire
+  sensor_axes: [Axis; 3],      // the middle of the half turn in which each Sensor is active
+  damage: Damage = Damage {},  // so far
+  lock_angle: F64 = 0.0,
   is_active: [Bool; 3] = [false; 3],
   amps: [F64; 3] = [0.0; 3],
   speed: F64 = 0.0,
@@ -76,6 +79,11 @@ pub fn Simulator.new(motor: Motor) -> Simulator {
 
 pub Simulator is Board {
   fn drive(edit self, outputs: Outputs) -> Reading {
+    if @ticks == @motor.healthy_ticks {
+      @damage = @motor.damage
+      @lock_angle = @angle
+    }
+
     @outputs = outputs
     @ticks += 1
 
@@ -100,7 +108,7 @@ fn Simulator.update_currents(edit self, edit coupling: [F64; 3]) {
   var siemens = [0.0; 3], volts = [0.0; 3]
   for i in 0..3 {
     duty = @outputs[i] else continue
-    turns = match @motor.damage.windings[i] {
+    turns = match @damage.windings[i] {
       none => 1.0
       some(:shorted) => shorted_turns
       some(:open) => continue
@@ -124,10 +132,10 @@ fn Simulator.update_rotor(edit self, coupling: [F64; 3]) {
   free_speed = @speed + pole_pairs * math.dot(coupling, @amps) * speed_per_torque
 
   // Friction can stop the wheel, but never turns it back.
-  friction = (bearing_torque + @motor.damage.brake_torque) * speed_per_torque
+  friction = (bearing_torque + @damage.brake_torque) * speed_per_torque
   @speed = free_speed - free_speed.clamp(-friction, friction)
-  if @motor.damage.lock_play is some(play) {
-    travel = @angle + @speed * tick_seconds
+  if @damage.lock_play is some(play) {
+    travel = @angle + @speed * tick_seconds - @lock_angle
     if travel.abs() > play.to_radians() * pole_pairs { @speed = 0.0 }
   }
 
@@ -140,7 +148,7 @@ fn Simulator.read_sensors(edit self, rotor: Axis) -> Pattern {
     field = @sensor_axes[i].dot(rotor)
     if field.abs() > hysteresis { @is_active[i] = field > 0.0 }
     var is_high = @is_active[i] != @motor.inverted[i]
-    match @motor.damage.sensors[i] {
+    match @damage.sensors[i] {
       none => {}
       some(:stuck_low) => is_high = false
       some(:stuck_high) => is_high = true
@@ -159,7 +167,7 @@ fn Simulator.read_ammeter(self) -> board.Milliamps {
   var peak = max(@amps[0].abs(), max(@amps[1].abs(), @amps[2].abs()))
 
   // A pinch has no inductance to smooth the PWM, so the briefest pulse draws the whole current.
-  if @motor.damage.is_pinched and has_pulses(@outputs) { peak += supply_volts / pinch_ohms }
+  if @damage.is_pinched and has_pulses(@outputs) { peak += supply_volts / pinch_ohms }
   (peak * 1000.0).round().to_int() else panic("the simulated current isn't finite")
 }
 
