@@ -13,6 +13,8 @@ pub data Row { coils: Coils, late: Lateness, next: Pattern, next_coils: Coils, n
 pub type Table { rows: [Row?; 8] }
 
 pub fn Table.new(agreed: Positions, order: Order) -> Table {
+  claim every pattern: Pattern { result.has_row(pattern) == agreed.has(pattern) }
+
   var rows: [Row?; 8] = [none; 8]
   for i, position in agreed.in_order {
     next = agreed.in_order[(i + 1) % 6]
@@ -27,6 +29,8 @@ pub fn Table.new(agreed: Positions, order: Order) -> Table {
 
   Table { rows }
 }
+
+pub spec fn Table.has_row(self, pattern: Pattern) -> Bool { @rows[pattern] is not none }
 
 pub fn Table.lookup(self, pattern: Pattern) -> Row? { @rows[pattern] }
 

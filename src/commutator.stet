@@ -24,6 +24,9 @@ pub fn Commutator.new(table: Table, pattern: Pattern) -> Commutator {
 
 // Call this when the pattern changes. It fails unless the wheel has gone one position forward.
 pub fn Commutator.on_edge(edit self, pattern: Pattern, now: u32) {
+  claim Table.lookup.calls.size <= 1
+  claim if succeeds { @table.has_row(pattern) }
+
   if pattern != @row.next { fail Fault.impossible_patterns }
   row = @table.lookup(pattern) else panic("every row leads to another")
   @previous_coils = @row.coils

@@ -1,5 +1,5 @@
 // The whole test of a motor, from the first current to the last.
-import ./board { Board }
+import ./board { Board, Pattern }
 import ./commutation { Table }
 import ./fault { Fault }
 import ./field { Order }
@@ -17,6 +17,29 @@ pub data Survey { milliohms: [Milliohms; 3], order: Order, agreed: Positions }
 pub data Findings { survey: Survey, table: Table, cruise: Cruise }
 
 pub fn run(limit: Limit) -> Findings {
+  // No tick follows one in which the current passed the limit, and such a test gives no table.
+  claim before Board.drive(_) { power.stayed_within(limit) }
+  claim if succeeds { power.stayed_within(limit) }
+
+  // The motor is left without power, whether it passes or fails.
+  claim after Board.drive(_) returned _ { Board.cut called }
+
+  // A table has rows for just the six distinct positions that both sweeps saw.
+  claim if succeeds {
+    any sweep.both_ways(_, _) returned sweeps {
+      positions.sweeps_agree(sweeps.forward, sweeps.backward) and every pattern: Pattern {
+        result.table.has_row(pattern) == sweeps.forward.any(crossing => crossing.pattern == pattern)
+      }
+    }
+  }
+
+  // That very table has spun the wheel, and the wheel was seen to go forward.
+  claim if succeeds { spin.run(table: result.table) returned _ }
+  claim if succeeds { last Board.wheel_motion returned some(:forward) }
+
+  claim never allocates
+  claim terminates
+
   findings = examine(limit) catch symptom {
     cause = diagnose(symptom, limit)
     Board.cut()

@@ -6,6 +6,11 @@ import ./options { Options }
 import ./report
 import ./simulator { Simulator }
 
+// The only table that's ever reported is one that passed the whole test.
+claim before report.accepted(findings) {
+  any identify.run(_) returned passed { passed == findings }
+}
+
 fn print(text: Str, exit_code: u8) -> u8 {
   io.write_stdout(text) catch e { return io.report(3, "motorid: output was lost: {e}") }
   exit_code

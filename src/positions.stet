@@ -22,6 +22,10 @@ pub data Position { pattern: Pattern, late: Lateness }
 pub type Positions { pub readonly in_order: [Position; 6] }
   claim is_possible(@in_order.map(position => position.pattern))
 
+pub spec fn Positions.has(self, pattern: Pattern) -> Bool {
+  @in_order.any(position => position.pattern == pattern)
+}
+
 // Six distinct patterns, in which one sensor switches at a time, and switches back half a turn on.
 spec fn is_possible(patterns: [Pattern]) -> Bool {
   patterns.size == 6 and every i in 0..6 {
@@ -33,13 +37,22 @@ spec fn is_possible(patterns: [Pattern]) -> Bool {
 
 // The forward sweep saw six possible positions, and the backward one saw the same in reverse.
 pub spec fn sweeps_agree(forward: Sweep, backward: Sweep) -> Bool {
-  is_possible(forward.map(crossing => crossing.pattern)) and any start in 0..6 {
+  is_possible(forward.map(crossing => crossing.pattern)) and is_reverse(forward, backward)
+}
+
+spec fn is_reverse(forward: Sweep, backward: Sweep) -> Bool {
+  any start in 0..6 {
     every i in 0..6 { backward[(start + 6 - i) % 6].pattern == forward[i].pattern }
   }
 }
 
 pub fn agreed_by(forward: Sweep, backward: Sweep) -> Positions {
   claim if succeeds { sweeps_agree(forward, backward) }
+  claim if succeeds {
+    every pattern: Pattern {
+      result.has(pattern) == forward.any(crossing => crossing.pattern == pattern)
+    }
+  }
 
   if not switches_in_turn(forward) { fail Fault.impossible_patterns }
   starts = true_starts(forward, backward)
@@ -47,6 +60,8 @@ pub fn agreed_by(forward: Sweep, backward: Sweep) -> Positions {
 
   var in_order = [Position { pattern: 0, late: 0 }; 6]
   for i in 0..6 {
+    invariant every j in 0..i { in_order[j].pattern == forward[(first + j) % 6].pattern }
+
     seen = (first + i) % 6
     offset = angle.between(i * angle.sixth, starts[seen])
     width = angle.between(starts[seen], starts[(seen + 1) % 6])
@@ -59,6 +74,8 @@ pub fn agreed_by(forward: Sweep, backward: Sweep) -> Positions {
 
 // Whether each sensor switches once in the first three edges, and the last three repeat those.
 fn switches_in_turn(sweep: Sweep) -> Bool {
+  claim result == is_possible(sweep.map(crossing => crossing.pattern))
+
   [a, b, c, d, e, f] = arrays.map(sweep, crossing => crossing.pattern)
   (a ^ b).count_ones() == 1
     and (b ^ c).count_ones() == 1
@@ -70,15 +87,25 @@ fn switches_in_turn(sweep: Sweep) -> Bool {
 
 // Where each of the forward sweep's positions begins.
 fn true_starts(forward: Sweep, backward: Sweep) -> [Angle; 6] {
+  claim if succeeds { is_reverse(forward, backward) }
+
   start = backward.find_where(crossing => crossing.pattern == forward[0].pattern)
     else fail Fault.sweeps_disagree
 
   var gaps: [Offset; 6] = [0; 6]
   for i in 0..6 {
+    invariant every j in 0..i {
+      backward[(start + 7 - j) % 6].pattern == forward[(j + 5) % 6].pattern
+    }
+
     // Going backward, this edge leads into the position before.
     leaving = backward[(start + 7 - i) % 6]
     if leaving.pattern != forward[(i + 5) % 6].pattern { fail Fault.sweeps_disagree }
     gaps[i] = angle.between(leaving.at, forward[i].at)
+  }
+
+  prove every i in 0..6 { backward[(start + 6 - i) % 6].pattern == forward[i].pattern } by {
+    cases i
   }
 
   (least, most) = extremes(gaps)

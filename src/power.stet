@@ -11,8 +11,15 @@ const coasting_ticks = 3 * board.ticks_per_second
 // The current to aim for. It leaves room for what a swinging rotor adds.
 pub fn test_current(limit: Limit) -> Milliamps { min(limit / 2, max_test_current) }
 
+pub spec fn stayed_within(limit: Limit) -> Bool {
+  every Board.drive(_) returned reading { reading.milliamps <= limit }
+}
+
 // Drives the outputs for one tick.
 pub fn drive(outputs: Outputs, limit: Limit) -> Reading {
+  claim succeeds == stayed_within(limit)
+  claim after Board.drive(_) returned measured { measured.milliamps <= limit or Board.cut called }
+
   reading = Board.drive(outputs)
   if reading.milliamps > limit {
     Board.cut()

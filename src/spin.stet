@@ -27,6 +27,9 @@ data Spinner { commutator: Commutator, duty: Duty, limit: Limit, now: u32 = 0 }
 
 // `test_duty` gives the test current while the wheel stands still.
 pub fn run(table: Table, test_duty: Duty, limit: Limit) -> Cruise {
+  // One lookup to start, and one for each edge.
+  claim Table.lookup.calls.size <= 1 + edges
+
   var spinner = Spinner {
     commutator: Commutator(table, power.coast(limit)),
     duty: min(test_duty, cruising_duty),
