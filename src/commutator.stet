@@ -8,7 +8,7 @@ import ./fault { Fault }
 const no_timer = Int.max_value()
 
 pub type Commutator {
-  table: Table,
+  pub readonly table: Table,
   pub readonly pattern: Pattern,
   row: Row,
   previous_coils: Coils,
@@ -16,6 +16,7 @@ pub type Commutator {
   next_coils_from: Int = no_timer,  // Before a late edge, the next coils come on at this tick.
   entered_at: [u32?; 8] = [none; 8],  // by Pattern
 }
+  claim @table.has_row(@pattern)
 
 pub fn Commutator.new(table: Table, pattern: Pattern) -> Commutator {
   row = table.lookup(pattern) else fail Fault.impossible_patterns
@@ -25,7 +26,7 @@ pub fn Commutator.new(table: Table, pattern: Pattern) -> Commutator {
 // Call this when the pattern changes. It fails unless the wheel has gone one position forward.
 pub fn Commutator.on_edge(edit self, pattern: Pattern, now: u32) {
   claim Table.lookup.calls.size <= 1
-  claim if succeeds { @table.has_row(pattern) }
+  claim if succeeds { @pattern == pattern }
 
   if pattern != @row.next { fail Fault.impossible_patterns }
   row = @table.lookup(pattern) else panic("every row leads to another")

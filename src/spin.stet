@@ -27,8 +27,18 @@ data Spinner { commutator: Commutator, duty: Duty, limit: Limit, now: u32 = 0 }
 
 // `test_duty` gives the test current while the wheel stands still.
 pub fn run(table: Table, test_duty: Duty, limit: Limit) -> Cruise {
+  claim power.stayed_within(limit) or fails :overcurrent(_)
+  claim if succeeds { last Board.wheel_motion returned some(:forward) }
+
   // One lookup to start, and one for each edge.
   claim Table.lookup.calls.size <= 1 + edges
+
+  // A table only passes if it had a row for every pattern that came while it drove the wheel.
+  claim if succeeds {
+    every Board.drive(outputs) returned reading {
+      outputs == board.all_floating or table.has_row(reading.pattern)
+    }
+  }
 
   var spinner = Spinner {
     commutator: Commutator(table, power.coast(limit)),
@@ -60,6 +70,11 @@ pub fn run(table: Table, test_duty: Duty, limit: Limit) -> Cruise {
 
 // Drives the wheel as far as the next edge.
 fn Spinner.cross_position(edit self) -> Currents {
+  claim @commutator.table == old @commutator.table
+  claim if succeeds {
+    every Board.drive(_) returned reading { @commutator.table.has_row(reading.pattern) }
+  }
+
   var currents = Currents {}
   for _ in 0..stall_ticks {
     reading = power.drive(@commutator.coils(@now).outputs(@duty), @limit)

@@ -15,6 +15,12 @@ pub data Sweeps { order: Order, forward: Sweep, backward: Sweep }
 data Sweeper { order: Order, amplitude: Amplitude, limit: Limit }
 
 pub fn both_ways(amplitude: Amplitude, limit: Limit) -> Sweeps {
+  claim power.stayed_within(limit) or fails :overcurrent(_)
+  claim if succeeds { Sweeper.record(direction: :forward) returned result.forward }
+  claim if succeeds {
+    Sweeper.record(direction: :backward) returned result.backward
+  }
+
   sweeper = Sweeper { order: find_order(amplitude, limit), amplitude, limit }
   forward = sweeper.record(:forward)
   backward = sweeper.record(:backward)
@@ -31,15 +37,27 @@ fn find_order(amplitude: Amplitude, limit: Limit) -> Order {
 }
 
 fn Sweeper.record(self, direction: Direction) -> Sweep {
-  var seen = Recorder(@lead_in(direction))
+  pattern = @lead_in(direction)
   _ = Board.wheel_motion()
-  for step in 1..=recorder.turns * angle.turn {
-    at = angle_after(step, direction)
-    outputs = field.pointing_at(at, @order, @amplitude)
-    for _ in 0..ticks_per_step(@limit) { seen.note(power.drive(outputs, @limit).pattern, at) }
+  @watch(pattern, direction)
+}
 
-    // A locked wheel still rocks, so it has to be seen to follow the field all the way.
-    if step % angle.sixth == 0 and Board.wheel_motion() != direction { fail Fault.blocked }
+fn Sweeper.watch(self, first: Pattern, direction: Direction) -> Sweep {
+  // A locked wheel still rocks, so it has to be seen to follow the field in each sixth of a turn.
+  claim if succeeds { Board.wheel_motion.calls.size == 12 }
+  claim if succeeds {
+    every Board.wheel_motion returned motion { motion == direction }
+  }
+
+  var seen = Recorder(first)
+  for sixth in 0..6 * recorder.turns {
+    for step in 1..=angle.sixth {
+      at = angle_after(sixth * angle.sixth + step, direction)
+      outputs = field.pointing_at(at, @order, @amplitude)
+      for _ in 0..ticks_per_step(@limit) { seen.note(power.drive(outputs, @limit).pattern, at) }
+    }
+
+    if Board.wheel_motion() != direction { fail Fault.blocked }
   }
 
   seen.finish()

@@ -27,6 +27,8 @@ pub type Health =
 
 // Returns each Wire's resistance.
 pub fn check(limit: Limit) -> [Milliohms; 3] {
+  claim power.stayed_within(limit) or fails :overcurrent(_)
+
   var pair_milliohms: [Milliohms?; 3] = [none; 3]
   for i, coils in pairs { pair_milliohms[i] = measure(coils, limit) }
 
