@@ -12,3 +12,4 @@ pub type Fault =
   | sweeps_disagree
   | misplaced_sensors
   | turned_backward
+  | ran_roughly

@@ -75,12 +75,13 @@ fn is_fair(fault: Fault, mishap: Mishap) -> Bool {
     }
     :bad_sensors(health) => every i in 0..3 { (health[i] is :ok) == (damage.sensors[i] is none) }
     :blocked => mishap is :jam
-    :overcurrent(_) => mishap is :pinch | :jam | :winding(_, :shorted)
+    :overcurrent(_) => mishap is :pinch
     else => false
   }
 }
 
-const spin_ends = 205_000  // A whole test takes about 290,000 ticks.
+// The spin test ends about 2,500 ticks later, and damage after that may go unseen.
+const at_full_speed = 200_000
 
 fn try_mishap(mystery: Mystery, mishap: Mishap, healthy_ticks: Int) {
   with Board = Simulator(Motor { ..mystery.motor(), damage: mishap.damage(), healthy_ticks }) {
@@ -90,7 +91,7 @@ fn try_mishap(mystery: Mystery, mishap: Mishap, healthy_ticks: Int) {
       return
     }
 
-    expect healthy_ticks > spin_ends
+    expect healthy_ticks > at_full_speed
     expect_truth(findings, mystery)
   }
 }
@@ -106,7 +107,11 @@ test "damage in any stage is blamed on the right part" {
     Mishap.jam,
   )
 
-  try_mishap(scrambled, mishap, each(20_000, 40_000, 90_000, 140_000, 170_000, 200_000))
+  try_mishap(scrambled, mishap, each(20_000, 40_000, 90_000, 140_000, 170_000, at_full_speed))
+}
+
+test "a sensor that dies at full speed is named, wherever the rotor is" {
+  try_mishap(scrambled, :sensor(:h1, :stuck_low), at_full_speed - 25 * each(0..12))
 }
 
 type Second = Int where 0 <= it < 30
@@ -127,4 +132,9 @@ test "a short circuit in any stage is the last tick of the test" {
     expect run(8000) fails :overcurrent(_)
     expect Board.ticks == healthy_ticks + 1
   }
+}
+
+test "a fault that has gone by the retest still gives no table" with Board = Simulator(Motor {}) {
+  for _ in 0..2 { Board.wheel_motion.answer_next(none) }
+  expect run(8000) fails :blocked
 }

@@ -74,8 +74,9 @@ test "each kind of damage gets its own message" with scenarios {
     expect_refusal("--bridged h1 --bridged h2", "H1  FAILED: always reads the same as H2")
     expect_refusal("--late h1 70", "too uneven")
     expect_refusal("--brake 2", "the sweeps didn't agree")
-    expect_refusal("--lock 180", "something that stopped the wheel")
-    for arguments in ["--blocked", "--lock 10", "--lock 60", "--brake 5", "--limit 0.5"] {
+    for arguments in [
+      "--blocked", "--lock 10", "--lock 60", "--lock 180", "--brake 5", "--limit 0.5",
+    ] {
       expect_refusal(arguments, "the wheel didn't turn freely")
     }
   })

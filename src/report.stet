@@ -61,6 +61,10 @@ fn explain(fault: Fault) -> Text {
       the six positions are too uneven to correct.
       A sensor has probably come out of its slot.
       """
+    :ran_roughly => """
+      the current surged in the spin test.
+      Look for a bad contact or something that catches the wheel, or allow more current.
+      """
     :turned_backward => "the spin test didn't turn the wheel forward."
   }
 }

@@ -12,6 +12,10 @@ const measured_edges = 6 * 10  // the last ones, when the speed has settled
 const cruising_duty = board.full_duty / 4
 const stall_ticks = board.ticks_per_second
 
+// A lost edge or a sudden stop makes the current surge. Giving up at this part of the limit leaves
+// the cause free to be found, where passing the limit would rule out any more tests.
+const surge_percent = 80
+
 // What was measured at full speed.
 pub data Cruise { edges_per_second: Int, lowest: Milliamps, highest: Milliamps }
 
@@ -79,6 +83,7 @@ fn Spinner.cross_position(edit self) -> Currents {
   for _ in 0..stall_ticks {
     reading = power.drive(@commutator.coils(@now).outputs(@duty), @limit)
     @now += 1
+    if reading.milliamps * 100 > @limit * surge_percent { fail Fault.ran_roughly }
     currents.add(reading.milliamps)
     if reading.pattern != @commutator.pattern {
       @commutator.on_edge(reading.pattern, @now)

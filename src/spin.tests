@@ -26,3 +26,9 @@ test "a wheel that stalls is blocked" {
 test "a table for the motor's mirror image fails" {
   expect spin_motor(Motor { windings: [:u, :w, :v], sensors: [:v, :u, :w] }) fails :turned_backward
 }
+
+test "a wheel that meets a lock at speed is given up before the limit" {
+  with Board = Simulator(Motor { damage: Damage { lock_play: 180.0 } }) {
+    expect run(Table(samples.agreed(), :abc), 444, 8000) fails :ran_roughly
+  }
+}
