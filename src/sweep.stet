@@ -37,6 +37,8 @@ fn find_order(amplitude: Amplitude, limit: Limit) -> Order {
 }
 
 fn Sweeper.record(self, direction: Direction) -> Sweep {
+  claim if succeeds { Sweeper.watch(direction: direction) returned result }
+
   pattern = @lead_in(direction)
   _ = Board.wheel_motion()
   @watch(pattern, direction)
