@@ -14,3 +14,21 @@
 4. A table that I get turns my wheel forward, with the right coils at each position.
 5. The motor is left without power, however the test ends.
 6. A sensor or a winding that works is never reported as failed.
+
+## Other rules
+- The test current is half the limit, and at most 4 A. The limit can be 0.1 to 30 A, but below about
+  2.5 A the simulated wheel may not follow well enough for a table.
+- A winding is shorted if it has under 80% of the highest winding's resistance. So three that are
+  equally shorted look like another motor. A pair of 10 Ω or more is open.
+- Bad windings or a blocked wheel end the test before the sensors are judged.
+- Sweeps agree if each edge's forward reading is 0° to 90° past its backward one, those six gaps are
+  within 6° of each other, and each edge repeats to within 3° on the second turn.
+- There's no table if a correction is over 45°, or a position is under 5° wide.
+- A sensor that's 60° out of place looks just like an inverted one on another winding, so the wiring
+  with the smallest corrections is printed. Two sensors in the same place look bridged.
+- 000 and 111 aren't impossible in themselves, since an inverted sensor gives them.
+- The spin test goes up to a quarter of the supply voltage. It fails on an edge that's out of order,
+  a second with no edge, or a current over 80% of the limit.
+- After a failure, the winding test and the sweeps are repeated up to twice to find the cause, unless
+  the limit was passed. A repeat never gives a table.
+- Damage that appears after the last test of that part isn't reported.

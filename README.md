@@ -1,4 +1,82 @@
 # motorid
 
 Finds out how an unlabeled hub motor's power and sensor wires are connected, then builds and tests
-the commutation table that turns it smoothly. The motor is simulated.
+the commutation table that turns it smoothly.
+
+The motor is simulated. The options scramble or damage it, and the identifier has to find that out
+from three Hall sensors, an ammeter and the direction in which the wheel moves.
+
+## Running it
+Build it with `stet build`, which writes tmp/main.
+
+    $ tmp/main --phases vuw --halls wuv --inverted h2 --late h1 12 --late h3 -7.5
+    Windings
+      A   ok, 200 mΩ
+      B   ok, 200 mΩ
+      C   ok, 200 mΩ
+
+    Wiring
+      Powering A, C, B in turn drives the wheel forward.
+      H1  goes with C, normal, 12.0° late
+      H2  goes with B, inverted, in line
+      H3  goes with A, normal, 7.5° early
+
+    Commutation table
+      H1 H2 H3  Coils  Switch
+      0  0  0   B+ C-  12.0° before the edge
+      0  0  1   A+ C-  7.5° after the edge
+      0  1  0   off    impossible pattern
+      0  1  1   A+ B-  at the edge
+      1  0  0   B+ A-  at the edge
+      1  0  1   off    impossible pattern
+      1  1  0   C+ A-  7.5° after the edge
+      1  1  1   C+ B-  12.0° before the edge
+
+    Spin test
+      The wheel went forward through 360 edges, all in order.
+      It reached 201 edges a second, on 0.10 to 1.25 A.
+
+    Table accepted. Every sensor and winding passed its tests.
+
+A, B and C are the controller's power wires, H1 to H3 are its sensor inputs, and u, v and w are the
+motor's windings. The printed angles are electrical. `--help` lists every option.
+
+    tmp/main --stuck-low h2          # names the failed sensor
+    tmp/main --open b --after 20s    # a winding breaks during the spin test
+    tmp/main --lock 10               # the ring lock was left on
+    tmp/main --pinched --limit 5     # a short in the cable, so the current is cut
+
+It exits with 0 for an accepted table, 1 for no table, 2 for a wrong option, and 3 if output was
+lost. A whole test simulates about 28 seconds in about 20 ms.
+
+## How it works
+src/identify.stet runs these steps against the port in src/board.stet, in integer arithmetic.
+
+1. **windings** ramps a small current through each pair of wires, and measures its resistance.
+2. **sweep** drags the rotor two electrical turns each way, and notes where the sensors switch.
+3. **positions** compares the sweeps. Their average cancels friction and the sensors' hysteresis.
+4. **commutation** makes a table with a slot for each of the eight sensor patterns.
+5. **spin** drives the wheel. At each edge, **commutator** looks up one row, and sets timers for its
+   corrections. Then the windings are measured once more.
+
+## What's proved
+These hold for the identifier whatever the board reports:
+- A reading above the limit is followed by a cut. Nothing is driven again, and there's no table.
+- Whether the motor passes or fails, it's left without power.
+- A table is accepted only if the forward sweep saw six distinct patterns that three sensors can
+  give, and the backward sweep saw the same in reverse. It has rows for just those six.
+- A sweep counts only if the wheel was seen to follow it at all twelve checks.
+- An accepted table has spun the wheel forward, and had a row for every pattern on the way.
+- An edge takes at most one lookup, and the whole spin at most 361.
+- The test always ends, and never uses the heap.
+
+## What's only tested
+- That a healthy motor gets a table, with the right wiring, coils and corrections, and that these are
+  printed correctly. All 288 wirings are tried, with sensors up to 25° out of place.
+- That the sweeps' angles have to agree, and that a sweep's second turn has to repeat its first.
+- That the corrections make the motor run smoothly.
+- That a blocked wheel is noticed, and the right part is named, whenever the damage appears.
+
+Indexes and arithmetic are checked at run time where they aren't proved, and a panic wouldn't cut
+the power. The simulator has one kind of direct-drive motor, with no cogging or ammeter noise.
+Nothing here has been tried on real hardware.
