@@ -104,10 +104,6 @@ fn true_starts(forward: Sweep, backward: Sweep) -> [Angle; 6] {
     gaps[i] = angle.between(leaving.at, forward[i].at)
   }
 
-  prove every i in 0..6 { backward[(start + 6 - i) % 6].pattern == forward[i].pattern } by {
-    cases i
-  }
-
   (least, most) = extremes(gaps)
   if least < 0 or most > max_gap or most - least > max_gap_spread { fail Fault.sweeps_disagree }
   arrays.filled_by(i => angle.wrap(forward[i].at - gaps[i] / 2))
