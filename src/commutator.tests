@@ -1,4 +1,4 @@
-import arrays
+import ./array
 import ./board { Wire }
 import ./samples
 
@@ -26,7 +26,7 @@ fn pattern_at(tenths: Int, late: [Int; 3]) -> Pattern {
 type Shift = Int where -275 <= it <= 275
 
 test "at a steady speed, misplaced sensors still give the best coils" (shifts: [Shift; 3]) {
-  late = arrays.map(shifts, shift => Int(shift))
+  late = array.map(shifts, shift => Int(shift))
   agreed = samples.agreed([late[0], late[2], late[1], late[0], late[2], late[1]])
   var commutator = Commutator(Table(agreed, :abc), pattern_at(0, late))
 

@@ -1,6 +1,6 @@
 // Points the stator's magnetic field in any direction, by driving all three wires with sine waves.
-import arrays
 import ./angle { Angle }
+import ./array
 import ./board { Outputs, Wire }
 
 // The order in which the wires have to be powered to turn the wheel forward. A motor's windings
@@ -19,7 +19,7 @@ const first_winding_axis = 150 * angle.degree
 const cosine_bits = 14
 const cosine_one = 1 << cosine_bits
 type Cosine = i16 where -cosine_one <= it <= cosine_one
-const cosines: [Cosine; angle.turn] = arrays.filled_by(at => fixed_cosine(at))
+const cosines: [Cosine; angle.turn] = array.from_fn(at => fixed_cosine(at))
 
 fn fixed_cosine(at: Int) -> Cosine {
   exact = (F64(at) / F64(angle.degree)).to_radians().cos() * F64(cosine_one)

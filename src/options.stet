@@ -1,6 +1,6 @@
 // The command line. All but --limit describes the simulated motor, which the identifier can't see.
-import arrays
 import cli
+import ./array
 import ./board { Sensor, Wire }
 import ./power { Limit }
 import ./simulator { Damage, Motor, Winding }
@@ -69,7 +69,7 @@ pub fn Options.motor(self) -> Motor {
   motor
 }
 
-fn Arrangement.windings(self) -> [Winding; 3] { arrays.filled_by(i => Winding.all[@name[i] - 'u']) }
+fn Arrangement.windings(self) -> [Winding; 3] { array.from_fn(i => Winding.all[@name[i] - 'u']) }
 
 fn Options.damage(self) -> Damage {
   lock_play: F64? = if @blocked { 0.0 } else { @lock }

@@ -1,7 +1,7 @@
 // Decides whether two sweeps agree, and where the six positions really begin. The rotor trails the
 // field by the same angle in both directions, so the middle of two readings is the true one.
-import arrays
 import ./angle { Angle, Offset }
+import ./array
 import ./board { Pattern }
 import ./fault { Fault }
 import ./recorder { Sweep }
@@ -76,7 +76,7 @@ pub fn agreed_by(forward: Sweep, backward: Sweep) -> Positions {
 fn switches_in_turn(sweep: Sweep) -> Bool {
   claim result == is_possible(sweep.map(crossing => crossing.pattern))
 
-  [a, b, c, d, e, f] = arrays.map(sweep, crossing => crossing.pattern)
+  [a, b, c, d, e, f] = array.map(sweep, crossing => crossing.pattern)
   (a ^ b).count_ones() == 1
     and (b ^ c).count_ones() == 1
     and (c ^ d).count_ones() == 1
@@ -106,16 +106,15 @@ fn true_starts(forward: Sweep, backward: Sweep) -> [Angle; 6] {
 
   (least, most) = extremes(gaps)
   if least < 0 or most > max_gap or most - least > max_gap_spread { fail Fault.sweeps_disagree }
-  arrays.filled_by(i => angle.wrap(forward[i].at - gaps[i] / 2))
+  array.from_fn(i => angle.wrap(forward[i].at - gaps[i] / 2))
 }
 
 // Which of them to put at angle zero, so that the largest correction is as small as it can be.
 fn first_position(starts: [Angle; 6]) -> Size {
   claim result < 6
 
-  (least, most) = extremes(
-    arrays.filled_by(i => angle.between(angle.wrap(starts[0] + i * angle.sixth), starts[i]))
-  )
+  (least, most) =
+    extremes(array.from_fn(i => angle.between(angle.wrap(starts[0] + i * angle.sixth), starts[i])))
   sixths = (starts[0] + (least + most) / 2 + angle.sixth / 2).floor_div(angle.sixth)
   (-sixths).floor_mod(6)
 }

@@ -2,9 +2,7 @@ import ./samples
 
 fn agree(sweeps: (Sweep, Sweep)) -> Positions { agreed_by(sweeps.0, sweeps.1) }
 
-fn rotated(sweep: Sweep, by_places: Int) -> Sweep {
-  arrays.filled_by(i => sweep[(i + by_places) % 6])
-}
+fn rotated(sweep: Sweep, by_places: Int) -> Sweep { array.from_fn(i => sweep[(i + by_places) % 6]) }
 
 type Mild = Int where -275 <= it <= 275
 type Lag = Int where 0 <= it <= 450
@@ -15,7 +13,7 @@ test "the lag cancels, wherever each sweep starts" (
   lag: Lag,
   starts: (Start, Start),
 ) {
-  (forward, backward) = samples.sweeps(arrays.map(late, tenths => Int(tenths)), lag)
+  (forward, backward) = samples.sweeps(array.map(late, tenths => Int(tenths)), lag)
   found = agreed_by(rotated(forward, starts.0), rotated(backward, starts.1))
   for i, position in found.in_order {
     expect position.pattern == samples.standard[i] and position.late == late[i]
@@ -25,7 +23,7 @@ test "the lag cancels, wherever each sweep starts" (
 test "of all lists of six patterns, only the 48 orders and polarities of three sensors pass" {
   var passed = 0
   for digits in 0..1 << 18 {
-    patterns: [Pattern; 6] = arrays.filled_by(i => u8((digits >> (3 * i)) & 7))
+    patterns: [Pattern; 6] = array.from_fn(i => u8((digits >> (3 * i)) & 7))
     _ = agree(samples.sweeps(patterns: patterns)) catch :impossible_patterns { continue }
     passed += 1
   }

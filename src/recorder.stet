@@ -1,6 +1,6 @@
 // Watches the sensors through two turns of the field, and reduces what it saw to six crossings.
-import arrays
 import ./angle { Angle }
+import ./array
 import ./board { Pattern, Sensor }
 import ./fault { Fault }
 
@@ -49,7 +49,7 @@ pub fn Recorder.note(edit self, pattern: Pattern, at: Angle) {
 
 // The caller has to know that the wheel turned, or a sensor would be blamed for standing still.
 pub fn Recorder.finish(self) -> Sweep {
-  health: [Health; 3] = arrays.filled_by(i => @health(Sensor.all[i]))
+  health: [Health; 3] = array.from_fn(i => @health(Sensor.all[i]))
   if health != [:ok, :ok, :ok] { fail Fault.bad_sensors(health) }
   if not (min_crossings <= @crossing_count <= max_crossings) { fail Fault.impossible_patterns }
 
@@ -59,7 +59,7 @@ pub fn Recorder.finish(self) -> Sweep {
     if angle.between(first.at, again.at).abs() > max_drift { fail Fault.sweeps_disagree }
   }
 
-  arrays.filled_by(i => @crossings[i])
+  array.from_fn(i => @crossings[i])
 }
 
 fn Recorder.health(self, sensor: Sensor) -> Health {

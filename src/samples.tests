@@ -1,6 +1,6 @@
 // Sweeps for tests, worked out on paper.
-import arrays
 import ./angle
+import ./array
 import ./board { Pattern }
 import ./positions { Positions }
 import ./recorder { Crossing, Sweep }
@@ -13,10 +13,10 @@ pub fn sweeps(
   lag: Int = 100,
   patterns: [Pattern; 6] = standard,
 ) -> (Sweep, Sweep) {
-  edges: [Int; 6] = arrays.filled_by(i => i * 600 + late[i])
+  edges: [Int; 6] = array.from_fn(i => i * 600 + late[i])
   forward: Sweep =
-    arrays.filled_by(i => Crossing { pattern: patterns[i], at: angle.wrap(edges[i] + lag) })
-  backward: Sweep = arrays.filled_by(i => {
+    array.from_fn(i => Crossing { pattern: patterns[i], at: angle.wrap(edges[i] + lag) })
+  backward: Sweep = array.from_fn(i => {
     Crossing { pattern: patterns[(10 - i) % 6], at: angle.wrap(edges[5 - i] - lag) }
   })
 

@@ -1,7 +1,7 @@
 // A direct-drive hub motor in a lifted 20-inch wheel, which stands in for the real Board.
 // Quantities are in SI units. Angles are electrical, unless they're said to be the wheel's.
-import arrays
 import math { tau }
+import ./array
 import ./board { Board, Direction, Outputs, Pattern, Reading, Sensor, Wire }
 
 const pole_pairs = 23.0
@@ -72,8 +72,8 @@ pub type Simulator {
 pub fn Simulator.new(motor: Motor) -> Simulator {
   Simulator {
     motor,
-    torque_axes: arrays.map(motor.windings, winding => winding.axis(60.0)),
-    sensor_axes: arrays.filled_by(i => motor.sensors[i].axis(90.0 + motor.degrees_late[i])),
+    torque_axes: array.map(motor.windings, winding => winding.axis(60.0)),
+    sensor_axes: array.from_fn(i => motor.sensors[i].axis(90.0 + motor.degrees_late[i])),
   }
 }
 
@@ -88,7 +88,7 @@ pub Simulator is Board {
     @ticks += 1
 
     rotor = Axis.at(@angle)
-    var coupling = arrays.map(@torque_axes, axis => magnet_webers * axis.dot(rotor))
+    var coupling = array.map(@torque_axes, axis => magnet_webers * axis.dot(rotor))
     @update_currents(edit coupling)
     @update_rotor(coupling)
     Reading { pattern: @read_sensors(rotor), milliamps: @read_ammeter() }

@@ -1,5 +1,5 @@
 // Measures each pair of windings in series, and works out the state of each one.
-import arrays
+import ./array
 import ./board { Coils, Duty }
 import ./fault { Fault }
 import ./power { Limit }
@@ -67,10 +67,10 @@ fn judge(pair_milliohms: [Milliohms?; 3]) -> [Health; 3] {
   if pair_milliohms is [some(ab), some(bc), some(ca)] {
     own = [share(ab, ca, bc), share(ab, bc, ca), share(bc, ca, ab)]
     highest = max(own[0], max(own[1], own[2]))
-    return arrays.map(own, milliohms => compare(milliohms, highest))
+    return array.map(own, milliohms => compare(milliohms, highest))
   }
 
-  [ab, bc, ca] = arrays.map(pair_milliohms, milliohms => milliohms is not none)
+  [ab, bc, ca] = array.map(pair_milliohms, milliohms => milliohms is not none)
   [continuity(ab or ca, bc), continuity(ab or bc, ca), continuity(bc or ca, ab)]
 }
 
