@@ -20,6 +20,8 @@
   2.5 A the simulated wheel may not follow well enough for a table.
 - A winding is shorted if it has under 80% of the highest winding's resistance. So three that are
   equally shorted look like another motor. A pair of 10 Ω or more is open.
+- A resistance only counts once the wheel has stood still, and the current has stayed within 1%, for
+  about a quarter of a second. If that takes over about ten seconds, there's no table and no blame.
 - Bad windings or a blocked wheel end the test before the sensors are judged.
 - Sweeps agree if each edge's forward reading is 0° to 90° past its backward one, those six gaps are
   within 6° of each other, and each edge repeats to within 3° on the second turn.

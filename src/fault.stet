@@ -7,6 +7,7 @@ pub type Fault =
   | overcurrent(Milliamps)
   | bad_windings([windings.Health; 3])  // by Wire
   | bad_sensors([recorder.Health; 3])   // by Sensor
+  | unsteady
   | blocked
   | impossible_patterns
   | sweeps_disagree

@@ -35,7 +35,7 @@ pub fn run(limit: Limit) -> Findings {
 
   // That very table has spun the wheel, and the wheel was seen to go forward.
   claim if succeeds { spin.run(table: result.table) returned _ }
-  claim if succeeds { last Board.wheel_motion returned some(:forward) }
+  claim if succeeds { Board.wheel_motion returned some(:forward) }
 
   claim never allocates
   claim terminates

@@ -27,6 +27,7 @@ fn Mystery.motor(self) -> Motor {
 
 fn expect_truth(findings: Findings, mystery: Mystery) {
   motor = mystery.motor()
+  expect findings.survey.milliohms.all(milliohms => (milliohms - 200).abs() <= 1)
   expect findings.survey.order == if mystery.phases < 3 { :abc } else { :acb }
   for i, sensor in Sensor.all {
     found = wiring.of_sensor(sensor, findings.survey.agreed, findings.survey.order)
@@ -80,18 +81,46 @@ fn is_fair(fault: Fault, mishap: Mishap) -> Bool {
   }
 }
 
-// The spin test ends about 2,500 ticks later, and damage after that may go unseen.
-const at_full_speed = 200_000
+// Notes when the wheel was last left to coast. In a test that passes, that's the end of the spin.
+type Stopwatch { ticks: Int = 0, was_driving: Bool = false, let_go_at: Int = 0 }
+
+Stopwatch is Board {
+  forward cut, wheel_motion
+
+  fn drive(edit self, outputs: board.Outputs) -> board.Reading {
+    if replace(edit @was_driving, outputs != board.all_floating) and not @was_driving {
+      @let_go_at = @ticks
+    }
+
+    @ticks += 1
+    Board.drive(outputs)
+  }
+}
+
+// Damage that comes later than this before the end of the spin may go unseen.
+const ticks_to_notice = 2500
+
+const at_full_speed = 192_000  // for the scrambled motor
+
+test "the tests of damage at full speed come just before the spin ends" {
+  with Board = Simulator(scrambled.motor()) {
+    with Board = Stopwatch {} {
+      _ = run(8000)
+      expect ticks_to_notice <= Board.let_go_at - at_full_speed <= 2 * ticks_to_notice
+    }
+  }
+}
 
 fn try_mishap(mystery: Mystery, mishap: Mishap, healthy_ticks: Int) {
   with Board = Simulator(Motor { ..mystery.motor(), damage: mishap.damage(), healthy_ticks }) {
-    findings = run(8000) catch fault {
+    var stopwatch = Stopwatch {}
+    findings = with Board = edit stopwatch { run(8000) } catch fault {
       expect is_fair(fault, mishap)
       expect Board.outputs == board.all_floating
       return
     }
 
-    expect healthy_ticks > at_full_speed
+    expect healthy_ticks > stopwatch.let_go_at - ticks_to_notice
     expect_truth(findings, mystery)
   }
 }
@@ -127,14 +156,40 @@ test "damage at any moment never gives a wrong table" (
 }
 
 test "a short circuit in any stage is the last tick of the test" {
-  healthy_ticks = each(20_000, 60_000, 140_000, 200_000, 280_000)
+  healthy_ticks = each(20_000, 60_000, 140_000, at_full_speed, 250_000)
   with Board = Simulator(Motor { damage: Damage { is_pinched: true }, healthy_ticks }) {
     expect run(8000) fails :overcurrent(_)
     expect Board.ticks == healthy_ticks + 1
   }
 }
 
+// A stand whose roller sticks for a while.
+type StickyRoller { until_tick: Int, ticks: Int = 0 }
+
+StickyRoller is Board {
+  forward cut
+
+  fn drive(edit self, outputs: board.Outputs) -> board.Reading {
+    @ticks += 1
+    Board.drive(outputs)
+  }
+
+  fn wheel_motion(self) -> board.Direction? {
+    motion = Board.wheel_motion()
+    if @ticks < @until_tick { none } else { motion }
+  }
+}
+
 test "a fault that has gone by the retest still gives no table" with Board = Simulator(Motor {}) {
-  for _ in 0..2 { Board.wheel_motion.answer_next(none) }
-  expect run(8000) fails :blocked
+  with Board = StickyRoller { until_tick: 70_000 } { expect run(8000) fails :blocked }
+}
+
+// Each of these once had a winding called shorted, because its rotor was still swinging.
+test "a healthy motor isn't blamed for where its rotor stopped" {
+  (mystery, limit) = each(
+    (Mystery { phases: 2, halls: 4, inverted: [true; 3], late: [-4, 3, 5] }, 8000),
+    (Mystery { phases: 0, halls: 5, inverted: [false; 3], late: [-7, 14, 6] }, 15_000),
+  )
+
+  with Board = Simulator(mystery.motor()) { expect_truth(run(limit), mystery) }
 }

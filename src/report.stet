@@ -45,6 +45,10 @@ fn explain(fault: Fault) -> Text {
       the sensors failed their test.
       Check the sensor wires and their plug before you open the hub.
       """
+    :unsteady => """
+      the windings couldn't be measured, as the wheel or the current never settled.
+      Keep the wheel still, and look for a bad contact.
+      """
     :blocked => """
       the wheel didn't turn freely.
       Check the lock and the brake. A very low current limit can cause this too.

@@ -40,6 +40,7 @@ pub data Motor {
   sensors: [Winding; 3] = [:u, :v, :w],   // by Sensor
   inverted: [Bool; 3] = [false; 3],       // by Sensor
   degrees_late: [F64; 3] = [0.0; 3],      // by Sensor
+  resting_degrees: F64 = 0.0,             // where the rotor is when the test begins
   damage: Damage = Damage {},
   healthy_ticks: Int = 0,  // The damage appears after this many.
 }
@@ -63,8 +64,8 @@ pub type Simulator {
   is_active: [Bool; 3] = [false; 3],
   amps: [F64; 3] = [0.0; 3],
   speed: F64 = 0.0,
-  roller_angle: F64 = 0.0,
-  pub readonly angle: F64 = 0.0,
+  roller_angle: F64,
+  pub readonly angle: F64,
   pub readonly ticks: Int = 0,
   pub readonly outputs: Outputs = board.all_floating,
 }
@@ -74,6 +75,8 @@ pub fn Simulator.new(motor: Motor) -> Simulator {
     motor,
     torque_axes: array.map(motor.windings, winding => winding.axis(60.0)),
     sensor_axes: array.from_fn(i => motor.sensors[i].axis(90.0 + motor.degrees_late[i])),
+    roller_angle: motor.resting_degrees.to_radians(),
+    angle: motor.resting_degrees.to_radians(),
   }
 }
 

@@ -1,12 +1,14 @@
 // Measures each pair of windings in series, and works out the state of each one.
 import ./array
-import ./board { Coils, Duty }
+import ./board { Board, Coils, Duty, Milliamps }
 import ./fault { Fault }
 import ./power { Limit }
 
 const ramp_steps = 400  // One unit of duty each, so an open winding sees about 1.4 V at most.
-const ticks_per_ramp_step = 30
-const settling_ticks = 5000
+const ticks_per_step = 30
+const steps_per_watch = 80  // about a quarter of a second
+const max_watches = 40
+const steady_percent = 1
 const open_milliohms = 10_000
 const shorted_percent = 80  // of the highest winding's resistance
 
@@ -37,28 +39,64 @@ pub fn check(limit: Limit) -> [Milliohms; 3] {
   [a, b, c]
 }
 
-// Returns none if the circuit is open. The ramp is slow so that the rotor swings into line while
-// the current is still small, and the wait after it lets the rotor's own voltage die away.
+// Returns none if the circuit is open. A moving rotor adds a voltage of its own, and friction can
+// hold it for any time before it swings into line. So no fixed wait is long enough, and this
+// watches until the current is steady and the wheel is still.
 fn measure(coils: Coils, limit: Limit) -> Milliohms? {
+  claim if succeeds { last Board.wheel_motion returned none }
+
+  var duty: Duty = ramp_up(coils, limit)
+  for _ in 0..max_watches {
+    _ = Board.wheel_motion()
+    milliamps = steady_current(coils, edit duty, limit) else continue
+    if Board.wheel_motion() is none { return resistance(duty, milliamps) }
+  }
+
+  fail Fault.unsteady
+}
+
+// Returns the duty that it reached. It's slow, so that the rotor swings while the current is small.
+fn ramp_up(coils: Coils, limit: Limit) -> Duty {
   var duty: Duty = 1
   for _ in 0..ramp_steps {
-    if hold(coils, duty, ticks_per_ramp_step, limit) < power.test_current(limit) {
+    if hold(coils, duty, limit) < power.test_current(limit) {
       duty += 1
     } else if duty > 1 {
       duty -= 1
     }
   }
 
-  milliamps = hold(coils, duty, settling_ticks, limit)
+  duty
+}
+
+// Watches the current, and returns none if it changed. It rises as the rotor stops, so this lowers
+// the duty when it passes the test current.
+fn steady_current(coils: Coils, edit duty: Duty, limit: Limit) -> Milliamps? {
+  first = hold(coils, duty, limit)
+  var latest = first, is_steady = true
+  for _ in 1..steps_per_watch {
+    if latest > power.test_current(limit) and duty > 1 {
+      duty -= 1
+      is_steady = false
+    }
+
+    latest = hold(coils, duty, limit)
+    if (latest - first).abs() * 100 > first * steady_percent { is_steady = false }
+  }
+
+  if is_steady { latest } else { none }
+}
+
+fn resistance(duty: Duty, milliamps: Milliamps) -> Milliohms? {
   if milliamps == 0 { return none }
   microvolts = duty * board.supply_millivolts * 1000 / board.full_duty
   Milliohms.of((microvolts + milliamps / 2) / milliamps)
 }
 
-// Returns the current in the last tick.
-fn hold(coils: Coils, duty: Duty, ticks: Int, limit: Limit) -> board.Milliamps {
+// Holds the duty for one step, and returns the current in its last tick.
+fn hold(coils: Coils, duty: Duty, limit: Limit) -> Milliamps {
   outputs = coils.outputs(duty)
-  for _ in 1..ticks { _ = power.drive(outputs, limit) }
+  for _ in 1..ticks_per_step { _ = power.drive(outputs, limit) }
   power.drive(outputs, limit).milliamps
 }
 

@@ -54,3 +54,45 @@ test judge {
   [199, 400, 199]  => [:shorted(0), :ok(200), :ok(200)]
   [400, 400, none] => [:conducts, :conducts, :conducts]
 }
+
+// A+ B- pushes neither way at 300°, and friction holds the rotor for 8° around there. At the brink
+// of that range it breaks away late, and is still swinging long after the ramp.
+test "a rotor that breaks away late doesn't spoil the measurement" {
+  resting_degrees = 300.0 + each(-1.0, 1.0) * (7.8 + F64(each(0..50)) / 200.0)
+  with Board = Simulator(Motor { resting_degrees }) {
+    expect measure(Coils { high: :a, low: :b }, 8000) is some(399..=401)
+  }
+}
+
+test "a rotor that's slow to stop doesn't take the current past a low limit" {
+  expect check_motor(Damage {}, each(1282, 1283)) == [200, 200, 200]
+}
+
+// The ammeter shows `milliamps` and `milliamps + ripple` by turns, for a step each.
+type Restless { milliamps: Int, ripple: Int, motion: board.Direction?, ticks: Int = 0 }
+
+Restless is Board {
+  fn drive(edit self, _outputs: board.Outputs) -> board.Reading {
+    @ticks += 1
+    board.Reading { pattern: 1, milliamps: @milliamps + @ticks / ticks_per_step % 2 * @ripple }
+  }
+
+  fn cut(self) {}
+  fn wheel_motion(self) -> board.Direction? { @motion }
+}
+
+test "a wheel that keeps moving isn't measured, even if its current is steady" {
+  with Board = Restless { milliamps: 3000, ripple: 0, motion: each(:forward, :backward) } {
+    expect check(8000) fails :unsteady
+  }
+}
+
+test "a current that keeps changing by over 1% isn't measured" {
+  with Board = Restless { milliamps: 3000, ripple: 30, motion: none } {
+    expect check(8000) succeeds
+  }
+
+  with Board = Restless { milliamps: 3000, ripple: 31, motion: none } {
+    expect check(8000) fails :unsteady
+  }
+}
