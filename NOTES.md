@@ -25,6 +25,8 @@
 - Bad windings or a blocked wheel end the test before the sensors are judged.
 - Sweeps agree if each edge's forward reading is 0° to 90° past its backward one, those six gaps are
   within 6° of each other, and each edge repeats to within 3° on the second turn.
+- After the backward sweep, a second forward one has to repeat the first to within 1°. So a brake that
+  starts to rub during the sweeps gives no table, unless it's too light to move an edge by that much.
 - There's no table if a correction is over 45°, or a position is under 5° wide.
 - A sensor that's 60° out of place looks just like an inverted one on another winding, so the wiring
   with the smallest corrections is printed. Two sensors in the same place look bridged.

@@ -34,7 +34,7 @@ Build it with `stet build`, which writes tmp/main.
 
     Spin test
       The wheel went forward through 360 edges, all in order.
-      It reached 201 edges a second, on 0.10 to 1.25 A.
+      It reached 201 edges a second, on 0.10 to 1.26 A.
 
     Table accepted. Every sensor and winding passed its tests.
 
@@ -53,8 +53,10 @@ lost. A whole test simulates about 28 seconds in about 20 ms.
 src/identify.stet runs these steps against the port in src/board.stet, in integer arithmetic.
 
 1. **windings** ramps a small current through each pair of wires, and measures its resistance.
-2. **sweep** drags the rotor two electrical turns each way, and notes where the sensors switch.
-3. **positions** compares the sweeps. Their average cancels friction and the sensors' hysteresis.
+2. **sweep** drags the rotor two electrical turns forward, backward and forward again, and notes
+   where the sensors switch.
+3. **positions** compares the sweeps. The average of the first two cancels friction and the sensors'
+   hysteresis, and the third shows that the friction didn't change in between.
 4. **commutation** makes a table with a slot for each of the eight sensor patterns.
 5. **spin** drives the wheel. At each edge, **commutator** looks up one row, and sets timers for its
    corrections. Then the windings are measured once more.

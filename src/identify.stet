@@ -33,6 +33,13 @@ pub fn run(limit: Limit) -> Findings {
     }
   }
 
+  // The friction didn't change between those sweeps.
+  claim if succeeds {
+    any sweep.both_ways(_, _) returned sweeps {
+      positions.is_repeated(sweeps.forward, sweeps.again)
+    }
+  }
+
   // That very table has spun the wheel, and the wheel was seen to go forward.
   claim if succeeds { spin.run(table: result.table) returned _ }
   claim if succeeds { Board.wheel_motion returned some(:forward) }
@@ -51,6 +58,8 @@ pub fn run(limit: Limit) -> Findings {
 }
 
 fn examine(limit: Limit) -> Findings {
+  claim power.stayed_within(limit) or fails :overcurrent(_)
+
   survey = take_survey(limit)
   table = Table(survey.agreed, survey.order)
   cruise = spin.run(table, test_duty(survey.milliohms, limit), limit)
@@ -62,17 +71,27 @@ fn examine(limit: Limit) -> Findings {
 }
 
 fn take_survey(limit: Limit) -> Survey {
+  claim power.stayed_within(limit) or fails :overcurrent(_)
+
   milliohms = windings.check(limit)
   sweeps = sweep.both_ways(test_duty(milliohms, limit) / 2, limit)
   agreed = positions.agreed_by(sweeps.forward, sweeps.backward)
+  positions.check_repeated(sweeps.forward, sweeps.again)
   Survey { milliohms, order: sweeps.order, agreed }
 }
 
 // A part that fails in the middle of a measurement can make another look guilty. So this surveys
 // the motor again until a fault repeats. One that has gone away still stands.
 fn diagnose(symptom: Fault, limit: Limit) -> Fault {
+  claim before Board.drive(_) {
+    symptom is not :overcurrent(_) and power.stayed_within(limit)
+  }
+
   var latest = symptom
   for _ in 0..max_retests {
+    invariant power.stayed_within(limit) or latest is :overcurrent(_)
+    invariant if symptom is :overcurrent(_) { latest == symptom }
+
     if latest is :overcurrent(_) { break }
     again = retest(limit) else break
     if again == latest { break }
@@ -83,6 +102,8 @@ fn diagnose(symptom: Fault, limit: Limit) -> Fault {
 }
 
 fn retest(limit: Limit) -> Fault? {
+  claim power.stayed_within(limit) or result is some(:overcurrent(_))
+
   _ = power.coast(limit) catch fault { return fault }
   _ = take_survey(limit) catch fault { return fault }
   none

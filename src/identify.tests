@@ -100,7 +100,7 @@ Stopwatch is Board {
 // Damage that comes later than this before the end of the spin may go unseen.
 const ticks_to_notice = 2500
 
-const at_full_speed = 192_000  // for the scrambled motor
+const at_full_speed = 210_200  // for the scrambled motor
 
 test "the tests of damage at full speed come just before the spin ends" {
   with Board = Simulator(scrambled.motor()) {
@@ -136,7 +136,8 @@ test "damage in any stage is blamed on the right part" {
     Mishap.jam,
   )
 
-  try_mishap(scrambled, mishap, each(20_000, 40_000, 90_000, 140_000, 170_000, at_full_speed))
+  healthy_ticks = each(20_000, 40_000, 90_000, 120_000, 170_000, 185_000, at_full_speed)
+  try_mishap(scrambled, mishap, healthy_ticks)
 }
 
 test "a sensor that dies at full speed is named, wherever the rotor is" {
@@ -156,7 +157,7 @@ test "damage at any moment never gives a wrong table" (
 }
 
 test "a short circuit in any stage is the last tick of the test" {
-  healthy_ticks = each(20_000, 60_000, 140_000, at_full_speed, 250_000)
+  healthy_ticks = each(20_000, 60_000, 100_000, 140_000, at_full_speed, 268_000)
   with Board = Simulator(Motor { damage: Damage { is_pinched: true }, healthy_ticks }) {
     expect run(8000) fails :overcurrent(_)
     expect Board.ticks == healthy_ticks + 1
@@ -192,4 +193,12 @@ test "a healthy motor isn't blamed for where its rotor stopped" {
   )
 
   with Board = Simulator(mystery.motor()) { expect_truth(run(limit), mystery) }
+}
+
+test "a brake that starts to rub between the sweeps gives no table" {
+  damage = Damage { brake_torque: each(0.1, 1.5) }
+  with Board =
+      Simulator(Motor { damage, healthy_ticks: each(100_000, 105_000, 110_000, 115_000) }) {
+    expect run(8000) fails :sweeps_disagree
+  }
 }

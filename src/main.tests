@@ -29,7 +29,7 @@ test "a scrambled motor gets its wiring, its corrections and a tested table" wit
 
       Spin test
         The wheel went forward through 360 edges, all in order.
-        It reached 201 edges a second, on 0.10 to 1.25 A.
+        It reached 201 edges a second, on 0.10 to 1.26 A.
 
       Table accepted. Every sensor and winding passed its tests.
 
@@ -73,6 +73,7 @@ test "each kind of damage gets its own message" with scenarios {
     expect_refusal("--flickering h3", "H3  FAILED: switches erratically")
     expect_refusal("--bridged h1 --bridged h2", "H1  FAILED: always reads the same as H2")
     expect_refusal("--late h1 70", "too uneven")
+    expect_refusal("--brake 1.5 --after 11500ms", "the sweeps didn't agree")
     expect_refusal("--brake 2", "the sweeps didn't agree")
     for arguments in [
       "--blocked", "--lock 10", "--lock 60", "--lock 180", "--brake 5", "--limit 0.5",

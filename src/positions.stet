@@ -4,10 +4,11 @@ import ./angle { Angle, Offset }
 import ./array
 import ./board { Pattern }
 import ./fault { Fault }
-import ./recorder { Sweep }
+import ./recorder { Crossing, Sweep }
 
 const max_gap = 90 * angle.degree  // between an edge's forward and backward readings
 const max_gap_spread = 6 * angle.degree
+const max_slip = 1 * angle.degree   // between an edge's two forward readings
 const min_width = 5 * angle.degree  // A narrower position could pass between two ticks.
 
 // Beyond this, the coils may be too weak to start the wheel.
@@ -46,6 +47,15 @@ spec fn is_reverse(forward: Sweep, backward: Sweep) -> Bool {
   }
 }
 
+// The second forward sweep met each of the first one's edges, no more than 1° away.
+pub spec fn is_repeated(forward: Sweep, again: Sweep) -> Bool {
+  every first in forward {
+    any second in again {
+      second.pattern == first.pattern and not (10 < (second.at - first.at).abs() < 3590)
+    }
+  }
+}
+
 pub fn agreed_by(forward: Sweep, backward: Sweep) -> Positions {
   claim if succeeds { sweeps_agree(forward, backward) }
   claim if succeeds {
@@ -70,6 +80,21 @@ pub fn agreed_by(forward: Sweep, backward: Sweep) -> Positions {
   }
 
   Positions { in_order }
+}
+
+// The middle of two readings is only true if the friction was the same both ways. If a brake began
+// to rub in between, every edge would shift alike, and the sweeps would still agree with each
+// other. But a second forward sweep would trail further behind than the first.
+pub fn check_repeated(forward: Sweep, again: Sweep) {
+  claim succeeds == is_repeated(forward, again)
+
+  for first in forward {
+    if not again.any(second => is_same_edge(first, second)) { fail Fault.sweeps_disagree }
+  }
+}
+
+fn is_same_edge(first: Crossing, second: Crossing) -> Bool {
+  first.pattern == second.pattern and angle.between(first.at, second.at).abs() <= max_slip
 }
 
 // Whether each sensor switches once in the first three edges, and the last three repeat those.

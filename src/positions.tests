@@ -65,3 +65,20 @@ test "a position that's under 5° wide is refused" {
   expect agree(samples.sweeps([275, -275, 0, 275, -275, 0])) succeeds
   expect agree(samples.sweeps([276, -275, 0, 276, -275, 0])) fails :misplaced_sensors
 }
+
+test "the second forward sweep has to repeat the first to within 1°, wherever it starts" {
+  (forward, _) = samples.sweeps(lag: 0)
+  var again = rotated(forward, each(0, 1, 5))
+  (edge, sign) = (each(0..6), each(-1, 1))
+  again[edge].at = angle.wrap(again[edge].at + 10 * sign)
+  expect check_repeated(forward, again) succeeds
+  again[edge].at = angle.wrap(again[edge].at + sign)
+  expect check_repeated(forward, again) fails :sweeps_disagree
+}
+
+test "the second forward sweep has to repeat the first one's patterns" {
+  (forward, _) = samples.sweeps()
+  var again = copy forward
+  again[each(0..6)].pattern ^= 1
+  expect check_repeated(forward, again) fails :sweeps_disagree
+}

@@ -6,7 +6,7 @@ import ./fault { Fault }
 pub type Limit = Int where 100 <= it <= 30_000
 
 const max_test_current = 4000
-const coasting_ticks = 3 * board.ticks_per_second
+const coasting_ticks = 3 * board.ticks_per_second  // enough to stop from full speed
 
 // The current to aim for. It leaves room for what a swinging rotor adds.
 pub fn test_current(limit: Limit) -> Milliamps { min(limit / 2, max_test_current) }
@@ -30,7 +30,9 @@ pub fn drive(outputs: Outputs, limit: Limit) -> Reading {
 }
 
 // Lets the wheel come to rest without power, and returns the pattern where it stops.
-pub fn coast(limit: Limit) -> Pattern {
-  for _ in 1..coasting_ticks { _ = drive(board.all_floating, limit) }
+pub fn coast(limit: Limit, ticks: Size = coasting_ticks) -> Pattern {
+  claim stayed_within(limit) or fails :overcurrent(_)
+
+  for _ in 1..ticks { _ = drive(board.all_floating, limit) }
   drive(board.all_floating, limit).pattern
 }

@@ -10,6 +10,7 @@ import ./power { Limit }
 pub const edges = 6 * 60
 const measured_edges = 6 * 10  // the last ones, when the speed has settled
 const cruising_duty = board.full_duty / 4
+const resting_ticks = board.ticks_per_second / 2  // A sweep leaves the wheel barely moving.
 const stall_ticks = board.ticks_per_second
 
 // A lost edge or a sudden stop makes the current surge. Giving up at this part of the limit leaves
@@ -31,6 +32,7 @@ data Spinner { commutator: Commutator, duty: Duty, limit: Limit, now: u32 = 0 }
 
 // `test_duty` gives the test current while the wheel stands still.
 pub fn run(table: Table, test_duty: Duty, limit: Limit) -> Cruise {
+  claim before Board.drive(_) { power.stayed_within(limit) }
   claim power.stayed_within(limit) or fails :overcurrent(_)
   claim if succeeds { last Board.wheel_motion returned some(:forward) }
 
@@ -45,7 +47,7 @@ pub fn run(table: Table, test_duty: Duty, limit: Limit) -> Cruise {
   }
 
   var spinner = Spinner {
-    commutator: Commutator(table, power.coast(limit)),
+    commutator: Commutator(table, power.coast(limit, resting_ticks)),
     duty: min(test_duty, cruising_duty),
     limit,
   }

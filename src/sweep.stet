@@ -10,24 +10,35 @@ import ./recorder { Recorder, Sweep }
 // slowly, or the rotor's own voltage would hold it far behind.
 fn ticks_per_step(limit: Limit) -> Size { 16_000 / power.test_current(limit) }
 
-pub data Sweeps { order: Order, forward: Sweep, backward: Sweep }
+// `again` is a second forward sweep, which shows whether the friction changed on the way.
+pub data Sweeps { order: Order, forward: Sweep, backward: Sweep, again: Sweep }
 
 data Sweeper { order: Order, amplitude: Amplitude, limit: Limit }
 
 pub fn both_ways(amplitude: Amplitude, limit: Limit) -> Sweeps {
+  claim before Board.drive(_) { power.stayed_within(limit) }
   claim power.stayed_within(limit) or fails :overcurrent(_)
   claim if succeeds { Sweeper.record(direction: :forward) returned result.forward }
   claim if succeeds {
     Sweeper.record(direction: :backward) returned result.backward
   }
 
+  claim if succeeds {
+    last Sweeper.record(direction: :forward) returned result.again
+  }
+
+  claim if succeeds { Sweeper.record.calls.size == 3 }
+
   sweeper = Sweeper { order: find_order(amplitude, limit), amplitude, limit }
   forward = sweeper.record(:forward)
   backward = sweeper.record(:backward)
-  Sweeps { order: sweeper.order, forward, backward }
+  again = sweeper.record(:forward)
+  Sweeps { order: sweeper.order, forward, backward, again }
 }
 
 fn find_order(amplitude: Amplitude, limit: Limit) -> Order {
+  claim power.stayed_within(limit) or fails :overcurrent(_)
+
   _ = Board.wheel_motion()
   _ = Sweeper { order: :abc, amplitude, limit }.lead_in(:forward)
   match Board.wheel_motion() else fail Fault.blocked {
@@ -37,6 +48,7 @@ fn find_order(amplitude: Amplitude, limit: Limit) -> Order {
 }
 
 fn Sweeper.record(self, direction: Direction) -> Sweep {
+  claim power.stayed_within(@limit) or fails :overcurrent(_)
   claim if succeeds { Sweeper.watch(direction: direction) returned result }
 
   pattern = @lead_in(direction)

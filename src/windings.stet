@@ -29,6 +29,7 @@ pub type Health =
 
 // Returns each Wire's resistance.
 pub fn check(limit: Limit) -> [Milliohms; 3] {
+  claim before Board.drive(_) { power.stayed_within(limit) }
   claim power.stayed_within(limit) or fails :overcurrent(_)
 
   var pair_milliohms: [Milliohms?; 3] = [none; 3]
@@ -43,6 +44,7 @@ pub fn check(limit: Limit) -> [Milliohms; 3] {
 // hold it for any time before it swings into line. So no fixed wait is long enough, and this
 // watches until the current is steady and the wheel is still.
 fn measure(coils: Coils, limit: Limit) -> Milliohms? {
+  claim power.stayed_within(limit) or fails :overcurrent(_)
   claim if succeeds { last Board.wheel_motion returned none }
 
   var duty: Duty = ramp_up(coils, limit)
