@@ -7,6 +7,7 @@ pub type Fault =
   | overcurrent(Milliamps)
   | bad_windings([windings.Health; 3])  // by Wire
   | bad_sensors([recorder.Health; 3])   // by Sensor
+  | intermittent                        // A part failed one test, and not the next.
   | unsteady
   | blocked
   | impossible_patterns
@@ -14,3 +15,20 @@ pub type Fault =
   | misplaced_sensors
   | turned_backward
   | ran_roughly
+
+pub fn Fault.blames_parts(self) -> Bool { self is :bad_windings(_) | :bad_sensors(_) }
+
+// Whether two tests found the same thing. A resistance may differ a little from one to the next.
+pub fn Fault.is_like(self, other: Fault) -> Bool {
+  if self is :bad_windings(ours) and other is :bad_windings(theirs) {
+    return every i in 0..3 { ours[i].has_failed() == theirs[i].has_failed() }
+  }
+
+  self == other
+}
+
+const shorted_a = Fault.bad_windings([:shorted(60), :ok(200), :ok(200)])
+expect shorted_a.is_like(:bad_windings([:shorted(61), :ok(199), :ok(200)]))
+expect not shorted_a.is_like(:bad_windings([:shorted(60), :shorted(60), :ok(200)]))
+expect not shorted_a.is_like(:bad_windings([:conducts, :open, :conducts]))
+expect not shorted_a.is_like(:blocked)

@@ -44,6 +44,11 @@ pub fn run(limit: Limit) -> Findings {
   claim if succeeds { spin.run(table: result.table) returned _ }
   claim if succeeds { Board.wheel_motion returned some(:forward) }
 
+  // A symptom is never reported without the retests.
+  claim if fails {
+    any diagnose(_, _) returned cause { fails cause }
+  }
+
   claim never allocates
   claim terminates
 
@@ -81,10 +86,17 @@ fn take_survey(limit: Limit) -> Survey {
 }
 
 // A part that fails in the middle of a measurement can make another look guilty. So this surveys
-// the motor again until a fault repeats. One that has gone away still stands.
+// the motor again until a fault repeats. One that has gone away still stands, but names no part.
 fn diagnose(symptom: Fault, limit: Limit) -> Fault {
   claim before Board.drive(_) {
     symptom is not :overcurrent(_) and power.stayed_within(limit)
+  }
+
+  // A part is only blamed if two tests in a row found the same.
+  claim if result is :bad_windings(_) | :bad_sensors(_) {
+    retest returned some(result)
+      and (retest.calls.size >= 2 or result.is_like(symptom))
+      and every retest(_) returned found { found is some(fault) and result.is_like(fault) }
   }
 
   var latest = symptom
@@ -94,11 +106,11 @@ fn diagnose(symptom: Fault, limit: Limit) -> Fault {
 
     if latest is :overcurrent(_) { break }
     again = retest(limit) else break
-    if again == latest { break }
+    if again.is_like(latest) { return again }
     latest = again
   }
 
-  latest
+  if latest.blames_parts() { :intermittent } else { latest }
 }
 
 fn retest(limit: Limit) -> Fault? {

@@ -185,6 +185,33 @@ test "a fault that has gone by the retest still gives no table" with Board = Sim
   with Board = StickyRoller { until_tick: 70_000 } { expect run(8000) fails :blocked }
 }
 
+// Interference that spoils what the board reads from a healthy motor for a while.
+type Noise = on_sensor | on_ammeter
+type Interference { noise: Noise, from_tick: Int, until_tick: Int, ticks: Int = 0 }
+
+Interference is Board {
+  forward cut, wheel_motion
+
+  fn drive(edit self, outputs: board.Outputs) -> board.Reading {
+    @ticks += 1
+    reading = Board.drive(outputs)
+    if not (@from_tick <= @ticks < @until_tick) { return reading }
+    match @noise {
+      :on_sensor => board.Reading { ..reading, pattern: reading.pattern ^ Sensor.h2.mask }
+      :on_ammeter => board.Reading { ..reading, milliamps: reading.milliamps / 2 }
+    }
+  }
+}
+
+test "a part that fails once, and then passes, isn't blamed" with Board = Simulator(Motor {}) {
+  with Board = each(
+    Interference { noise: :on_sensor, from_tick: 80_000, until_tick: 80_001 },
+    Interference { noise: :on_ammeter, from_tick: 0, until_tick: 20_000 },
+  ) {
+    expect run(8000) fails :intermittent
+  }
+}
+
 // Each of these once had a winding called shorted, because its rotor was still swinging.
 test "a healthy motor isn't blamed for where its rotor stopped" {
   (mystery, limit) = each(

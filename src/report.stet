@@ -45,6 +45,10 @@ fn explain(fault: Fault) -> Text {
       the sensors failed their test.
       Check the sensor wires and their plug before you open the hub.
       """
+    :intermittent => """
+      a sensor or a winding failed one test, but not the next.
+      Look for a bad contact, and try again.
+      """
     :unsteady => """
       the windings couldn't be measured, as the wheel or the current never settled.
       Keep the wheel still, and look for a bad contact.

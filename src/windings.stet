@@ -27,6 +27,8 @@ pub type Health =
   | conducts  // It carries current, but can't be measured unless the other two do.
   | unknown   // No pair carries current, so at most one winding is whole.
 
+pub fn Health.has_failed(self) -> Bool { self is :shorted(_) | :open }
+
 // Returns each Wire's resistance.
 pub fn check(limit: Limit) -> [Milliohms; 3] {
   claim before Board.drive(_) { power.stayed_within(limit) }
@@ -104,6 +106,19 @@ fn hold(coils: Coils, duty: Duty, limit: Limit) -> Milliamps {
 
 // Takes the resistances of `pairs`, and returns each Wire's health.
 fn judge(pair_milliohms: [Milliohms?; 3]) -> [Health; 3] {
+  // Equal windings aren't blamed for errors of measurement that put the pairs up to 5% apart.
+  claim if pair_milliohms is [some(ab), some(bc), some(ca)]
+      and 100 * min(ab, min(bc, ca)) >= 95 * max(ab, max(bc, ca)) {
+    every health in result { health is :ok(_) }
+  }
+
+  // Nor is a winding called open if current went through it. Wire i is in pairs i and i - 1.
+  claim every i in 0..3 {
+    if result[i] is :open {
+      pair_milliohms[i] is none and pair_milliohms[(i + 2) % 3] is none
+    }
+  }
+
   if pair_milliohms is [some(ab), some(bc), some(ca)] {
     own = [share(ab, ca, bc), share(ab, bc, ca), share(bc, ca, ab)]
     highest = max(own[0], max(own[1], own[2]))
