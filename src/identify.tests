@@ -25,7 +25,8 @@ fn Mystery.motor(self) -> Motor {
   }
 }
 
-fn expect_truth(findings: Findings, mystery: Mystery) {
+// The tolerance is in tenths of a degree.
+fn expect_truth(findings: Findings, mystery: Mystery, tolerance: Int = 3) {
   motor = mystery.motor()
   expect findings.survey.milliohms.all(milliohms => (milliohms - 200).abs() <= 1)
   expect findings.survey.order == if mystery.phases < 3 { :abc } else { :acb }
@@ -33,7 +34,7 @@ fn expect_truth(findings: Findings, mystery: Mystery) {
     found = wiring.of_sensor(sensor, findings.survey.agreed, findings.survey.order)
     expect motor.windings[Int(found.wire)] == motor.sensors[i]
     expect found.is_inverted == motor.inverted[i]
-    expect (Int(found.late) - 10 * mystery.late[i]).abs() <= 3
+    expect (Int(found.late) - 10 * mystery.late[i]).abs() <= tolerance
   }
 }
 
@@ -50,7 +51,16 @@ test "a low limit gives the same answer" {
   with Board = Simulator(scrambled.motor()) { expect_truth(run(each(2500, 3000, 5000)), scrambled) }
 }
 
-type Mishap = winding(Wire, WindingDamage) | sensor(Sensor, SensorDamage) | pinch | jam
+type Play = Int where 0 <= it <= 180     // in the wheel's degrees
+type Rubbing = Int where 1 <= it <= 300  // in hundredths of a newton-meter
+
+type Mishap =
+  | winding(Wire, WindingDamage)
+  | sensor(Sensor, SensorDamage)
+  | pinch
+  | jam
+  | lock(Play)
+  | brake(Rubbing)
 
 fn Mishap.damage(self) -> Damage {
   var damage = Damage {}
@@ -62,21 +72,28 @@ fn Mishap.damage(self) -> Damage {
     }
     :pinch => damage.is_pinched = true
     :jam => damage.lock_play = 0.0
+    :lock(play) => damage.lock_play = F64(play)
+    :brake(rubbing) => damage.brake_torque = F64(rubbing) / 100.0
   }
 
   damage
 }
 
 // Whether the fault names what's damaged, and nothing else.
-fn is_fair(fault: Fault, mishap: Mishap) -> Bool {
+fn is_fair(fault: Fault, mishap: Mishap, limit: Limit) -> Bool {
   damage = mishap.damage()
   match fault {
     :bad_windings(health) => every i in 0..3 {
       (health[i] is :open | :shorted(_)) == (damage.windings[i] is not none)
     }
     :bad_sensors(health) => every i in 0..3 { (health[i] is :ok) == (damage.sensors[i] is none) }
-    :blocked => mishap is :jam
-    :overcurrent(_) => mishap is :pinch
+    :blocked => mishap is :jam | :lock(_) | :brake(_)
+
+    // At full speed, one tick can add 1.5 A. Below 7.5 A that's more than the spin leaves spare.
+    :overcurrent(_) => mishap is :pinch or (limit < 7500 and mishap is not :brake(_))
+
+    // A brake makes the rotor trail, which can also push edges past the end of a sweep.
+    :sweeps_disagree | :impossible_patterns | :ran_roughly => mishap is :brake(_)
     else => false
   }
 }
@@ -111,18 +128,29 @@ test "the tests of damage at full speed come just before the spin ends" {
   }
 }
 
-fn try_mishap(mystery: Mystery, mishap: Mishap, healthy_ticks: Int) {
+fn try_mishap(mystery: Mystery, mishap: Mishap, healthy_ticks: Int, limit: Limit = 8000) {
   with Board = Simulator(Motor { ..mystery.motor(), damage: mishap.damage(), healthy_ticks }) {
     var stopwatch = Stopwatch {}
-    findings = with Board = edit stopwatch { run(8000) } catch fault {
-      expect is_fair(fault, mishap)
+    findings = with Board = edit stopwatch { run(limit) } catch fault {
+      expect is_fair(fault, mishap, limit)
       expect Board.outputs == board.all_floating
       return
     }
 
-    expect healthy_ticks > stopwatch.let_go_at - ticks_to_notice
+    // A light brake is no reason to refuse a table. It can move one of the two readings of an edge
+    // by 1° unnoticed, which adds 0.5° to the 0.1° that they're rounded to.
+    if mishap is :brake(_) { return expect_truth(findings, mystery, tolerance: 6) }
+
+    expect healthy_ticks + ticks_to_strike(mishap, findings.cruise)
+      > stopwatch.let_go_at - ticks_to_notice
     expect_truth(findings, mystery)
   }
+}
+
+// A lock does nothing until the wheel has used up its play. A turn of the wheel has 138 edges.
+fn ticks_to_strike(mishap: Mishap, cruise: Cruise) -> Int {
+  :lock(play) = mishap else return 0
+  play * 138 * board.ticks_per_second / (360 * cruise.edges_per_second)
 }
 
 test "damage in any stage is blamed on the right part" {
@@ -134,6 +162,8 @@ test "damage in any stage is blamed on the right part" {
     Mishap.sensor(:h3, :bridged),
     Mishap.pinch,
     Mishap.jam,
+    Mishap.lock(10),
+    Mishap.lock(90),
   )
 
   healthy_ticks = each(20_000, 40_000, 90_000, 120_000, 170_000, 185_000, at_full_speed)
@@ -144,6 +174,7 @@ test "a sensor that dies at full speed is named, wherever the rotor is" {
   try_mishap(scrambled, :sensor(:h1, :stuck_low), at_full_speed - 25 * each(0..12))
 }
 
+type UsableLimit = Int where 2500 <= it <= 30_000
 type Second = Int where 0 <= it < 30
 type Tick = Int where 0 <= it < board.ticks_per_second
 
@@ -154,6 +185,22 @@ test "damage at any moment never gives a wrong table" (
   tick: Tick,
 ) {
   try_mishap(mystery, mishap, second * board.ticks_per_second + tick)
+}
+
+test "nor does it under any limit that's enough for a table" (
+  mystery: Mystery,
+  mishap: Mishap,
+  second: Second,
+  tick: Tick,
+  limit: UsableLimit,
+) {
+  // The sweeps are slower under a low limit, and at 2.5 A the whole test takes twice as long.
+  stretch = if limit < 8000 { 2 } else { 1 }
+  try_mishap(mystery, mishap, stretch * (second * board.ticks_per_second + tick), limit)
+}
+
+test "a brake that starts to rub in any stage never gives wrong corrections" {
+  try_mishap(scrambled, :brake(each(2, 10, 150)), 15_000 * each(0..15))
 }
 
 test "a short circuit in any stage is the last tick of the test" {

@@ -1,0 +1,78 @@
+#!/usr/bin/env python3
+"""Runs the built program on drawn motors, and checks that it never says anything false of them.
+
+Each has any wiring and limit, and most are damaged in one or two ways at some moment of the test.
+The arguments are how many healthy and how many damaged motors to draw.
+"""
+import itertools
+import os
+import random
+import re
+import subprocess
+import sys
+from concurrent.futures import ThreadPoolExecutor
+
+ORDERS = ["".join(order) for order in itertools.permutations("uvw")]
+WINDING_DAMAGE = ["open", "shorted"]
+SENSOR_DAMAGE = ["stuck-low", "stuck-high", "flickering", "bridged"]
+DAMAGE = WINDING_DAMAGE + SENSOR_DAMAGE + ["pinched", "blocked", "lock", "brake"]
+USABLE_LIMIT = 2.5  # amps
+
+
+def draw_damage(draw, kinds, limit):
+    """Returns the options, and the names of the parts that they break."""
+    wires, sensors = draw.sample("ABC", 3), draw.sample(["H1", "H2", "H3"], 3)
+    options, broken = [], set()
+    for kind in kinds:
+        if kind in WINDING_DAMAGE + SENSOR_DAMAGE:
+            for _ in range(2 if kind == "bridged" else 1):
+                part = (wires if kind in WINDING_DAMAGE else sensors).pop()
+                options += [f"--{kind}", part.lower()]
+                broken.add(part)
+        elif kind == "lock":
+            options += ["--lock", f"{draw.uniform(0, draw.choice([10, 180])):.1f}"]
+        elif kind == "brake":
+            options += ["--brake", f"{draw.uniform(0, draw.choice([0.5, 3])):.3f}"]
+        else:
+            options += [f"--{kind}"]
+    seconds = 14 + 115 / min(limit, 8)  # about as long as a healthy motor's test
+    return options + ["--after", f"{draw.randrange(int(1000 * seconds))}ms"], broken
+
+
+def check(seed, is_damaged):
+    draw = random.Random(seed)
+    phases, halls = draw.choice(ORDERS), draw.choice(ORDERS)
+    inverted = [draw.randrange(2) for _ in range(3)]
+    late = [draw.randint(-200, 200) / 10 for _ in range(3)]
+    limit = draw.choice([8, draw.randint(1000, 8000) / 1000, draw.randint(80, 300) / 10])
+    options = ["--phases", phases, "--halls", halls, "--limit", str(limit)]
+    for i in range(3):
+        options += ["--late", f"h{i + 1}", str(late[i])] + inverted[i] * ["--inverted", f"h{i + 1}"]
+    kinds = draw.sample(DAMAGE, draw.choice([1, 1, 2])) if is_damaged else []
+    damage, broken = draw_damage(draw, kinds, limit)
+    options += damage
+
+    ran = subprocess.run([os.environ["PROGRAM"], *options], capture_output=True, encoding="utf-8")
+    context = f"{' '.join(options)}\n{ran.stdout}{ran.stderr}"
+    assert set(re.findall(r"(\w+) +FAILED", ran.stdout)) <= broken, f"wrong blame: {context}"
+    if ran.returncode == 1:
+        assert "No table: " in ran.stdout and "Commutation" not in ran.stdout, context
+        if not kinds:
+            assert limit < USABLE_LIMIT, f"a healthy motor was refused: {context}"
+            assert re.search("didn't turn freely|sweeps didn't agree", ran.stdout), context
+        return
+
+    assert ran.returncode == 0, context
+    tolerance = 0.65 if "brake" in kinds else 0.35  # degrees
+    wire = dict(zip(phases, "ABC"))
+    for i, winding in enumerate(halls):
+        line = f"H{i + 1}  goes with {wire[winding]}, {'inverted' if inverted[i] else 'normal'}, "
+        found = re.search(line + r"(?:([\d.]+)° (\w+))?", ran.stdout)
+        assert found, f"wrong wiring: {context}"
+        degrees = float(found[1] or 0) * (-1 if found[2] == "early" else 1)
+        assert abs(degrees - late[i]) < tolerance, f"wrong correction: {context}"
+
+
+healthy, damaged = map(int, sys.argv[1:] or [200, 600])
+with ThreadPoolExecutor(4) as pool:
+    list(pool.map(lambda seed: check(seed, seed >= healthy), range(healthy + damaged)))
