@@ -24,19 +24,18 @@ pub fn run(limit: Limit) -> Findings {
   // The motor is left without power, whether it passes or fails.
   claim after Board.drive(_) returned _ { Board.cut called }
 
-  // A table has rows for just the six distinct positions that both sweeps saw.
+  // The sweeps agreed on six distinct positions, and the friction didn't change between them. The
+  // table has rows for just those, and they're where the sweeps saw them.
   claim if succeeds {
     any sweep.both_ways(_, _) returned sweeps {
-      positions.sweeps_agree(sweeps.forward, sweeps.backward) and every pattern: Pattern {
-        result.table.has_row(pattern) == sweeps.forward.any(crossing => crossing.pattern == pattern)
-      }
-    }
-  }
-
-  // The friction didn't change between those sweeps.
-  claim if succeeds {
-    any sweep.both_ways(_, _) returned sweeps {
-      positions.is_repeated(sweeps.forward, sweeps.again)
+      positions.sweeps_agree(sweeps.forward, sweeps.backward)
+        and positions.is_repeated(sweeps.forward, sweeps.again)
+        and result.survey.agreed.is_placed_by(sweeps.forward, sweeps.backward)
+        and result.survey.order == sweeps.order
+        and every pattern: Pattern {
+          result.table.has_row(pattern)
+            == sweeps.forward.any(crossing => crossing.pattern == pattern)
+        }
     }
   }
 

@@ -36,14 +36,56 @@ spec fn is_possible(patterns: [Pattern]) -> Bool {
   }
 }
 
-// The forward sweep saw six possible positions, and the backward one saw the same in reverse.
+proof fn stays_possible(patterns: [Pattern], rotated: [Pattern], first: Int) {
+  require is_possible(patterns), rotated.size == 6, 0 <= first < 6
+  require every i in 0..6 { rotated[i] == patterns[(first + i) % 6] }
+  claim is_possible(rotated) by { cases first }
+}
+
+// The forward sweep saw six possible positions, and the backward one saw the same in reverse, at
+// angles that agree.
 pub spec fn sweeps_agree(forward: Sweep, backward: Sweep) -> Bool {
-  is_possible(forward.map(crossing => crossing.pattern)) and is_reverse(forward, backward)
+  is_possible(forward.map(crossing => crossing.pattern))
+    and is_reverse(forward, backward)
+    and gaps_agree(forward, backward)
 }
 
 spec fn is_reverse(forward: Sweep, backward: Sweep) -> Bool {
   any start in 0..6 {
     every i in 0..6 { backward[(start + 6 - i) % 6].pattern == forward[i].pattern }
+  }
+}
+
+// How far the forward sweep's edge i is past the place where the backward sweep crossed it.
+spec fn gap(forward: Sweep, backward: Sweep, i: Int) -> Int {
+  previous = forward[(i + 5).floor_mod(6)].pattern
+  back = backward.find_where(crossing => crossing.pattern == previous) else 0
+  (forward[i.floor_mod(6)].at - backward[back].at).floor_mod(3600)
+}
+
+// Each gap is at most 90°, and they're all within 6° of each other.
+spec fn gaps_agree(forward: Sweep, backward: Sweep) -> Bool {
+  opaque
+  every i in 0..6 {
+    gap(forward, backward, i) <= 900
+      and every j in 0..6 { gap(forward, backward, i) - gap(forward, backward, j) <= 60 }
+  }
+}
+
+// Halfway between the two readings of the forward sweep's edge i.
+spec fn middle(forward: Sweep, backward: Sweep, i: Int) -> Int {
+  opaque
+  (forward[i.floor_mod(6)].at - gap(forward, backward, i) / 2).floor_mod(3600)
+}
+
+// Each position, with its lateness, begins where the sweeps saw its pattern begin.
+pub spec fn Positions.is_placed_by(self, forward: Sweep, backward: Sweep) -> Bool {
+  any first in 0..6 {
+    every i in 0..6 {
+      @in_order[i].pattern == forward[(first + i) % 6].pattern
+        and (600 * i + @in_order[i].late).floor_mod(3600)
+          == middle(forward, backward, (first + i) % 6)
+    }
   }
 }
 
@@ -58,6 +100,7 @@ pub spec fn is_repeated(forward: Sweep, again: Sweep) -> Bool {
 
 pub fn agreed_by(forward: Sweep, backward: Sweep) -> Positions {
   claim if succeeds { sweeps_agree(forward, backward) }
+  claim if succeeds { result.is_placed_by(forward, backward) }
   claim if succeeds {
     every pattern: Pattern {
       result.has(pattern) == forward.any(crossing => crossing.pattern == pattern)
@@ -65,12 +108,28 @@ pub fn agreed_by(forward: Sweep, backward: Sweep) -> Positions {
   }
 
   if not switches_in_turn(forward) { fail Fault.impossible_patterns }
-  starts = true_starts(forward, backward)
-  first = first_position(starts)
+  place(forward, true_starts(forward, backward))
+}
 
+// Numbers the forward sweep's positions, which begin at `starts`, and works out how late each is.
+fn place(forward: Sweep, starts: [Angle; 6]) -> Positions {
+  proved require is_possible(forward.map(crossing => crossing.pattern))
+  claim if succeeds {
+    any first in 0..6 {
+      every i in 0..6 {
+        result.in_order[i].pattern == forward[(first + i) % 6].pattern
+          and (600 * i + result.in_order[i].late).floor_mod(3600) == starts[(first + i) % 6]
+      }
+    }
+  }
+
+  first = first_position(starts)
   var in_order = [Position { pattern: 0, late: 0 }; 6]
   for i in 0..6 {
     invariant every j in 0..i { in_order[j].pattern == forward[(first + j) % 6].pattern }
+    invariant every j in 0..i {
+      (600 * j + in_order[j].late).floor_mod(3600) == starts[(first + j) % 6]
+    }
 
     seen = (first + i) % 6
     offset = angle.between(i * angle.sixth, starts[seen])
@@ -79,6 +138,11 @@ pub fn agreed_by(forward: Sweep, backward: Sweep) -> Positions {
     in_order[i] = Position { pattern: forward[seen].pattern, late: i16(offset) }
   }
 
+  proof stays_possible(
+    forward.map(crossing => crossing.pattern),
+    in_order.map(position => position.pattern),
+    first,
+  )
   Positions { in_order }
 }
 
@@ -112,7 +176,12 @@ fn switches_in_turn(sweep: Sweep) -> Bool {
 
 // Where each of the forward sweep's positions begins.
 fn true_starts(forward: Sweep, backward: Sweep) -> [Angle; 6] {
+  proved require is_possible(forward.map(crossing => crossing.pattern))
   claim if succeeds { is_reverse(forward, backward) }
+  claim if succeeds { gaps_agree(forward, backward) }
+  claim if succeeds {
+    every i in 0..6 { result[i] == middle(forward, backward, i) }
+  }
 
   start = backward.find_where(crossing => crossing.pattern == forward[0].pattern)
     else fail Fault.sweeps_disagree
@@ -123,6 +192,10 @@ fn true_starts(forward: Sweep, backward: Sweep) -> [Angle; 6] {
       backward[(start + 7 - j) % 6].pattern == forward[(j + 5) % 6].pattern
     }
 
+    invariant every j in 0..i {
+      gaps[j] == angle.between(backward[(start + 7 - j) % 6].at, forward[j].at)
+    }
+
     // Going backward, this edge leads into the position before.
     leaving = backward[(start + 7 - i) % 6]
     if leaving.pattern != forward[(i + 5) % 6].pattern { fail Fault.sweeps_disagree }
@@ -131,6 +204,11 @@ fn true_starts(forward: Sweep, backward: Sweep) -> [Angle; 6] {
 
   (least, most) = extremes(gaps)
   if least < 0 or most > max_gap or most - least > max_gap_spread { fail Fault.sweeps_disagree }
+  prove every i in 0..6 { gaps[i] == gap(forward, backward, i) } by {
+    cases start
+    cases i
+  }
+
   array.from_fn(i => angle.wrap(forward[i].at - gaps[i] / 2))
 }
 
@@ -145,6 +223,8 @@ fn first_position(starts: [Angle; 6]) -> Size {
 }
 
 fn extremes(offsets: [Offset; 6]) -> (Offset, Offset) {
+  claim every offset in offsets { result.0 <= offset <= result.1 }
+
   var least = offsets[0], most = offsets[0]
   for offset in offsets { (least, most) = (min(least, offset), max(most, offset)) }
   (least, most)

@@ -28,6 +28,9 @@ pub fn both_ways(amplitude: Amplitude, limit: Limit) -> Sweeps {
   }
 
   claim if succeeds { Sweeper.record.calls.size == 3 }
+  claim if succeeds {
+    every Sweeper.record(used, _) returned _ { used.order == result.order }
+  }
 
   sweeper = Sweeper { order: find_order(amplitude, limit), amplitude, limit }
   forward = sweeper.record(:forward)
