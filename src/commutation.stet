@@ -11,9 +11,47 @@ pub data Row { coils: Coils, late: Lateness, next: Pattern, next_coils: Coils, n
 
 // The two patterns that can't occur have no row.
 pub type Table { rows: [Row?; 8] }
+  // What a row says of the next position is what that position's own row says.
+  claim every slot in @rows {
+    if slot is some(row) {
+      @rows[row.next] is some(next) and next.coils == row.next_coils and next.late == row.next_late
+    }
+  }
+
+// How far the rotor is from where this winding drives it forward hardest, in tenths of a degree.
+// A winding's torque is the cosine of that.
+spec fn distance_from_peak(winding: Int, rotor: Int) -> Int {
+  past = (rotor - 600 - 1200 * winding).floor_mod(3600)
+  min(past, 3600 - past)
+}
+
+// Wherever the rotor is in this position, current goes in by the winding with the most forward
+// torque, and out by the one with the most backward torque.
+spec fn are_best(coils: Coils, position: Int, order: Order) -> Bool {
+  any high in 0..3 {
+    any low in 0..3 {
+      coils.high == order.wires[high]
+        and coils.low == order.wires[low]
+        and every rotor in 600 * position..=600 * (position + 1) {
+          distance_from_peak(high, rotor) <= 600 and distance_from_peak(low, rotor) >= 1200
+        }
+    }
+  }
+}
+
+// Each position's row has the best coils and its own correction, and leads to the next position.
+pub spec fn Table.suits(self, agreed: Positions, order: Order) -> Bool {
+  every i in 0..6 {
+    @rows[agreed.in_order[i].pattern] is some(row)
+      and are_best(row.coils, i, order)
+      and row.late == agreed.in_order[i].late
+      and row.next == agreed.in_order[(i + 1) % 6].pattern
+  }
+}
 
 pub fn Table.new(agreed: Positions, order: Order) -> Table {
   claim every pattern: Pattern { result.has_row(pattern) == agreed.has(pattern) }
+  claim result.suits(agreed, order)
 
   var rows: [Row?; 8] = [none; 8]
   for i, position in agreed.in_order {
@@ -36,6 +74,7 @@ pub fn Table.lookup(self, pattern: Pattern) -> Row? { @rows[pattern] }
 
 fn coils_at(position: Size, order: Order) -> Coils {
   require position < 6
+  claim are_best(result, position, order)
 
   (high, low) = steps[position]
   Coils { high: order.wires[high], low: order.wires[low] }

@@ -39,6 +39,11 @@ pub fn run(limit: Limit) -> Findings {
     }
   }
 
+  // Each row has the coils that turn the wheel forward best at its position.
+  claim if succeeds {
+    result.table.suits(result.survey.agreed, result.survey.order)
+  }
+
   // That very table has spun the wheel, and the wheel was seen to go forward.
   claim if succeeds { spin.run(table: result.table) returned _ }
   claim if succeeds { Board.wheel_motion returned some(:forward) }
