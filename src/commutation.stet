@@ -70,6 +70,23 @@ pub fn Table.new(agreed: Positions, order: Order) -> Table {
 
 pub spec fn Table.has_row(self, pattern: Pattern) -> Bool { @rows[pattern] is not none }
 
+pub spec fn Table.row(self, pattern: Pattern) -> Row? { @rows[pattern] }
+
+// Whether the table lets these coils be on while the sensors read this pattern. They're the row's
+// own, or a neighbor's where a correction moves the switch into this position.
+pub spec fn Table.allows(self, pattern: Pattern, coils: Coils) -> Bool {
+  @rows[pattern] is some(row)
+    and (coils == row.coils
+      or (@rows[row.next] is some(next) and next.late > 0 and coils == next.coils)
+      or (row.late < 0 and @comes_before(coils, pattern)))
+}
+
+pub spec fn Table.comes_before(self, coils: Coils, pattern: Pattern) -> Bool {
+  any before: Pattern {
+    @rows[before] is some(row) and row.next == pattern and row.coils == coils
+  }
+}
+
 pub fn Table.lookup(self, pattern: Pattern) -> Row? { @rows[pattern] }
 
 fn coils_at(position: Size, order: Order) -> Coils {

@@ -16,7 +16,11 @@ pub type Commutator {
   next_coils_from: Int = no_timer,  // Before a late edge, the next coils come on at this tick.
   entered_at: [u32?; 8] = [none; 8],  // by Pattern
 }
-  claim @table.has_row(@pattern)
+  claim @table.row(@pattern) == @row
+  claim if @own_coils_from > 0 {
+    @row.late < 0 and @table.comes_before(@previous_coils, @pattern)
+  }
+  claim if @next_coils_from != no_timer { @row.next_late > 0 }
 
 pub fn Commutator.new(table: Table, pattern: Pattern) -> Commutator {
   row = table.lookup(pattern) else fail Fault.impossible_patterns
@@ -33,7 +37,7 @@ pub fn Commutator.on_edge(edit self, pattern: Pattern, now: u32) {
   @previous_coils = @row.coils
   @pattern = pattern
   @row = row
-  @own_coils_from = now
+  @own_coils_from = 0
   @next_coils_from = no_timer
 
   // The speed comes from a whole turn, which misplaced sensors don't distort. Until there's been
@@ -47,6 +51,8 @@ pub fn Commutator.on_edge(edit self, pattern: Pattern, now: u32) {
 }
 
 pub fn Commutator.coils(self, now: u32) -> Coils {
+  claim @table.allows(@pattern, result)
+
   if now < @own_coils_from { return @previous_coils }
   if now < @next_coils_from { @row.coils } else { @row.next_coils }
 }

@@ -32,6 +32,9 @@ pub fn drive(outputs: Outputs, limit: Limit) -> Reading {
 // Lets the wheel come to rest without power, and returns the pattern where it stops.
 pub fn coast(limit: Limit, ticks: Size = coasting_ticks) -> Pattern {
   claim stayed_within(limit) or fails :overcurrent(_)
+  claim if succeeds {
+    last Board.drive returned reading and reading.pattern == result
+  }
 
   for _ in 1..ticks { _ = drive(board.all_floating, limit) }
   drive(board.all_floating, limit).pattern

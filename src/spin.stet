@@ -1,5 +1,5 @@
 // Tests a table by spinning the wheel with it.
-import ./board { Board, Duty, Milliamps, Pattern }
+import ./board { Board, Coils, Duty, Milliamps, Outputs, Pattern, Wire }
 import ./commutation { Table }
 import ./commutator { Commutator }
 import ./fault { Fault }
@@ -30,11 +30,33 @@ fn Currents.add(edit self, milliamps: Milliamps) {
 
 data Spinner { commutator: Commutator, duty: Duty, limit: Limit, now: u32 = 0 }
 
+// One wire has the duty, one is held low and the third floats, as the table allows at this pattern.
+spec fn obeys(outputs: Outputs, table: Table, pattern: Pattern) -> Bool {
+  opaque
+  any coils: Coils { table.allows(pattern, coils) and powers(outputs, coils) }
+}
+
+spec fn powers(outputs: Outputs, coils: Coils) -> Bool {
+  outputs[Int(coils.low)] == 0 and every wire: Wire {
+    (outputs[Int(wire)] is none) == (wire != coils.high and wire != coils.low)
+  }
+}
+
+spec fn was_last_read(pattern: Pattern) -> Bool {
+  last Board.drive returned reading and reading.pattern == pattern
+}
+
 // `test_duty` gives the test current while the wheel stands still.
 pub fn run(table: Table, test_duty: Duty, limit: Limit) -> Cruise {
   claim before Board.drive(_) { power.stayed_within(limit) }
   claim power.stayed_within(limit) or fails :overcurrent(_)
   claim if succeeds { last Board.wheel_motion returned some(:forward) }
+
+  // It only ever powers coils that the table gives for the latest pattern.
+  claim before Board.drive(outputs) {
+    outputs == board.all_floating
+      or (last Board.drive returned reading and obeys(outputs, table, reading.pattern))
+  }
 
   // One lookup to start, and one for each edge.
   claim Table.lookup.calls.size <= 1 + edges
@@ -56,6 +78,9 @@ pub fn run(table: Table, test_duty: Duty, limit: Limit) -> Cruise {
 
   // As the wheel speeds up, its own voltage lowers the current and makes room for more duty.
   for _ in 0..edges - measured_edges {
+    invariant spinner.commutator.table == table
+    invariant was_last_read(spinner.commutator.pattern)
+
     if spinner.cross_position().highest < power.test_current(limit) {
       spinner.duty = min(spinner.duty + test_duty / 8, cruising_duty)
     }
@@ -64,6 +89,9 @@ pub fn run(table: Table, test_duty: Duty, limit: Limit) -> Cruise {
   began = spinner.now
   var overall = Currents {}
   for _ in 0..measured_edges {
+    invariant spinner.commutator.table == table
+    invariant was_last_read(spinner.commutator.pattern)
+
     currents = spinner.cross_position()
     overall.add(currents.lowest)
     overall.add(currents.highest)
@@ -77,12 +105,21 @@ pub fn run(table: Table, test_duty: Duty, limit: Limit) -> Cruise {
 // Drives the wheel as far as the next edge.
 fn Spinner.cross_position(edit self) -> Currents {
   claim @commutator.table == old @commutator.table
+  claim if succeeds { was_last_read(@commutator.pattern) }
+  claim before Board.drive(outputs) {
+    obeys(outputs, old @commutator.table, old @commutator.pattern)
+      and (Board.drive never called or was_last_read(old @commutator.pattern))
+  }
+
   claim if succeeds {
     every Board.drive(_) returned reading { @commutator.table.has_row(reading.pattern) }
   }
 
   var currents = Currents {}
   for _ in 0..stall_ticks {
+    invariant @commutator == old @commutator
+    invariant Board.drive never called or was_last_read(@commutator.pattern)
+
     reading = power.drive(@commutator.coils(@now).outputs(@duty), @limit)
     @now += 1
     if reading.milliamps * 100 > @limit * surge_percent { fail Fault.ran_roughly }
