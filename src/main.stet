@@ -11,6 +11,12 @@ claim before report.accepted(findings) {
   any identify.run(_) returned passed { passed == findings }
 }
 
+// Nothing is printed but a report, and only an accepted one exits with 0.
+claim before print(text, exit_code) {
+  any report.accepted(_) returned printed { printed == text and exit_code == 0 }
+    or any report.refused(_) returned printed { printed == text and exit_code == 1 }
+}
+
 fn print(text: Str, exit_code: u8) -> u8 {
   io.write_stdout(text) catch e { return io.report(3, "motorid: output was lost: {e}") }
   exit_code

@@ -1,6 +1,7 @@
 // Puts the findings into words for a mechanic.
-import ./board { Sensor, Wire }
-import ./commutation { Row }
+import ./array
+import ./board { Pattern, Sensor, Wire }
+import ./commutation { Row, Table }
 import ./fault { Fault }
 import ./identify { Findings, Survey }
 import ./positions { Lateness }
@@ -9,11 +10,15 @@ import ./spin { Cruise }
 import ./windings
 import ./wiring
 
+const all_patterns: [Pattern; 8] = [0, 1, 2, 3, 4, 5, 6, 7]
+
 pub fn accepted(findings: Findings) -> Text {
+  claim result.contains(table_section(findings.table))
+
   sections = [
     windings_section(findings.survey.milliohms.map(milliohms => windings.Health.ok(milliohms))),
     wiring_section(findings.survey),
-    table_section(findings),
+    table_section(findings.table),
     spin_section(findings.cruise),
     "Table accepted. Every sensor and winding passed its tests.\n",
   ]
@@ -122,14 +127,27 @@ fn wiring_section(survey: Survey) -> Text {
   text
 }
 
-fn table_section(findings: Findings) -> Text {
-  var text = "Commutation table\n  H1 H2 H3  Coils  Switch\n"
-  for pattern in 0..8 {
-    levels = Sensor.all.map(sensor => "{Int(sensor.is_high(u8(pattern)))}").join("  ")
-    text.add("  {levels}   {describe_row(findings.table.lookup(u8(pattern)))}\n")
+const table_heading = "Commutation table\n  H1 H2 H3  Coils  Switch\n"
+
+fn table_section(table: Table) -> Text {
+  claim result.bytes
+    == table_heading.bytes + all_patterns.flat_map(pattern => table_line(table, pattern).bytes)
+
+  var text: Text = table_heading
+  for pattern in all_patterns { text.add(table_line(table, pattern)) }
+  text
+}
+
+fn table_line(table: Table, pattern: Pattern) -> Text {
+  // The line has the pattern in binary, and then the coils of that pattern's row.
+  spec levels = "  {pattern / 4}  {pattern / 2 % 2}  {pattern % 2}   "
+  claim match table.row(pattern) {
+    none => result.starts_with("{levels}off")
+    some(row) => result.starts_with("{levels}{row.coils.high.label}+ {row.coils.low.label}-")
   }
 
-  text
+  [h1, h2, h3] = array.map([Sensor.h1, :h2, :h3], sensor => Int(sensor.is_high(pattern)))
+  "  {h1}  {h2}  {h3}   {describe_row(table.lookup(pattern))}\n"
 }
 
 fn describe_row(found: Row?) -> Text {
