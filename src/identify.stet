@@ -21,8 +21,9 @@ pub fn run(limit: Limit) -> Findings {
   claim before Board.drive(_) { power.stayed_within(limit) }
   claim if succeeds { power.stayed_within(limit) }
 
-  // The motor is left without power, whether it passes or fails.
+  // The motor is left without power, whether it passes or fails. A panic would skip the cut.
   claim after Board.drive(_) returned _ { Board.cut called }
+  claim never panics
 
   // The sweeps agreed on six distinct positions, and the friction didn't change between them. The
   // table has rows for just those, and they're where the sweeps saw them.

@@ -20,11 +20,16 @@ pub type Sweep = [Crossing; 6]
 
 pub type Health = ok | stuck_low | stuck_high | erratic | bridged(Sensor)
 
+// Any count past `max_crossings` is refused alike, so counting stops there and can't overflow.
+type Count = Int where 0 <= it <= max_crossings + 1
+
+fn one_more(count: Count) -> Count { min(count + 1, max_crossings + 1) }
+
 pub type Recorder {
   pattern: Pattern,
   crossings: [Crossing; max_crossings] = [Crossing { pattern: 0, at: 0 }; max_crossings],
-  crossing_count: Size = 0,          // This goes on counting when `crossings` is full.
-  edge_counts: [Size; 3] = [0; 3],   // by Sensor
+  crossing_count: Count = 0,
+  edge_counts: [Count; 3] = [0; 3],  // by Sensor
   was_seen: [Bool; 8] = [false; 8],  // by Pattern
 }
 
@@ -37,12 +42,14 @@ pub fn Recorder.new(pattern: Pattern) -> Recorder {
 pub fn Recorder.note(edit self, pattern: Pattern, at: Angle) {
   if pattern == @pattern { return }
 
-  for sensor in Sensor.all {
-    if sensor.is_high(pattern) != sensor.is_high(@pattern) { @edge_counts[Int(sensor)] += 1 }
+  for i, sensor in Sensor.all {
+    if sensor.is_high(pattern) != sensor.is_high(@pattern) {
+      @edge_counts[i] = one_more(@edge_counts[i])
+    }
   }
 
   if @crossing_count < max_crossings { @crossings[@crossing_count] = Crossing { pattern, at } }
-  @crossing_count += 1
+  @crossing_count = one_more(@crossing_count)
   @was_seen[pattern] = true
   @pattern = pattern
 }

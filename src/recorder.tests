@@ -33,3 +33,12 @@ test "two sensors that switch together leave too few positions" {
 test "a sensor that stops partway is erratic" {
   expect replay(one_turn + [0b101, 0b100, 0b000, 0b001]) fails :bad_sensors([:ok, :erratic, :ok])
 }
+
+test "more edges than can be counted are still too many" {
+  expect replay((one_turn + one_turn + one_turn)[..14]) fails :impossible_patterns
+  expect replay(List.filled_by(300, i => one_turn[i % 6])) fails :bad_sensors([
+    :erratic,
+    :erratic,
+    :erratic,
+  ])
+}

@@ -88,7 +88,7 @@ pub Simulator is Board {
     }
 
     @outputs = outputs
-    @ticks += 1
+    @ticks = @ticks +% 1  // It runs free, like a real timer, and wraps after millions of years.
 
     rotor = Axis.at(@angle)
     var coupling = array.map(@torque_axes, axis => magnet_webers * axis.dot(rotor))
@@ -171,7 +171,9 @@ fn Simulator.read_ammeter(self) -> board.Milliamps {
 
   // A pinch has no inductance to smooth the PWM, so the briefest pulse draws the whole current.
   if @damage.is_pinched and has_pulses(@outputs) { peak += supply_volts / pinch_ohms }
-  (peak * 1000.0).round().to_int() else panic("the simulated current isn't finite")
+
+  // What's off the scale reads as the top of it. That passes any limit, so the power is cut.
+  (peak * 1000.0).round().to_int(0, board.max_milliamps) else board.max_milliamps
 }
 
 // Whether two driven wires are ever at different voltages.

@@ -40,3 +40,9 @@ test "the sensors' order, polarity and placing all show in the pattern" {
   expect first_pattern(Motor { ..early, inverted: [false, true, false] }) == 0b111
   expect first_pattern(Motor { degrees_late: [10.0; 3] }) == 0b001
 }
+
+test "a current that's off the scale reads as the top of it" {
+  var simulator = Simulator(Motor {})
+  simulator.amps[1] = each(-1e300, 1000.001, F64.infinity())
+  expect simulator.read_ammeter() == board.max_milliamps
+}
