@@ -30,6 +30,7 @@ pub fn Commutator.new(table: Table, pattern: Pattern) -> Commutator {
 // Call this when the pattern changes. It fails unless the wheel has gone one position forward.
 pub fn Commutator.on_edge(edit self, pattern: Pattern, now: u32) {
   claim Table.lookup.calls.size <= 1
+  claim succeeds == (pattern == old @row.next)
   claim if succeeds { @pattern == pattern }
 
   if pattern != @row.next { fail Fault.impossible_patterns }
