@@ -33,7 +33,7 @@
 - 000 and 111 aren't impossible in themselves, since an inverted sensor gives them.
 - The spin test goes up to a quarter of the supply voltage. It fails on an edge that's out of order,
   a second with no edge, or a current over 80% of the limit.
-- After a failure, the winding test and the sweeps are repeated up to twice to find the cause, unless
+- After a failure, the winding test and the sweeps are repeated up to four times to find the cause, unless
   the limit was passed. A repeat never gives a table. A part is only named if two of these tests in a
   row blame it, so a fault that comes and goes gives no table and no name.
 - Damage that appears after the last test of that part isn't reported.

@@ -9,7 +9,8 @@ import ./spin { Cruise }
 import ./sweep
 import ./windings { Milliohms }
 
-const max_retests = 2
+// Damage that appears during the second retest is found by the third, and confirmed by the fourth.
+const max_retests = 4
 
 // What the winding test and the sweeps found.
 pub data Survey { milliohms: [Milliohms; 3], order: Order, agreed: Positions }
@@ -99,15 +100,17 @@ fn diagnose(symptom: Fault, limit: Limit) -> Fault {
 
   // A part is only blamed if two tests in a row found the same.
   claim if result is :bad_windings(_) | :bad_sensors(_) {
-    retest returned some(result)
-      and (retest.calls.size >= 2 or result.is_like(symptom))
-      and every retest(_) returned found { found is some(fault) and result.is_like(fault) }
+    retest.calls.size >= 1
+      and finding(symptom, retest.calls, retest.calls.size) == result
+      and finding(symptom, retest.calls, retest.calls.size - 1) is some(earlier)
+      and result.is_like(earlier)
   }
 
   var latest = symptom
   for _ in 0..max_retests {
     invariant power.stayed_within(limit) or latest is :overcurrent(_)
     invariant if symptom is :overcurrent(_) { latest == symptom }
+    invariant finding(symptom, retest.calls, retest.calls.size) == latest
 
     if latest is :overcurrent(_) { break }
     again = retest(limit) else break
@@ -116,6 +119,12 @@ fn diagnose(symptom: Fault, limit: Limit) -> Fault {
   }
 
   if latest.blames_parts() { :intermittent } else { latest }
+}
+
+// What had been found after this many retests.
+spec fn finding(symptom: Fault, retests: [CallOf<retest>], count: Int) -> Fault? {
+  call = retests.get(count - 1) else return symptom
+  call.result else none
 }
 
 fn retest(limit: Limit) -> Fault? {

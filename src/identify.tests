@@ -276,3 +276,11 @@ test "a brake that starts to rub between the sweeps gives no table" {
     expect run(8000) fails :sweeps_disagree
   }
 }
+
+// At 2 A even a healthy motor's sweeps disagree, so the winding breaks during the first retest.
+test "damage that appears during a retest is still named" {
+  damage = Damage { windings: [:open, none, none] }
+  with Board = Simulator(Motor { damage, healthy_ticks: 750_000 }) {
+    expect run(2000) fails :bad_windings([:open, :conducts, :conducts])
+  }
+}

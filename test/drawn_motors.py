@@ -57,6 +57,8 @@ def check(seed, is_damaged):
     assert set(re.findall(r"(\w+) +FAILED", ran.stdout)) <= broken, f"wrong blame: {context}"
     if ran.returncode == 1:
         assert "No table: " in ran.stdout and "Commutation" not in ran.stdout, context
+        if "brake" not in kinds:  # Only a brake can upset one test and let the next one pass.
+            assert "but not the next" not in ran.stdout, f"lasting damage wasn't named: {context}"
         if not kinds:
             assert limit < USABLE_LIMIT, f"a healthy motor was refused: {context}"
             assert re.search("didn't turn freely|sweeps didn't agree", ran.stdout), context
