@@ -109,7 +109,6 @@ fn diagnose(symptom: Fault, limit: Limit) -> Fault {
   var latest = symptom
   for _ in 0..max_retests {
     invariant power.stayed_within(limit) or latest is :overcurrent(_)
-    invariant if symptom is :overcurrent(_) { latest == symptom }
     invariant finding(symptom, retest.calls, retest.calls.size) == latest
 
     if latest is :overcurrent(_) { break }

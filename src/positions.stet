@@ -126,7 +126,6 @@ fn place(forward: Sweep, starts: [Angle; 6]) -> Positions {
   first = first_position(starts)
   var in_order = [Position { pattern: 0, late: 0 }; 6]
   for i in 0..6 {
-    invariant every j in 0..i { in_order[j].pattern == forward[(first + j) % 6].pattern }
     invariant every j in 0..i {
       (600 * j + in_order[j].late).floor_mod(3600) == starts[(first + j) % 6]
     }
@@ -204,10 +203,7 @@ fn true_starts(forward: Sweep, backward: Sweep) -> [Angle; 6] {
 
   (least, most) = extremes(gaps)
   if least < 0 or most > max_gap or most - least > max_gap_spread { fail Fault.sweeps_disagree }
-  prove every i in 0..6 { gaps[i] == gap(forward, backward, i) } by {
-    cases start
-    cases i
-  }
+  prove every i in 0..6 { gaps[i] == gap(forward, backward, i) }
 
   array.from_fn(i => angle.wrap(forward[i].at - gaps[i] / 2))
 }

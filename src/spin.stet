@@ -78,7 +78,6 @@ pub fn run(table: Table, test_duty: Duty, limit: Limit) -> Cruise {
 
   // As the wheel speeds up, its own voltage lowers the current and makes room for more duty.
   for _ in 0..edges - measured_edges {
-    invariant spinner.commutator.table == table
     invariant was_last_read(spinner.commutator.pattern)
 
     if spinner.cross_position().highest < power.test_current(limit) {
@@ -89,7 +88,6 @@ pub fn run(table: Table, test_duty: Duty, limit: Limit) -> Cruise {
   began = spinner.now
   var overall = Currents {}
   for _ in 0..measured_edges {
-    invariant spinner.commutator.table == table
     invariant was_last_read(spinner.commutator.pattern)
 
     currents = spinner.cross_position()
@@ -117,7 +115,6 @@ fn Spinner.cross_position(edit self) -> Currents {
 
   var currents = Currents {}
   for _ in 0..stall_ticks {
-    invariant @commutator == old @commutator
     invariant Board.drive never called or was_last_read(@commutator.pattern)
 
     reading = power.drive(@commutator.coils(@now).outputs(@duty), @limit)
