@@ -32,3 +32,6 @@ expect shorted_a.is_like(:bad_windings([:shorted(61), :ok(199), :ok(200)]))
 expect not shorted_a.is_like(:bad_windings([:shorted(60), :shorted(60), :ok(200)]))
 expect not shorted_a.is_like(:bad_windings([:conducts, :open, :conducts]))
 expect not shorted_a.is_like(:blocked)
+
+const stuck_h1 = Fault.bad_sensors([:stuck_low, :ok, :ok])
+expect stuck_h1.is_like(stuck_h1) and not stuck_h1.is_like(:bad_sensors([:ok, :stuck_low, :ok]))

@@ -20,7 +20,7 @@ claim before report.accepted(findings) {
   any identify.run(_) returned passed { passed == findings }
 }
 
-// Nothing is printed but a report, and only an accepted one exits with 0.
+// A report is printed as it was written, and only an accepted one exits with 0.
 claim before print(text, exit_code) {
   any report.accepted(_) returned printed { printed == text and exit_code == 0 }
     or any report.refused(_) returned printed { printed == text and exit_code == 1 }

@@ -1,0 +1,12 @@
+test "a fault that names no part prints no table and no blame" {
+  (fault, message): (Fault, Text) = each(
+    (:intermittent, "failed one test, but not the next"),
+    (:unsteady, "never settled"),
+    (:impossible_patterns, "patterns that a turning wheel can't"),
+    (:ran_roughly, "surged"),
+    (:turned_backward, "didn't turn the wheel forward"),
+  )
+
+  text = refused(fault)
+  expect text.starts_with("No table: ") and text.contains(message) and not text.contains("FAILED")
+}
