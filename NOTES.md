@@ -6,6 +6,10 @@
   forward, went backward or stood still, as a mechanic would see. It also tells a blocked wheel from
   three dead sensors.
 - **What is the current limit?** The spec gives no number. It's 8 A, unless `--limit` sets another.
+- **Should a part be named when two faults look alike?** In two cases rule 6 rests on a guess. Two
+  working sensors that sit at the same angle are reported as bridged. And one winding with a high
+  resistance, as from a corroded plug, would have the other two reported as shorted. The board can't
+  tell either from the fault that's named, so it names the likelier one.
 
 ## Rules that must always hold
 1. I only get a table if the forward and backward sweeps agree on six distinct positions.
@@ -27,13 +31,15 @@
   within 6° of each other, and each edge repeats to within 3° on the second turn.
 - After the backward sweep, a second forward one has to repeat the first to within 1°. So a brake that
   starts to rub during the sweeps gives no table, unless it's too light to move an edge by that much.
+  Then a correction can be 0.6° out.
 - There's no table if a correction is over 45°, or a position is under 5° wide.
 - A sensor that's 60° out of place looks just like an inverted one on another winding, so the wiring
-  with the smallest corrections is printed. Two sensors in the same place look bridged.
+  with the smallest corrections is printed.
 - 000 and 111 aren't impossible in themselves, since an inverted sensor gives them.
 - The spin test goes up to a quarter of the supply voltage. It fails on an edge that's out of order,
   a second with no edge, or a current over 80% of the limit.
-- After a failure, the winding test and the sweeps are repeated up to four times to find the cause, unless
-  the limit was passed. A repeat never gives a table. A part is only named if two of these tests in a
-  row blame it, so a fault that comes and goes gives no table and no name.
+- After a failure, the winding test and the sweeps are repeated up to four times to find the cause,
+  unless the limit was passed. A repeat never gives a table. A part is only named if two of these
+  tests in a row blame it, so a fault that comes and goes gives no table and no name.
+- Under a limit of 7.5 A, damage that appears at speed may pass the limit, and then isn't named.
 - Damage that appears after the last test of that part isn't reported.

@@ -52,7 +52,8 @@ lost. A whole test simulates about 28 seconds in about 20 ms.
 ## How it works
 src/identify.stet runs these steps against the port in src/board.stet, in integer arithmetic.
 
-1. **windings** ramps a small current through each pair of wires, and measures its resistance.
+1. **windings** ramps a small current through each pair of wires, and measures its resistance
+   once the wheel is still.
 2. **sweep** drags the rotor two electrical turns forward, backward and forward again, and notes
    where the sensors switch.
 3. **positions** compares the sweeps. The average of the first two cancels friction and the sensors'
@@ -62,23 +63,48 @@ src/identify.stet runs these steps against the port in src/board.stet, in intege
    corrections. Then the windings are measured once more.
 
 ## What's proved
-These hold for the identifier whatever the board reports:
-- A reading above the limit is followed by a cut. Nothing is driven again, and there's no table.
-- Whether the motor passes or fails, it's left without power.
-- A table is accepted only if the forward sweep saw six distinct patterns that three sensors can
-  give, and the backward sweep saw the same in reverse. It has rows for just those six.
-- A sweep counts only if the wheel was seen to follow it at all twelve checks.
-- An accepted table has spun the wheel forward, and had a row for every pattern on the way.
-- An edge takes at most one lookup, and the whole spin at most 361.
-- The test always ends, and never uses the heap.
+These hold whatever the board reports. The numbers are those of the rules in NOTES.md.
+
+1. **Agreement.** A table is accepted only if the forward sweep saw six distinct patterns that three
+   sensors can give, and the backward sweep saw the same in reverse. Each edge's two readings are at
+   most 90° apart, and those gaps are within 6° of each other. A second forward sweep repeated the
+   first to within 1°. The proof starts from each sweep's six recorded edges.
+2. **The limit.** A reading above the limit is followed by a cut. Nothing is driven again, and there's
+   no table. The command runs one test, and nothing else uses the board.
+3. **No guesses.** A sweep counts only if the wheel was seen to follow it at all twelve checks. A table
+   has rows for just the six patterns that were seen. It has spun the wheel, had a row for every
+   pattern on the way, and the wheel was seen to go forward.
+4. **The right coils.** Each position begins halfway between the two sweeps' readings of its edge. Its
+   row has that correction, and the coils with the most forward torque there, for an ideal
+   three-phase motor in the wire order that the sweeps used. The spin only powers the coils of the
+   latest pattern's row, or a neighbor's where a correction calls for that. The report has a line for
+   each pattern, with the coils of that same table.
+5. **No power.** Whether the motor passes or fails, it's left without power. The test always ends, and
+   nothing in it can panic, including the simulator. Being killed isn't covered, so a real board
+   would need a watchdog.
+6. **Blame.** A resistance only counts if the wheel was seen to be still. No winding is blamed if the
+   three pairs measure within 5% of each other, and none is called open if a pair with it measured
+   under 10 Ω. A part is only named if two tests in a row found alike. That's less than the rule,
+   and the rest of it is tested.
+
+Also, an edge takes at most one lookup, the whole spin takes at most 361, and the test never uses the
+heap.
 
 ## What's only tested
-- That a healthy motor gets a table, with the right wiring, coils and corrections, and that these are
-  printed correctly. All 288 wirings are tried, with sensors up to 25° out of place.
-- That the sweeps' angles have to agree, and that a sweep's second turn has to repeat its first.
-- That the corrections make the motor run smoothly.
-- That a blocked wheel is noticed, and the right part is named, whenever the damage appears.
+- That a healthy motor gets a table. A program that refused every motor would pass the proofs.
+- That the sweeps record the right angles and find the right wire order, and that a sweep's second
+  turn has to repeat its first. So that the wiring and corrections are true of the motor is tested,
+  on all 288 wirings, with sensors up to 25° out of place.
+- That the wiring, the corrections and the refusals are printed correctly, and that `--limit` is
+  converted to milliamps correctly.
+- That the coils switch at the right moment, so that the corrections make the motor run smoothly.
+- That a blocked wheel is noticed, that the right part is named and no other, and which findings
+  count as alike. Every kind of damage is tried at drawn moments and limits, including a rubbing
+  brake, a lock with play and two faults at once.
 
-Indexes and arithmetic are checked at run time where they aren't proved, and a panic wouldn't cut
-the power. The simulator has one kind of direct-drive motor, with no cogging or ammeter noise.
-Nothing here has been tried on real hardware.
+`stet test --scripts` tries 800 drawn motors on the built program. Some faults show in only one motor
+in thousands, so run slow/many_motors.sh, which tries 60,000, after changing how anything is measured.
+
+Before and after the test, when the motor has no power, a few operations in reading the options and
+writing the report are checked at run time. The simulator has one kind of direct-drive motor, with no
+cogging or ammeter noise. Nothing here has been tried on real hardware.
