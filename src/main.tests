@@ -83,6 +83,19 @@ test "each kind of damage gets its own message" with scenarios {
   })
 }
 
+test "two working sensors that switch together give no table, and aren't blamed" with scenarios {
+  with_tool(() => {
+    stdout = """
+      No table: the sensors gave patterns that a turning wheel can't.
+      Look for a loose sensor or a bad contact.
+
+      """
+    for arguments in ["--late h1 30 --late h3 -30 --inverted h3", "--late h1 120"] {
+      expect run_command(arguments) == CommandResult { exit_code: 1, stdout }
+    }
+  })
+}
+
 const impossible_motors = [
   "--limit 0",
   "--limit 30.1",
