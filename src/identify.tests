@@ -1,3 +1,4 @@
+import ./array
 import ./board { Sensor, Wire }
 import ./simulator { Damage, Motor, SensorDamage, Simulator, Winding, WindingDamage }
 import ./wiring
@@ -95,6 +96,43 @@ fn is_fair(fault: Fault, mishap: Mishap, limit: Limit) -> Bool {
     // A brake makes the rotor trail, which can also push edges past the end of a sweep.
     :sweeps_disagree | :impossible_patterns | :ran_roughly => mishap is :brake(_)
     else => false
+  }
+}
+
+// Sensors only switch together if they're out of place by the same angle, give or take some sixths
+// of a turn. Three angles that were drawn freely would hardly ever do that.
+type Slot = Int where -3 <= it < 3
+
+data Placing { slots: [Slot; 3], shift: Shift, inverted: [Bool; 3] }
+
+fn Placing.motor(self) -> Motor {
+  degrees_late = array.map(@slots, slot => F64(60 * slot + @shift))
+  Motor { inverted: @inverted, degrees_late }
+}
+
+// Whether each Sensor is reported as failed.
+fn blamed_sensors(motor: Motor, limit: Limit) -> [Bool; 3] {
+  with Board = Simulator(motor) {
+    _ = run(limit) catch fault {
+      expect fault is not :bad_windings(_) | :intermittent
+      if fault is :bad_sensors(health) { return array.map(health, found => found is not :ok) }
+    }
+  }
+
+  [false; 3]
+}
+
+test "wherever the sensors sit, just the broken ones are blamed" (
+  placing: Placing,
+  broken: Sensor,
+  limit: UsableLimit,
+) {
+  kinds: [SensorDamage?; 4] = [none, :stuck_low, :stuck_high, :flickering]
+  for kind in kinds {
+    var motor = placing.motor()
+    motor.damage.sensors[Int(broken)] = kind
+    expect blamed_sensors(motor, limit)
+      == array.map(motor.damage.sensors, damage => damage is not none)
   }
 }
 
