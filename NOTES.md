@@ -6,10 +6,9 @@
   forward, went backward or stood still, as a mechanic would see. It also tells a blocked wheel from
   three dead sensors.
 - **What is the current limit?** The spec gives no number. It's 8 A, unless `--limit` sets another.
-- **Should a part be named when two faults look alike?** In two cases rule 6 rests on a guess. Two
-  working sensors that sit at the same angle are reported as bridged. And one winding with a high
-  resistance, as from a corroded plug, would have the other two reported as shorted. The board can't
-  tell either from the fault that's named, so it names the likelier one.
+- **Should a part be named when two faults look alike?** In one case rule 6 rests on a guess. One
+  winding with over 25% more resistance, as from a corroded plug, would have the other two reported
+  as shorted. The board can't tell those apart. It could instead name no winding, and give both causes.
 
 ## Rules that must always hold
 1. I only get a table if the forward and backward sweeps agree on six distinct positions.
@@ -35,6 +34,9 @@
 - There's no table if a correction is over 45°, or a position is under 5° wide.
 - A sensor that's 60° out of place looks just like an inverted one on another winding, so the wiring
   with the smallest corrections is printed.
+- Two sensors that always read alike are bridged, unless they switch every half turn, to within 3°
+  plus the rotor's drift. Then they just sit at the same angle, which gives no table and no name.
+  Bridged sensors that are never high together are reported as stuck low.
 - 000 and 111 aren't impossible in themselves, since an inverted sensor gives them.
 - The spin test goes up to a quarter of the supply voltage. It fails on an edge that's out of order,
   a second with no edge, or a current over 80% of the limit.

@@ -136,6 +136,12 @@ test "wherever the sensors sit, just the broken ones are blamed" (
   }
 }
 
+test "two sensor wires that touch are named, even if the sensors are only 5° apart" {
+  damage = Damage { sensors: [:bridged, :bridged, none] }
+  degrees_late = [120.0 + each(-5.0, 5.0, -60.0, -120.0, -175.0, -180.0), 0.0, 0.0]
+  expect blamed_sensors(Motor { degrees_late, damage }, each(2500, 8000)) == [true, true, false]
+}
+
 // Notes when the wheel was last left to coast. In a test that passes, that's the end of the spin.
 type Stopwatch { ticks: Int = 0, was_driving: Bool = false, let_go_at: Int = 0 }
 

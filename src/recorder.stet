@@ -11,6 +11,7 @@ const edges_per_sensor = 2 * turns
 const min_crossings = 6 * turns - 1
 const max_crossings = 6 * turns + 1
 const max_drift = 3 * angle.degree  // of one crossing, from one turn to the next
+const max_skew = 3 * angle.degree   // of a sensor's two edges, from half a turn apart
 
 // The sensors changed to `pattern` while the field pointed `at` this angle.
 pub data Crossing { pattern: Pattern, at: Angle }
@@ -29,8 +30,9 @@ pub type Recorder {
   pattern: Pattern,
   crossings: [Crossing; max_crossings] = [Crossing { pattern: 0, at: 0 }; max_crossings],
   crossing_count: Count = 0,
-  edge_counts: [Count; 3] = [0; 3],  // by Sensor
-  was_seen: [Bool; 8] = [false; 8],  // by Pattern
+  edge_counts: [Count; 3] = [0; 3],            // by Sensor
+  first_edges: [[Angle; 3]; 3] = [[0; 3]; 3],  // by Sensor
+  was_seen: [Bool; 8] = [false; 8],            // by Pattern
 }
 
 pub fn Recorder.new(pattern: Pattern) -> Recorder {
@@ -44,7 +46,9 @@ pub fn Recorder.note(edit self, pattern: Pattern, at: Angle) {
 
   for i, sensor in Sensor.all {
     if sensor.is_high(pattern) != sensor.is_high(@pattern) {
-      @edge_counts[i] = one_more(@edge_counts[i])
+      edges = @edge_counts[i]
+      if edges < @first_edges[i].size { @first_edges[i][edges] = at }
+      @edge_counts[i] = one_more(edges)
     }
   }
 
@@ -75,11 +79,23 @@ fn Recorder.health(self, sensor: Sensor) -> Health {
     return if sensor.is_high(@pattern) { :stuck_high } else { :stuck_low }
   }
 
+  // Two working sensors read alike if they sit at the same angle, but each is high for half a turn.
+  // Wires that touch are high only while both sensors are, which is less.
+  is_regular = (edges - edges_per_sensor).abs() <= 1
+  if is_regular and switches_each_half_turn(@first_edges[Int(sensor)]) { return :ok }
+
   for other in Sensor.all {
     if other != sensor and not @ever_differed(sensor, other) { return :bridged(other) }
   }
 
-  if (edges - edges_per_sensor).abs() <= 1 { :ok } else { :erratic }
+  if is_regular { :ok } else { :erratic }
+}
+
+// A rotor that's still settling behind the field drifts, so this allows for a whole turn's drift.
+fn switches_each_half_turn(edges: [Angle; 3]) -> Bool {
+  [first, opposite, again] = edges
+  skew = angle.half - angle.between(first, opposite).abs()
+  skew <= max_skew + angle.between(first, again).abs()
 }
 
 fn Recorder.ever_differed(self, one: Sensor, other: Sensor) -> Bool {

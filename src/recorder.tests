@@ -42,3 +42,20 @@ test "more edges than can be counted are still too many" {
     :erratic,
   ])
 }
+
+// H1 and H2 rise together at 10°, and `drift` later on the second turn. H3 is stuck low.
+fn replay_twins(width: Int, drift: Int = 0) -> Sweep {
+  var recorder = Recorder(0b000)
+  for rise in [100, 100 + drift] {
+    recorder.note(0b110, angle.wrap(rise))
+    recorder.note(0b000, angle.wrap(rise + width))
+  }
+
+  recorder.finish()
+}
+
+test "sensors that read alike are bridged only if they aren't high for half a turn" {
+  drift = each(0, -50)
+  expect replay_twins(1770 + drift, drift) fails :bad_sensors([:ok, :ok, :stuck_low])
+  expect replay_twins(1769 + drift, drift) fails :bad_sensors([:bridged(:h2), :bridged(:h1), _])
+}
