@@ -96,6 +96,12 @@ test "two working sensors that switch together give no table, and aren't blamed"
   })
 }
 
+test "windings that all short after their first test give no table" with scenarios {
+  with_tool(() => {
+    expect_refusal("--shorted a --shorted b --shorted c --after 22s", "resistance changed")
+  })
+}
+
 const impossible_motors = [
   "--limit 0",
   "--limit 30.1",
