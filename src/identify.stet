@@ -50,6 +50,18 @@ pub fn run(limit: Limit) -> Findings {
   claim if succeeds { spin.run(table: result.table) returned _ }
   claim if succeeds { Board.wheel_motion returned some(:forward) }
 
+  // The windings were measured after the spin too, and each resistance that's reported is within
+  // 20% of every measurement of it.
+  claim if succeeds {
+    after spin.run(_, _, _) returned _ { windings.check returned _ }
+  }
+
+  claim if succeeds {
+    every windings.check(_) returned measured {
+      windings.are_close(result.survey.milliohms, measured)
+    }
+  }
+
   // A symptom is never reported without the retests.
   claim if fails {
     any diagnose(_, _) returned cause { fails cause }

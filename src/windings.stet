@@ -29,6 +29,11 @@ pub type Health =
 
 pub fn Health.has_failed(self) -> Bool { self is :shorted(_) | :open }
 
+// Each Wire's two resistances differ by at most 20% of the higher one.
+pub spec fn are_close(one: [Milliohms; 3], other: [Milliohms; 3]) -> Bool {
+  every i in 0..3 { 5 * (one[i] - other[i]).abs() <= max(one[i], other[i]) }
+}
+
 // Returns each Wire's resistance.
 pub fn check(limit: Limit) -> [Milliohms; 3] {
   claim before Board.drive(_) { power.stayed_within(limit) }
