@@ -22,7 +22,9 @@
 - The test current is half the limit, and at most 4 A. The limit can be 0.1 to 30 A, but below about
   2.5 A the simulated wheel may not follow well enough for a table.
 - A winding is shorted if it has under 80% of the highest winding's resistance. So three that are
-  equally shorted look like another motor. A pair of 10 Ω or more is open.
+  equally shorted from the start look like another motor. A pair of 10 Ω or more is open.
+- There's no table if a winding's resistances before and after the spin differ by over 20% of the
+  higher one. That alone names no winding, since either measurement could be the wrong one.
 - A resistance only counts once the wheel has stood still, and the current has stayed within 1%, for
   about a quarter of a second. If that takes over about ten seconds, there's no table and no blame.
 - Bad windings or a blocked wheel end the test before the sensors are judged.
@@ -41,7 +43,8 @@
 - The spin test goes up to a quarter of the supply voltage. It fails on an edge that's out of order,
   a second with no edge, or a current over 80% of the limit.
 - After a failure, the winding test and the sweeps are repeated up to four times to find the cause,
-  unless the limit was passed. A repeat never gives a table. A part is only named if two of these
-  tests in a row blame it, so a fault that comes and goes gives no table and no name.
+  unless the limit was passed or only the resistance changed. A repeat never gives a table. A part is
+  only named if two of these tests in a row blame it, so a fault that comes and goes gives no table
+  and no name.
 - Under a limit of 7.5 A, damage that appears at speed may pass the limit, and then isn't named.
 - Damage that appears after the last test of that part isn't reported.

@@ -9,6 +9,7 @@ pub type Fault =
   | bad_sensors([recorder.Health; 3])   // by Sensor
   | intermittent                        // A part failed one test, and not the next.
   | unsteady
+  | resistance_changed
   | blocked
   | impossible_patterns
   | sweeps_disagree

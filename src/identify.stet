@@ -62,7 +62,7 @@ pub fn run(limit: Limit) -> Findings {
     }
   }
 
-  // A symptom is never reported without the retests.
+  // A symptom is never reported without being diagnosed.
   claim if fails {
     any diagnose(_, _) returned cause { fails cause }
   }
@@ -89,7 +89,7 @@ fn examine(limit: Limit) -> Findings {
 
   // A spinning wheel would carry on past a winding that broke.
   _ = power.coast(limit)
-  _ = windings.check(limit)
+  windings.check_unchanged(survey.milliohms, windings.check(limit))
   Findings { survey, table, cruise }
 }
 
@@ -124,6 +124,10 @@ fn diagnose(symptom: Fault, limit: Limit) -> Fault {
     invariant finding(symptom, retest.calls, retest.calls.size) == latest
 
     if latest is :overcurrent(_) { break }
+
+    // A retest would take three shorted windings for healthy, and their weakness for a lock.
+    if latest is :resistance_changed { break }
+
     again = retest(limit) else break
     if again.is_like(latest) { return again }
     latest = again

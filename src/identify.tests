@@ -303,6 +303,18 @@ test "a part that fails once, and then passes, isn't blamed" with Board = Simula
   }
 }
 
+// Either measurement may be the wrong one, and the first can't be repeated. A wrong first one
+// doubles the test current, so this needs a high limit to get through the spin.
+test "windings whose resistance all seems to change aren't blamed"
+    with Board = Simulator(Motor {}) {
+  with Board = each(
+    Interference { noise: :on_ammeter, from_tick: 0, until_tick: 80_000 },
+    Interference { noise: :on_ammeter, from_tick: 230_000, until_tick: 1_000_000 },
+  ) {
+    expect run(30_000) fails :resistance_changed
+  }
+}
+
 // Each of these once had a winding called shorted, because its rotor was still swinging.
 test "a healthy motor isn't blamed for where its rotor stopped" {
   (mystery, limit) = each(

@@ -98,7 +98,9 @@ test "two working sensors that switch together give no table, and aren't blamed"
 
 test "windings that all short after their first test give no table" with scenarios {
   with_tool(() => {
-    expect_refusal("--shorted a --shorted b --shorted c --after 22s", "resistance changed")
+    for timing in ["--after 22s", "--after 47s --limit 3"] {
+      expect_refusal("--shorted a --shorted b --shorted c {timing}", "resistance changed")
+    }
   })
 }
 

@@ -58,6 +58,10 @@ fn explain(fault: Fault) -> Text {
       the windings couldn't be measured, as the wheel or the current never settled.
       Keep the wheel still, and look for a bad contact.
       """
+    :resistance_changed => """
+      the windings' resistance changed during the test.
+      Look for a short in all three windings, or a bad contact.
+      """
     :blocked => """
       the wheel didn't turn freely.
       Check the lock and the brake. A very low current limit can cause this too.

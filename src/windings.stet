@@ -47,6 +47,16 @@ pub fn check(limit: Limit) -> [Milliohms; 3] {
   [a, b, c]
 }
 
+// `check` only compares the windings with each other, so it passes three that have shorted alike.
+pub fn check_unchanged(first: [Milliohms; 3], again: [Milliohms; 3]) {
+  claim succeeds == are_close(first, again)
+
+  for i in 0..3 {
+    (lower, higher) = (min(first[i], again[i]), max(first[i], again[i]))
+    if compare(lower, higher).has_failed() { fail Fault.resistance_changed }
+  }
+}
+
 // Returns none if the circuit is open. A moving rotor adds a voltage of its own, and friction can
 // hold it for any time before it swings into line. So no fixed wait is long enough, and this
 // watches until the current is steady and the wheel is still.
