@@ -26,7 +26,7 @@ pub fn run(limit: Limit) -> Findings {
   claim after Board.drive(_) returned _ { Board.cut called }
   claim never panics
 
-  // The sweeps agreed on six distinct positions, and the friction didn't change between them. The
+  // The sweeps agreed on six distinct positions, and the forward sweep could be repeated. The
   // table has rows for just those, and they're where the sweeps saw them.
   claim if succeeds {
     any sweep.both_ways(_, _) returned sweeps {
@@ -60,6 +60,11 @@ pub fn run(limit: Limit) -> Findings {
     every windings.check(_) returned measured {
       windings.are_close(result.survey.milliohms, measured)
     }
+  }
+
+  // In none of those measurements did a winding have under 80% of another's resistance.
+  claim if succeeds {
+    every windings.check(_) returned measured { windings.are_balanced(measured) }
   }
 
   // A symptom is never reported without being diagnosed.

@@ -34,10 +34,17 @@ pub spec fn are_close(one: [Milliohms; 3], other: [Milliohms; 3]) -> Bool {
   every i in 0..3 { 5 * (one[i] - other[i]).abs() <= max(one[i], other[i]) }
 }
 
+pub spec fn are_balanced(milliohms: [Milliohms; 3]) -> Bool {
+  every one in milliohms {
+    every other in milliohms { 5 * one >= 4 * other }
+  }
+}
+
 // Returns each Wire's resistance.
 pub fn check(limit: Limit) -> [Milliohms; 3] {
   claim before Board.drive(_) { power.stayed_within(limit) }
   claim power.stayed_within(limit) or fails :overcurrent(_)
+  claim if succeeds { are_balanced(result) }
 
   var pair_milliohms: [Milliohms?; 3] = [none; 3]
   for i, coils in pairs { pair_milliohms[i] = measure(coils, limit) }
