@@ -9,6 +9,17 @@
 - **Should a part be named when two faults look alike?** In one case rule 6 rests on a guess. One
   winding with over 25% more resistance, as from a corroded plug, would have the other two reported
   as shorted. The board can't tell those apart. It could instead name no winding, and give both causes.
+- **Is there a resistance that's too low for any motor?** Three windings that are equally shorted from
+  the start look like another motor, so `--shorted a --shorted b --shorted c` gets "ok, 60 mΩ" and a
+  table. Where they're too weak for a table, the lock or the brake is suspected. A lowest resistance,
+  or an option that gives the expected one, would name them.
+- **Should the sensors be watched after the spin?** Damage that appears after a part's last test isn't
+  reported, and for the sensors that leaves the last 7 of about 28 seconds. So
+  `--stuck-high h1 --after 22s` gets the right table, and no warning, even if an impossible pattern
+  is read. Watching while the wheel coasts would shorten that time, but can't remove it.
+- **Does the wheel turn equally freely both ways?** The corrections assume so. Drag in one direction,
+  as when a rear wheel turns the pedals backward, shifts them all unnoticed: 0.5 N·m gives 4.4°. Sweeps
+  at a second current could show it, or the mechanic could be told to take off the chain.
 
 ## Rules that must always hold
 1. I only get a table if the forward and backward sweeps agree on six distinct positions.
@@ -20,9 +31,10 @@
 
 ## Other rules
 - The test current is half the limit, and at most 4 A. The limit can be 0.1 to 30 A, but below about
-  2.5 A the simulated wheel may not follow well enough for a table.
-- A winding is shorted if it has under 80% of the highest winding's resistance. So three that are
-  equally shorted from the start look like another motor. A pair of 10 Ω or more is open.
+  2.5 A the simulated wheel may not follow well enough for a table. A sensor that's over 40° late can
+  need a little more.
+- A winding is shorted if it has under 80% of the highest winding's resistance. A pair of 10 Ω or
+  more is open.
 - There's no table if a winding's resistances before and after the spin differ by over 20% of the
   higher one. That alone names no winding, since either measurement could be the wrong one.
 - A resistance only counts once the wheel has stood still, and the current has stayed within 1%, for
@@ -35,7 +47,8 @@
   Then a correction can be 0.6° out.
 - There's no table if a correction is over 45°, or a position is under 5° wide.
 - A sensor that's 60° out of place looks just like an inverted one on another winding, so the wiring
-  with the smallest corrections is printed.
+  with the smallest corrections is printed. Three sensors that are 35° late are printed as 25° early
+  and inverted, on other windings. The coils switch at the same angles either way.
 - Two sensors that always read alike are bridged, unless they switch every half turn, to within 3°
   plus the rotor's drift. Then they just sit at the same angle, which gives no table and no name.
   Bridged sensors that are never high together are reported as stuck low.
@@ -46,5 +59,5 @@
   unless the limit was passed or only the resistance changed. A repeat never gives a table. A part is
   only named if two of these tests in a row blame it, so a fault that comes and goes gives no table
   and no name.
-- Under a limit of 7.5 A, damage that appears at speed may pass the limit, and then isn't named.
-- Damage that appears after the last test of that part isn't reported.
+- Damage that appears during the test may take the current past the limit, and then isn't named. One
+  fault can do that under a limit of 7.5 A, and two or three shorted windings can at 8 A too.

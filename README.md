@@ -46,8 +46,8 @@ motor's windings. The printed angles are electrical. `--help` lists every option
     tmp/main --lock 10               # the ring lock was left on
     tmp/main --pinched --limit 5     # a short in the cable, so the current is cut
 
-It exits with 0 for an accepted table, 1 for no table, 2 for a wrong option, and 3 if output was
-lost. A whole test simulates about 28 seconds in about 20 ms.
+It exits with 0 for an accepted table, 1 for no table, 2 for a wrong option, and 3 if the report
+couldn't be written. A whole test simulates about 28 seconds in about 20 ms.
 
 ## How it works
 src/identify.stet runs these steps against the port in src/board.stet, in integer arithmetic.
@@ -57,10 +57,10 @@ src/identify.stet runs these steps against the port in src/board.stet, in intege
 2. **sweep** drags the rotor two electrical turns forward, backward and forward again, and notes
    where the sensors switch.
 3. **positions** compares the sweeps. The average of the first two cancels friction and the sensors'
-   hysteresis, and the third shows that the friction didn't change in between.
+   hysteresis, and the third shows that the forward friction is still the same.
 4. **commutation** makes a table with a slot for each of the eight sensor patterns.
 5. **spin** drives the wheel. At each edge, **commutator** looks up one row, and sets timers for its
-   corrections. Then the windings are measured once more.
+   corrections. Then the windings are measured once more, and compared with the first time.
 
 ## What's proved
 These hold whatever the board reports. The numbers are those of the rules in NOTES.md.
@@ -73,7 +73,7 @@ These hold whatever the board reports. The numbers are those of the rules in NOT
    no table. The command runs one test, and nothing else uses the board.
 3. **No guesses.** A sweep counts only if the wheel was seen to follow it at all twelve checks. A table
    has rows for just the six patterns that were seen. It has spun the wheel, had a row for every
-   pattern on the way, and the wheel was seen to go forward.
+   pattern that came while it drove the wheel, and the wheel was seen to go forward.
 4. **The right coils.** Each position begins halfway between the two sweeps' readings of its edge. Its
    row has that correction, and the coils with the most forward torque there, for an ideal
    three-phase motor in the wire order that the sweeps used. The spin only powers the coils of the
@@ -82,10 +82,14 @@ These hold whatever the board reports. The numbers are those of the rules in NOT
 5. **No power.** Whether the motor passes or fails, it's left without power. The test always ends, and
    nothing in it can panic, including the simulator. Being killed isn't covered, so a real board
    would need a watchdog.
-6. **Blame.** A resistance only counts if the wheel was seen to be still. No winding is blamed if the
-   three pairs measure within 5% of each other, and none is called open if a pair with it measured
-   under 10 Ω. A part is only named if two tests in a row found alike. That's less than the rule,
-   and the rest of it is tested.
+6. **Blame.** A resistance only counts if the last look at the wheel found it still. The function that
+   judges the windings blames none if the three pairs measure within 5% of each other, and calls none
+   open if a pair with it has a resistance. A part is only named if two tests in a row found alike.
+   That's less than the rule, and the rest of it is tested, including how the sensors are judged.
+
+A table is accepted only if the windings were measured after the spin too. In each measurement, every
+winding had at least 80% of the highest one's resistance, and differed from its reported resistance
+by at most 20% of the higher of the two.
 
 Also, an edge takes at most one lookup, the whole spin takes at most 361, and the test never uses the
 heap.
@@ -95,8 +99,9 @@ heap.
 - That the sweeps record the right angles and find the right wire order, and that a sweep's second
   turn has to repeat its first. So that the wiring and corrections are true of the motor is tested,
   on all 288 wirings, with sensors up to 25° out of place.
-- That the wiring, the corrections and the refusals are printed correctly, and that `--limit` is
-  converted to milliamps correctly.
+- That the resistances are measured correctly, with the wheel still throughout.
+- That the resistances, the wiring, the corrections and the refusals are printed correctly, and that
+  `--limit` is converted to milliamps correctly.
 - That the coils switch at the right moment, so that the corrections make the motor run smoothly.
 - That a blocked wheel is noticed, that the right part is named and no other, and which findings
   count as alike. Every kind of damage is tried at drawn moments and limits, including a rubbing
