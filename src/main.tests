@@ -111,6 +111,11 @@ const impossible_motors = [
   "--phases uuw",
   "--open d",
   "--open a --shorted a",
+  "--corroded a 0",
+  "--corroded a 1.5",
+  "--corroded a",
+  "--corroded a 100 --shorted a",
+  "--corroded a 100 --corroded a 200",
   "--stuck-low h1 --flickering h1",
   "--bridged h1",
   "--late h1 181",
@@ -125,6 +130,18 @@ test "a motor that can't exist is refused" with scenarios {
     for arguments in impossible_motors {
       ran = run_command(arguments)
       expect ran.exit_code == 2 and ran.stdout == ""
+    }
+  })
+}
+
+test "a wrong --corroded is explained" with scenarios {
+  with_tool(() => {
+    for (arguments, reason) in [
+      ("--corroded a 100 --open a", "fault"),
+      ("--corroded a 1001", "1000"),
+    ] {
+      ran = run_command(arguments)
+      expect ran.exit_code == 2 and ran.stdout == "" and ran.stderr.contains(reason)
     }
   })
 }

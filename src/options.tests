@@ -4,12 +4,18 @@ test "the limit is 8 A, unless another is given" {
   expect Options { ..given(), limit: amps }.limit_milliamps() == milliamps
 }
 
+test "each corroded plug gets its own resistance" {
+  options = Options { ..given(), corroded: [(:c, 1), (:a, 1000)] }
+  expect options.motor().damage.plug_milliohms == [1000, 0, 1]
+}
+
 fn given() -> Options {
   Options {
     inverted: [],
     late: [],
     open: [],
     shorted: [],
+    corroded: [],
     pinched: false,
     stuck_low: [],
     stuck_high: [],

@@ -28,6 +28,7 @@ pub type SensorDamage = stuck_low | stuck_high | flickering | bridged
 
 pub data Damage {
   windings: [WindingDamage?; 3] = [none; 3],  // by Wire
+  plug_milliohms: [Int; 3] = [0; 3],  // what corrosion adds to each Wire
   is_pinched: Bool = false,  // The power wires touch inside the cable.
   sensors: [SensorDamage?; 3] = [none; 3],  // by Sensor
   lock_play: F64? = none,  // A lock stops the wheel after this many of its degrees, either way.
@@ -119,7 +120,8 @@ fn Simulator.update_currents(edit self, edit coupling: [F64; 3]) {
 
     coupling[i] *= turns
     inductive_ohms = winding_henries * turns * turns / tick_seconds
-    siemens[i] = 1.0 / (winding_ohms * turns + inductive_ohms)
+    plug_ohms = F64(@damage.plug_milliohms[i]) / 1000.0
+    siemens[i] = 1.0 / (winding_ohms * turns + plug_ohms + inductive_ohms)
     applied = supply_volts * F64(duty) / F64(board.full_duty)
     volts[i] = applied - coupling[i] * @speed + inductive_ohms * @amps[i]
   }

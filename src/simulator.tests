@@ -12,6 +12,15 @@ test "a settled current follows Ohm's law" with Board = Simulator(Motor {}) {
   expect Board.drive(board.all_floating).milliamps == 0
 }
 
+test "a corroded plug adds to its own wire's resistance, once its time has come" {
+  damage = Damage { plug_milliohms: [100, 0, 0] }
+  with Board = Simulator(Motor { damage, healthy_ticks: board.ticks_per_second }) {
+    expect hold(:a, :b).milliamps == 3600
+    expect hold(:a, :b).milliamps == 2880
+    expect hold(:b, :c).milliamps == 3600
+  }
+}
+
 test "the rotor lines up with the powered coils, short of friction"
     with Board = Simulator(Motor {}) {
   _ = hold(:a, :b)
