@@ -55,6 +55,50 @@ test "a failed winding is printed, with no table" with scenarios {
   })
 }
 
+const contact_ending = """
+  No table: a power wire has a bad contact.
+  Clean or replace its plug, and test again before you open the hub.
+  """
+
+const winding_ending = """
+  No table: the windings failed their test.
+  Check the power wires and their plug before you open the hub.
+  """
+
+fn expect_windings(arguments: Str, wires: [Str; 3], ending: Str) {
+  [a, b, c] = wires
+  stdout = "Windings\n  A   {a}\n  B   {b}\n  C   {c}\n\n{ending}\n"
+  expect run_command(arguments) == CommandResult { exit_code: 1, stdout }
+}
+
+test "a bad contact is told from a shorted winding" with scenarios {
+  with_tool(() => {
+    good = "ok, 200 mΩ"
+    shorted = "FAILED: shorted, 60 mΩ"
+    expect_windings("--corroded a 100", ["bad contact, 300 mΩ", good, good], contact_ending)
+    expect_windings(
+      "--corroded a 100 --shorted b",
+      ["bad contact, 300 mΩ", shorted, good],
+      winding_ending,
+    )
+    expect_windings(
+      "--phases vuw --halls wuv --inverted h2 --corroded b 200 --corroded c 100 --after 15s",
+      [good, "bad contact, 400 mΩ", "bad contact, 300 mΩ"],
+      contact_ending,
+    )
+
+    // The resistances are in the same proportion as when B is shorted.
+    expect_windings(
+      "--corroded a 467 --corroded c 467",
+      ["bad contact, 667 mΩ", good, "bad contact, 667 mΩ"],
+      contact_ending,
+    )
+
+    // And these are as if A's plug were corroded.
+    expect_windings("--shorted b --shorted c", [good, shorted, shorted], winding_ending)
+  })
+}
+
 // Expects that the command gives no table, and prints this.
 fn expect_refusal(arguments: Str, message: Str) {
   ran = run_command(arguments)
