@@ -6,9 +6,6 @@
   forward, went backward or stood still, as a mechanic would see. It also tells a blocked wheel from
   three dead sensors.
 - **What is the current limit?** The spec gives no number. It's 8 A, unless `--limit` sets another.
-- **Should a part be named when two faults look alike?** In one case rule 6 rests on a guess. One
-  winding with over 25% more resistance, as from a corroded plug, would have the other two reported
-  as shorted. The board can't tell those apart. It could instead name no winding, and give both causes.
 - **Is there a resistance that's too low for any motor?** Three windings that are equally shorted from
   the start look like another motor, so `--shorted a --shorted b --shorted c` gets "ok, 60 mΩ" and a
   table. Where they're too weak for a table, the lock or the brake is suspected. A lowest resistance,
@@ -27,14 +24,18 @@
 3. A blocked wheel or an impossible sensor pattern never gives me a guessed table.
 4. A table that I get turns my wheel forward, with the right coils at each position.
 5. The motor is left without power, however the test ends.
-6. A sensor or a winding that works is never reported as failed.
+6. A sensor or a winding that works is never reported as failed, whatever the state of the plugs.
 
 ## Other rules
 - The test current is half the limit, and at most 4 A. The limit can be 0.1 to 30 A, but below about
   2.5 A the simulated wheel may not follow well enough for a table. A sensor that's over 40° late can
   need a little more.
-- A winding is shorted if it has under 80% of the highest winding's resistance. A pair of 10 Ω or
-  more is open.
+- There's no table if a wire has under 80% of the highest resistance. Then a winding is shorted if it
+  has under 70% of the highest inductance. Of the other wires, one has a bad contact if the lowest of
+  them has under 80% of its resistance, and the rest are ok.
+- Telling a short from a bad contact takes a test current of 0.1 A, so a limit of about 0.25 A. With
+  less, the resistances are just called uneven, and nothing is named.
+- A pair of 10 Ω or more is open.
 - There's no table if a winding's resistances before and after the spin differ by over 20% of the
   higher one. That alone names no winding, since either measurement could be the wrong one.
 - A resistance only counts once the wheel has stood still, and the current has stayed within 1%, for
@@ -56,8 +57,8 @@
 - The spin test goes up to a quarter of the supply voltage. It fails on an edge that's out of order,
   a second with no edge, or a current over 80% of the limit.
 - After a failure, the winding test and the sweeps are repeated up to four times to find the cause,
-  unless the limit was passed or only the resistance changed. A repeat never gives a table. A part is
-  only named if two of these tests in a row blame it, so a fault that comes and goes gives no table
-  and no name.
+  unless the limit was passed or only the resistance changed. A repeat never gives a table. A part or
+  a contact is only named if two of these tests in a row blame it, so a fault that comes and goes gives
+  no table and no name.
 - Damage that appears during the test may take the current past the limit, and then isn't named. One
   fault can do that under a limit of 7.5 A, and two or three shorted windings can at 8 A too.

@@ -43,6 +43,7 @@ motor's windings. The printed angles are electrical. `--help` lists every option
 
     tmp/main --stuck-low h2          # names the failed sensor
     tmp/main --open b --after 20s    # a winding breaks during the spin test
+    tmp/main --corroded a 100        # a plug adds 100 mΩ, and is named as a bad contact
     tmp/main --lock 10               # the ring lock was left on
     tmp/main --pinched --limit 5     # a short in the cable, so the current is cut
 
@@ -53,7 +54,8 @@ couldn't be written. A whole test simulates about 28 seconds in about 20 ms.
 src/identify.stet runs these steps against the port in src/board.stet, in integer arithmetic.
 
 1. **windings** ramps a small current through each pair of wires, and measures its resistance
-   once the wheel is still.
+   once the wheel is still. If the resistances are uneven, it also times the current's rise. That
+   gives the inductance, which a short lowers and a bad contact doesn't.
 2. **sweep** drags the rotor two electrical turns forward, backward and forward again, and notes
    where the sensors switch.
 3. **positions** compares the sweeps. The average of the first two cancels friction and the sensors'
@@ -83,8 +85,11 @@ These hold whatever the board reports. The numbers are those of the rules in NOT
    nothing in it can panic, including the simulator. Being killed isn't covered, so a real board
    would need a watchdog.
 6. **Blame.** A resistance only counts if the last look at the wheel found it still. The function that
-   judges the windings blames none if the three pairs measure within 5% of each other, and calls none
-   open if a pair with it has a resistance. A part is only named if two tests in a row found alike.
+   judges the windings calls none open if a pair with it has a resistance. If all the pairs have one,
+   it fails just the windings that it's told have lost turns, and the function that decides that finds
+   none if the pairs' inductances are within 10% of each other. A contact is only blamed if a wire
+   that's ok has under 80% of its resistance, and never if the pairs' resistances are within 5% of
+   each other. A part is only named if two tests in a row found alike.
    That's less than the rule, and the rest of it is tested, including how the sensors are judged.
 
 A table is accepted only if the windings were measured after the spin too. In each measurement, every
@@ -99,7 +104,7 @@ heap.
 - That the sweeps record the right angles and find the right wire order, and that a sweep's second
   turn has to repeat its first. So that the wiring and corrections are true of the motor is tested,
   on all 288 wirings, with sensors up to 25° out of place.
-- That the resistances are measured correctly, with the wheel still throughout.
+- That the resistances and inductances are measured correctly, with the wheel still throughout.
 - That the resistances, the wiring, the corrections and the refusals are printed correctly, and that
   `--limit` is converted to milliamps correctly.
 - That the coils switch at the right moment, so that the corrections make the motor run smoothly.

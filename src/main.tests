@@ -99,6 +99,19 @@ test "a bad contact is told from a shorted winding" with scenarios {
   })
 }
 
+test "with too little current to tell them apart, neither is named" with scenarios {
+  with_tool(() => {
+    stdout = """
+      No table: the windings' resistances are uneven.
+      Look for a bad contact or a shorted winding, or allow more current.
+
+      """
+    for damage in ["--corroded a 100", "--shorted b"] {
+      expect run_command("{damage} --limit 0.15") == CommandResult { exit_code: 1, stdout }
+    }
+  })
+}
+
 // Expects that the command gives no table, and prints this.
 fn expect_refusal(arguments: Str, message: Str) {
   ran = run_command(arguments)

@@ -55,3 +55,10 @@ test "nor is a winding that works blamed under a low limit, or when the damage c
     if is_blamed { expect wires[i] is :shorted }
   }
 }
+
+// If it comes between two pairs' measurements, the first test takes another wire for corroded too.
+test "a contact that goes bad in any stage is named, and no other" {
+  with Board = Simulator(motor_with([:corroded(100), :clean, :clean], 15_000 * each(1..19))) {
+    expect identify.run(8000) fails :bad_windings([:bad_contact(300), :ok(200), :ok(200)])
+  }
+}

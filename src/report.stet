@@ -42,6 +42,10 @@ fn explain(fault: Fault) -> Text {
       the current passed the limit, and was cut at {amps(milliamps)} A.
       Look for a short circuit, or for something that stopped the wheel.
       """
+    :bad_windings(health) if has_only_bad_contacts(health) => """
+      a power wire has a bad contact.
+      Clean or replace its plug, and test again before you open the hub.
+      """
     :bad_windings(_) => """
       the windings failed their test.
       Check the power wires and their plug before you open the hub.
@@ -57,6 +61,10 @@ fn explain(fault: Fault) -> Text {
     :unsteady => """
       the windings couldn't be measured, as the wheel or the current never settled.
       Keep the wheel still, and look for a bad contact.
+      """
+    :uneven => """
+      the windings' resistances are uneven.
+      Look for a bad contact or a shorted winding, or allow more current.
       """
     :resistance_changed => """
       the windings' resistance changed during the test.
@@ -86,6 +94,10 @@ fn explain(fault: Fault) -> Text {
   }
 }
 
+fn has_only_bad_contacts(health: [windings.Health]) -> Bool {
+  health.any(found => found.has_bad_contact()) and not health.any(found => found.has_failed())
+}
+
 fn windings_section(health: [windings.Health]) -> Text {
   var text = "Windings\n"
   for i, wire in Wire.all { text.add("  {wire.label}   {describe_winding(health[i])}\n") }
@@ -95,6 +107,7 @@ fn windings_section(health: [windings.Health]) -> Text {
 fn describe_winding(health: windings.Health) -> Text {
   match health {
     :ok(milliohms) => "ok, {milliohms} mΩ"
+    :bad_contact(milliohms) => "bad contact, {milliohms} mΩ"
     :shorted(milliohms) => "FAILED: shorted, {milliohms} mΩ"
     :open => "FAILED: open"
     :conducts => "carries current, but couldn't be measured"

@@ -1,6 +1,6 @@
 // Measures each pair of windings in series, and works out the state of each one.
 import ./array
-import ./board { Board, Coils, Duty, Milliamps }
+import ./board { Board, Coils, Duty, Milliamps, Wire }
 import ./fault { Fault }
 import ./power { Limit }
 
@@ -10,7 +10,13 @@ const steps_per_watch = 80  // about a quarter of a second
 const max_watches = 40
 const steady_percent = 1
 const open_milliohms = 10_000
-const shorted_percent = 80  // of the highest winding's resistance
+const even_percent = 80  // of the higher of two resistances
+
+// Inductance goes with the square of the turns. So a short that leaves under 80% of a winding's
+// resistance leaves under 64% of its inductance.
+const shorted_percent = 70      // of the highest winding's inductance
+const min_rise_milliamps = 100  // With less, the ammeter is too coarse to time the current's rise.
+const max_rise_ticks = 1000
 
 const pairs = [
   Coils { high: :a, low: :b },
@@ -19,15 +25,21 @@ const pairs = [
 ]
 
 pub type Milliohms = Int where 0 <= it < open_milliohms
+type Microhenries = Size
 
 pub type Health =
   | ok(Milliohms)
+  | bad_contact(Milliohms)  // The winding is whole, and its plug adds resistance.
   | shorted(Milliohms)
   | open
   | conducts  // It carries current, but can't be measured unless the other two do.
   | unknown   // No pair carries current, so at most one winding is whole.
 
 pub fn Health.has_failed(self) -> Bool { self is :shorted(_) | :open }
+pub fn Health.has_bad_contact(self) -> Bool { self is :bad_contact(_) }
+
+// The current that a duty gives once the rotor is at rest.
+data Settled { duty: Duty, milliamps: Milliamps }
 
 // Each Wire's two resistances differ by at most 20% of the higher one.
 pub spec fn are_close(one: [Milliohms; 3], other: [Milliohms; 3]) -> Bool {
@@ -47,9 +59,14 @@ pub fn check(limit: Limit) -> [Milliohms; 3] {
   claim if succeeds { are_balanced(result) }
 
   var pair_milliohms: [Milliohms?; 3] = [none; 3]
-  for i, coils in pairs { pair_milliohms[i] = measure(coils, limit) }
+  for i, coils in pairs { pair_milliohms[i] = settle(coils, limit).resistance() }
 
-  health = judge(pair_milliohms)
+  // By resistance alone, a short in one winding looks like bad contacts on the other two.
+  var health = judge(pair_milliohms, is_shorted: [false; 3])
+  if health.any(found => found.has_bad_contact()) {
+    health = judge(pair_milliohms, is_shorted: find_shorts(limit))
+  }
+
   [:ok(a), :ok(b), :ok(c)] = health else fail Fault.bad_windings(health)
   [a, b, c]
 }
@@ -60,14 +77,46 @@ pub fn check_unchanged(first: [Milliohms; 3], again: [Milliohms; 3]) {
 
   for i in 0..3 {
     (lower, higher) = (min(first[i], again[i]), max(first[i], again[i]))
-    if compare(lower, higher).has_failed() { fail Fault.resistance_changed }
+    if is_far_below(lower, higher) { fail Fault.resistance_changed }
   }
 }
 
-// Returns none if the circuit is open. A moving rotor adds a voltage of its own, and friction can
-// hold it for any time before it swings into line. So no fixed wait is long enough, and this
-// watches until the current is steady and the wheel is still.
-fn measure(coils: Coils, limit: Limit) -> Milliohms? {
+// Whether each Wire's winding is shorted. A short takes turns out, which lowers the inductance, and
+// a bad contact takes none.
+fn find_shorts(limit: Limit) -> [Bool; 3] {
+  var pair_microhenries: [Microhenries; 3] = [0; 3]
+  for i, coils in pairs {
+    pair_microhenries[i] = inductance(coils, limit) else fail Fault.uneven
+  }
+
+  have_lost_turns(pair_microhenries)
+}
+
+// Times the current's rise from nothing to half of its settled value, with the rotor in line so
+// that it stays still. Returns none if it can't.
+fn inductance(coils: Coils, limit: Limit) -> Microhenries? {
+  settled = settle(coils, limit)
+  milliohms = try settled.resistance()
+  if settled.milliamps < min_rise_milliamps { return none }
+
+  // The voltage that the resistance isn't using yet builds the current: L × i = R × ∫(I - i) dt.
+  _ = power.drive(board.all_floating, limit)
+  var shortfall = 0
+  for _ in 0..max_rise_ticks {
+    milliamps = power.drive(coils.outputs(settled.duty), limit).milliamps
+    shortfall += settled.milliamps - milliamps
+    if 2 * milliamps >= settled.milliamps {
+      return Microhenries.of(1000 * milliohms * shortfall / (milliamps * board.ticks_per_second))
+    }
+  }
+
+  none
+}
+
+// A moving rotor adds a voltage of its own, and friction can hold it for any time before it swings
+// into line. So no fixed wait is long enough, and this watches until the current is steady and the
+// wheel is still.
+fn settle(coils: Coils, limit: Limit) -> Settled {
   claim power.stayed_within(limit) or fails :overcurrent(_)
   claim if succeeds { last Board.wheel_motion returned none }
 
@@ -75,7 +124,7 @@ fn measure(coils: Coils, limit: Limit) -> Milliohms? {
   for _ in 0..max_watches {
     _ = Board.wheel_motion()
     milliamps = steady_current(coils, edit duty, limit) else continue
-    if Board.wheel_motion() is none { return resistance(duty, milliamps) }
+    if Board.wheel_motion() is none { return Settled { duty, milliamps } }
   }
 
   fail Fault.unsteady
@@ -113,10 +162,11 @@ fn steady_current(coils: Coils, edit duty: Duty, limit: Limit) -> Milliamps? {
   if is_steady { latest } else { none }
 }
 
-fn resistance(duty: Duty, milliamps: Milliamps) -> Milliohms? {
-  if milliamps == 0 { return none }
-  microvolts = duty * board.supply_millivolts * 1000 / board.full_duty
-  Milliohms.of((microvolts + milliamps / 2) / milliamps)
+// Returns none if the circuit is open.
+fn Settled.resistance(self) -> Milliohms? {
+  if @milliamps == 0 { return none }
+  microvolts = @duty * board.supply_millivolts * 1000 / board.full_duty
+  Milliohms.of((microvolts + @milliamps / 2) / @milliamps)
 }
 
 // Holds the duty for one step, and returns the current in its last tick.
@@ -127,14 +177,26 @@ fn hold(coils: Coils, duty: Duty, limit: Limit) -> Milliamps {
 }
 
 // Takes the resistances of `pairs`, and returns each Wire's health.
-fn judge(pair_milliohms: [Milliohms?; 3]) -> [Health; 3] {
+fn judge(pair_milliohms: [Milliohms?; 3], is_shorted: [Bool; 3]) -> [Health; 3] {
   // Equal windings aren't blamed for errors of measurement that put the pairs up to 5% apart.
   claim if pair_milliohms is [some(ab), some(bc), some(ca)]
       and 100 * min(ab, min(bc, ca)) >= 95 * max(ab, max(bc, ca)) {
-    every health in result { health is :ok(_) }
+    every i in 0..3 { is_shorted[i] or result[i] is :ok(_) }
   }
 
-  // Nor is a winding called open if current went through it. Wire i is in pairs i and i - 1.
+  // No resistance, however uneven, makes a winding count as failed while all the pairs conduct.
+  claim if pair_milliohms is [some(_), some(_), some(_)] {
+    every i in 0..3 { result[i].has_failed() == is_shorted[i] }
+  }
+
+  // A contact is only blamed by comparison with a wire that's ok.
+  claim every health in result {
+    if health is :bad_contact(own) {
+      any other in result { other is :ok(lowest) and 5 * lowest < 4 * own }
+    }
+  }
+
+  // A winding isn't called open if current went through it. Wire i is in pairs i and i - 1.
   claim every i in 0..3 {
     if result[i] is :open {
       pair_milliohms[i] is none and pair_milliohms[(i + 2) % 3] is none
@@ -142,24 +204,44 @@ fn judge(pair_milliohms: [Milliohms?; 3]) -> [Health; 3] {
   }
 
   if pair_milliohms is [some(ab), some(bc), some(ca)] {
-    own = [share(ab, ca, bc), share(ab, bc, ca), share(bc, ca, ab)]
-    highest = max(own[0], max(own[1], own[2]))
-    return array.map(own, milliohms => compare(milliohms, highest))
+    own: [Milliohms; 3] = [share(ab, ca, bc), share(ab, bc, ca), share(bc, ca, ab)]
+    return array.from_fn(i => compare(Wire.all[i], own, is_shorted))
   }
 
   [ab, bc, ca] = array.map(pair_milliohms, milliohms => milliohms is not none)
   [continuity(ab or ca, bc), continuity(ab or bc, ca), continuity(bc or ca, ab)]
 }
 
-// One winding's resistance, from the two pairs that have it and the one that doesn't. An error of
-// measurement can put a dead short below zero.
-fn share(first: Milliohms, second: Milliohms, without: Milliohms) -> Milliohms {
-  max(first + second - without, 0) / 2
+// Takes the inductances of `pairs`, and answers for each Wire.
+fn have_lost_turns(pair_microhenries: [Microhenries; 3]) -> [Bool; 3] {
+  // Equal windings aren't blamed for errors of measurement that put the pairs up to 10% apart.
+  claim if every one in pair_microhenries {
+    every other in pair_microhenries { 10 * one >= 9 * other }
+  } {
+    result == [false; 3]
+  }
+
+  [ab, bc, ca] = pair_microhenries
+  own = [share(ab, ca, bc), share(ab, bc, ca), share(bc, ca, ab)]
+  highest = max(own[0], max(own[1], own[2]))
+  array.map(own, microhenries => microhenries * 100 < highest * shorted_percent)
 }
 
-fn compare(milliohms: Milliohms, highest: Milliohms) -> Health {
-  if milliohms * 100 < highest * shorted_percent { :shorted(milliohms) } else { :ok(milliohms) }
+// One winding's resistance or inductance, from the two pairs that have it and the one that doesn't.
+// An error of measurement can put a dead short below zero.
+fn share(first: Size, second: Size, without: Size) -> Size { max(first + second - without, 0) / 2 }
+
+fn compare(wire: Wire, milliohms: [Milliohms; 3], is_shorted: [Bool; 3]) -> Health {
+  own = milliohms[Int(wire)]
+  if is_shorted[Int(wire)] { return :shorted(own) }
+  for i, other in milliohms {
+    if not is_shorted[i] and is_far_below(other, own) { return :bad_contact(own) }
+  }
+
+  :ok(own)
 }
+
+fn is_far_below(lower: Milliohms, higher: Milliohms) -> Bool { lower * 100 < higher * even_percent }
 
 table continuity(conducts_with_it: Bool, conducts_without_it: Bool) -> Health {
   true  | _     => :conducts

@@ -49,10 +49,31 @@ test "a pinched cable is cut in the first tick" {
 }
 
 test judge {
-  [360, 400, 360]  => [:ok(160), :ok(200), :ok(200)]
-  [359, 400, 359]  => [:shorted(159), :ok(200), :ok(200)]
-  [199, 400, 199]  => [:shorted(0), :ok(200), :ok(200)]
-  [400, 400, none] => [:conducts, :conducts, :conducts]
+  [360, 400, 360], [false; 3]           => [:ok(160), :ok(200), :ok(200)]
+  [359, 400, 359], [false; 3]           => [:ok(159), :bad_contact(200), :bad_contact(200)]
+  [359, 400, 359], [true, false, false] => [:shorted(159), :ok(200), :ok(200)]
+  [199, 400, 199], [true, false, false] => [:shorted(0), :ok(200), :ok(200)]
+  [310, 450, 260], [true, false, false] => [:shorted(60), :ok(250), :ok(200)]
+  [440, 520, 480], [false; 3]           => [:ok(200), :ok(240), :bad_contact(280)]
+  [400, 400, none], [false; 3]          => [:conducts, :conducts, :conducts]
+}
+
+test have_lost_turns {
+  [510, 600, 510]   => [false, false, false]
+  [509, 600, 509]   => [true, false, false]
+  [3270, 540, 3270] => [false, true, true]
+}
+
+test "a plug doesn't change the inductance that's measured" {
+  damage = Damage { plug_milliohms: [each(0, 100, 1000), each(0, 1000), 0] }
+  with Board = Simulator(Motor { damage }) {
+    expect inductance(Coils { high: :a, low: :b }, each(250, 1000, 2500, 8000)) is some(588..=612)
+  }
+}
+
+test "the one wire that isn't shorted is ok, however corroded" {
+  damage = Damage { windings: [:shorted, :shorted, none], plug_milliohms: [0, 0, 1000] }
+  expect check_motor(damage) fails :bad_windings([:shorted(60), :shorted(60), :ok(1200)])
 }
 
 // A+ B- pushes neither way at 300°, and friction holds the rotor for 8° around there. At the brink
@@ -60,7 +81,7 @@ test judge {
 test "a rotor that breaks away late doesn't spoil the measurement" {
   resting_degrees = 300.0 + each(-1.0, 1.0) * (7.8 + F64(each(0..50)) / 200.0)
   with Board = Simulator(Motor { resting_degrees }) {
-    expect measure(Coils { high: :a, low: :b }, 8000) is some(399..=401)
+    expect settle(Coils { high: :a, low: :b }, 8000).resistance() is some(399..=401)
   }
 }
 
