@@ -119,6 +119,18 @@ fn expect_refusal(arguments: Str, message: Str) {
   expect ran.stdout.contains(message)
 }
 
+test "a slightly corroded plug doesn't shift the corrections" with scenarios {
+  with_tool(() => {
+    ran = run_command("--corroded a 40")
+    expect ran.exit_code == 0 and ran.stdout.contains("A   ok, 240 mΩ")
+    expect ran.stdout.count("in line") == 3 and ran.stdout.count("at the edge") == 6
+  })
+}
+
+test "a plug that corrodes just after its winding was measured gives no table" with scenarios {
+  with_tool(() => expect_refusal("--corroded a 40 --after 5s", "resistance changed"))
+}
+
 test "each kind of damage gets its own message" with scenarios {
   with_tool(() => {
     expect_refusal("--open c", "C   FAILED: open")
