@@ -1,7 +1,7 @@
 // Whole tests of motors whose power plugs are corroded.
 import ./array
-import ./board { Board }
-import ./identify
+import ./board { Board, Sensor }
+import ./identify { Findings }
 import ./power { Limit }
 import ./simulator { Damage, Motor, Simulator }
 
@@ -61,4 +61,67 @@ test "a contact that goes bad in any stage is named, and no other" {
   with Board = Simulator(motor_with([:corroded(100), :clean, :clean], 15_000 * each(1..19))) {
     expect identify.run(8000) fails :bad_windings([:bad_contact(300), :ok(200), :ok(200)])
   }
+}
+
+type Shift = Int where -25 <= it <= 25
+type Excess = Int where 0 <= it <= 24
+
+// A motor whose resistances are even enough for a table. Each Wire has `excess` percent more than
+// its winding and the corrosion that all the plugs share.
+data Weathered { common: Corrosion?, excess: [Excess; 3], is_mirrored: Bool, late: [Shift; 3] }
+
+fn Weathered.motor(self, healthy_ticks: Int = 0) -> Motor {
+  milliohms = 200 + (@common else 0)
+  Motor {
+    windings: if @is_mirrored { [:v, :u, :w] } else { [:u, :v, :w] },
+    degrees_late: array.map(@late, degrees => F64(degrees)),
+    damage: Damage {
+      plug_milliohms: array.map(@excess, percent => milliohms * (100 + percent) / 100 - 200),
+    },
+    healthy_ticks,
+  }
+}
+
+// Each row's correction has to be that of the sensor whose edge leads into it.
+fn expect_corrections(findings: Findings, late: [Shift; 3], within_tenths: Int) {
+  for position in findings.survey.agreed.in_order {
+    row = findings.table.lookup(position.pattern) else panic("each position has a row")
+    for i, sensor in Sensor.all {
+      if sensor.is_high(position.pattern) != sensor.is_high(row.next) {
+        expect (Int(row.next_late) - 10 * late[i]).abs() <= within_tenths
+      }
+    }
+  }
+}
+
+test "plugs that are corroded nearly alike give a table, with true corrections" (drawn: Weathered) {
+  with Board = Simulator(drawn.motor()) {
+    expect_corrections(identify.run(8000), drawn.late, within_tenths: 5)
+  }
+}
+
+fn expect_no_false_table(drawn: Weathered, healthy_ticks: Int, limit: Limit) {
+  with Board = Simulator(drawn.motor(healthy_ticks)) {
+    findings = identify.run(limit) catch fault {
+      expect not fault.blames_parts()
+      return
+    }
+
+    expect_corrections(findings, drawn.late, within_tenths: 10)
+  }
+}
+
+test "whenever plugs corrode, no correction is over 1° out" (
+  drawn: Weathered,
+  healthy_ticks: Tick,
+  limit: UsableLimit,
+) {
+  expect_no_false_table(drawn, healthy_ticks, limit)
+}
+
+// The sweeps can't notice these, since they all see the same field.
+test "nor is it if one corrodes during the first winding test, or just after it" {
+  var drawn = Weathered { common: none, excess: [0; 3], is_mirrored: false, late: [15; 3] }
+  drawn.excess[each(0..3)] = each(3, 6)
+  expect_no_false_table(drawn, each(20_000, 35_000, 50_000), 8000)
 }
