@@ -25,6 +25,7 @@
 4. A table that I get turns my wheel forward, with the right coils at each position.
 5. The motor is left without power, however the test ends.
 6. A sensor or a winding that works is never reported as failed, whatever the state of the plugs.
+7. A bad contact never puts a correction in my table more than 1° out.
 
 ## Other rules
 - The test current is half the limit, and at most 4 A. The limit can be 0.1 to 30 A, but below about
@@ -37,7 +38,10 @@
   less, the resistances are just called uneven, and nothing is named.
 - A pair of 10 Ω or more is open.
 - There's no table if a winding's resistances before and after the spin differ by over 20% of the
-  higher one. That alone names no winding, since either measurement could be the wrong one.
+  higher one, or if the ratio of two wires' resistances changes by over 2%. That alone names no winding
+  or contact, since either measurement could be the wrong one.
+- A plug that's only slightly corroded still gets a table. Its resistance is printed as part of its
+  winding's.
 - A resistance only counts once the wheel has stood still, and the current has stayed within 1%, for
   about a quarter of a second. If that takes over about ten seconds, there's no table and no blame.
 - Bad windings or a blocked wheel end the test before the sensors are judged.

@@ -57,7 +57,8 @@ src/identify.stet runs these steps against the port in src/board.stet, in intege
    once the wheel is still. If the resistances are uneven, it also times the current's rise. That
    gives the inductance, which a short lowers and a bad contact doesn't.
 2. **sweep** drags the rotor two electrical turns forward, backward and forward again, and notes
-   where the sensors switch.
+   where the sensors switch. Each wire's voltage is in proportion to its resistance, so that a
+   slightly corroded plug doesn't bend the field.
 3. **positions** compares the sweeps. The average of the first two cancels friction and the sensors'
    hysteresis, and the third shows that the forward friction is still the same.
 4. **commutation** makes a table with a slot for each of the eight sensor patterns.
@@ -91,6 +92,9 @@ These hold whatever the board reports. The numbers are those of the rules in NOT
    that's ok has under 80% of its resistance, and never if the pairs' resistances are within 5% of
    each other. A part is only named if two tests in a row found alike.
    That's less than the rule, and the rest of it is tested, including how the sensors are judged.
+7. **Contacts.** A table is accepted only if the sweeps were given the reported resistances, and every
+   measurement found each two of them in that ratio, to within 2%. That this keeps the corrections
+   within 1° is only tested, with plugs that corrode at drawn moments and limits.
 
 A table is accepted only if the windings were measured after the spin too. In each measurement, every
 winding had at least 80% of the highest one's resistance, and differed from its reported resistance

@@ -1,4 +1,4 @@
-// Builds small arrays without the heap, which a slice's `map` would use.
+// Works on small arrays without the heap, which a slice's `map` would use.
 
 pub fn from_fn<T: Plain, n>(item_at: fn(Size) -> T) -> [T; n] {
   var items = [item_at(0); n]
@@ -9,5 +9,7 @@ pub fn from_fn<T: Plain, n>(item_at: fn(Size) -> T) -> [T; n] {
 pub fn map<T, U: Plain, n>(items: [T; n], convert: fn(T) -> U) -> [U; n] {
   from_fn(i => convert(items[i]))
 }
+
+pub fn highest<T: Plain + Ordered>(items: [T; 3]) -> T { max(items[0], max(items[1], items[2])) }
 
 expect map([1, 2, 3], number => number * 10) == [10, 20, 30]

@@ -2,6 +2,7 @@
 import ./angle { Angle }
 import ./array
 import ./board { Outputs, Wire }
+import ./windings { Milliohms }
 
 // The order in which the wires have to be powered to turn the wheel forward. A motor's windings
 // are all alike, so the one on wire A counts as the first.
@@ -12,6 +13,10 @@ pub table Order | wires: [Wire; 3] {
 
 const middle_duty = board.full_duty / 2
 pub type Amplitude = Int where 0 <= it <= middle_duty
+
+// The field only points true if each wire's current swings as far as the others'. So the Wire with
+// the highest resistance gets the whole amplitude, and the others get less in proportion.
+pub data Strength { amplitude: Amplitude, milliohms: [Milliohms; 3] }
 
 // Where the rotor comes to rest when the first winding has its highest current.
 const first_winding_axis = 150 * angle.degree
@@ -27,19 +32,24 @@ fn fixed_cosine(at: Int) -> Cosine {
 }
 
 // The outputs that pull the rotor to this angle.
-pub fn pointing_at(at: Angle, order: Order, amplitude: Amplitude) -> Outputs {
+pub fn pointing_at(at: Angle, order: Order, strength: Strength) -> Outputs {
+  highest = array.highest(strength.milliohms)
   var outputs = board.all_floating
   for i, wire in order.wires {
     cosine = cosines[angle.wrap(at - first_winding_axis - i * angle.third)]
-    outputs[Int(wire)] = middle_duty + ((amplitude * cosine + cosine_one / 2) >> cosine_bits)
+    own = strength.milliohms[Int(wire)]
+    scaled = if own < highest { own * cosine / highest } else { Int(cosine) }
+    outputs[Int(wire)] =
+      middle_duty + ((strength.amplitude * scaled + cosine_one / 2) >> cosine_bits)
   }
 
   outputs
 }
 
 test pointing_at {
-  1500, :abc, 200  => [5200, 4900, 4900]
-  2700, :abc, 200  => [4900, 5200, 4900]
-  2700, :acb, 200  => [4900, 4900, 5200]
-  3300, :abc, 5000 => [0, 7500, 7500]
+  1500, :abc, Strength { amplitude: 200, milliohms: [200; 3] }        => [5200, 4900, 4900]
+  2700, :abc, Strength { amplitude: 200, milliohms: [200; 3] }        => [4900, 5200, 4900]
+  2700, :acb, Strength { amplitude: 200, milliohms: [200; 3] }        => [4900, 4900, 5200]
+  3300, :abc, Strength { amplitude: 5000, milliohms: [200; 3] }       => [0, 7500, 7500]
+  2700, :acb, Strength { amplitude: 240, milliohms: [200, 220, 240] } => [4900, 4890, 5240]
 }

@@ -1,8 +1,9 @@
 // The whole test of a motor, from the first current to the last.
+import ./array
 import ./board { Board, Pattern }
 import ./commutation { Table }
 import ./fault { Fault }
-import ./field { Order }
+import ./field { Order, Strength }
 import ./positions { Positions }
 import ./power { Limit }
 import ./spin { Cruise }
@@ -67,6 +68,18 @@ pub fn run(limit: Limit) -> Findings {
     every windings.check(_) returned measured { windings.are_balanced(measured) }
   }
 
+  // The sweeps allowed for the reported resistances, and every measurement found those in the same
+  // proportions. Otherwise the field would have been bent, and the corrections with it.
+  claim if succeeds {
+    every sweep.both_ways(strength, _) returned _ { strength.milliohms == result.survey.milliohms }
+  }
+
+  claim if succeeds {
+    every windings.check(_) returned measured {
+      windings.are_in_proportion(result.survey.milliohms, measured)
+    }
+  }
+
   // A symptom is never reported without being diagnosed.
   claim if fails {
     any diagnose(_, _) returned cause { fails cause }
@@ -102,7 +115,8 @@ fn take_survey(limit: Limit) -> Survey {
   claim power.stayed_within(limit) or fails :overcurrent(_)
 
   milliohms = windings.check(limit)
-  sweeps = sweep.both_ways(test_duty(milliohms, limit) / 2, limit)
+  amplitude = test_duty([array.highest(milliohms); 3], limit) / 2
+  sweeps = sweep.both_ways(Strength { amplitude, milliohms }, limit)
   agreed = positions.agreed_by(sweeps.forward, sweeps.backward)
   positions.check_repeated(sweeps.forward, sweeps.again)
   Survey { milliohms, order: sweeps.order, agreed }

@@ -123,7 +123,7 @@ test "a slightly corroded plug doesn't shift the corrections" with scenarios {
   with_tool(() => {
     ran = run_command("--corroded a 40")
     expect ran.exit_code == 0 and ran.stdout.contains("A   ok, 240 mΩ")
-    expect ran.stdout.count("in line") == 3 and ran.stdout.count("at the edge") == 6
+    expect ran.stdout.count("°") == ran.stdout.count(" 0.1°")  // one step of a sweep
   })
 }
 

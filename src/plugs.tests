@@ -122,6 +122,6 @@ test "whenever plugs corrode, no correction is over 1° out" (
 // The sweeps can't notice these, since they all see the same field.
 test "nor is it if one corrodes during the first winding test, or just after it" {
   var drawn = Weathered { common: none, excess: [0; 3], is_mirrored: false, late: [15; 3] }
-  drawn.excess[each(0..3)] = each(3, 6)
+  drawn.excess[each(0..3)] = each(2, 3, 6)
   expect_no_false_table(drawn, each(20_000, 35_000, 50_000), 8000)
 }

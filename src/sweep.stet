@@ -2,7 +2,7 @@
 import ./angle { Angle }
 import ./board { Board, Direction, Pattern }
 import ./fault { Fault }
-import ./field { Amplitude, Order }
+import ./field { Order, Strength }
 import ./power { Limit }
 import ./recorder { Recorder, Sweep }
 
@@ -13,9 +13,9 @@ fn ticks_per_step(limit: Limit) -> Size { 16_000 / power.test_current(limit) }
 // `again` is a second forward sweep, which shows whether the friction changed on the way.
 pub data Sweeps { order: Order, forward: Sweep, backward: Sweep, again: Sweep }
 
-data Sweeper { order: Order, amplitude: Amplitude, limit: Limit }
+data Sweeper { order: Order, strength: Strength, limit: Limit }
 
-pub fn both_ways(amplitude: Amplitude, limit: Limit) -> Sweeps {
+pub fn both_ways(strength: Strength, limit: Limit) -> Sweeps {
   claim before Board.drive(_) { power.stayed_within(limit) }
   claim power.stayed_within(limit) or fails :overcurrent(_)
   claim if succeeds { Sweeper.record(direction: :forward) returned result.forward }
@@ -32,18 +32,18 @@ pub fn both_ways(amplitude: Amplitude, limit: Limit) -> Sweeps {
     every Sweeper.record(used, _) returned _ { used.order == result.order }
   }
 
-  sweeper = Sweeper { order: find_order(amplitude, limit), amplitude, limit }
+  sweeper = Sweeper { order: find_order(strength, limit), strength, limit }
   forward = sweeper.record(:forward)
   backward = sweeper.record(:backward)
   again = sweeper.record(:forward)
   Sweeps { order: sweeper.order, forward, backward, again }
 }
 
-fn find_order(amplitude: Amplitude, limit: Limit) -> Order {
+fn find_order(strength: Strength, limit: Limit) -> Order {
   claim power.stayed_within(limit) or fails :overcurrent(_)
 
   _ = Board.wheel_motion()
-  _ = Sweeper { order: :abc, amplitude, limit }.lead_in(:forward)
+  _ = Sweeper { order: :abc, strength, limit }.lead_in(:forward)
   match Board.wheel_motion() else fail Fault.blocked {
     :forward => :abc
     :backward => :acb
@@ -70,7 +70,7 @@ fn Sweeper.watch(self, first: Pattern, direction: Direction) -> Sweep {
   for sixth in 0..6 * recorder.turns {
     for step in 1..=angle.sixth {
       at = angle_after(sixth * angle.sixth + step, direction)
-      outputs = field.pointing_at(at, @order, @amplitude)
+      outputs = field.pointing_at(at, @order, @strength)
       for _ in 0..ticks_per_step(@limit) { seen.note(power.drive(outputs, @limit).pattern, at) }
     }
 
@@ -84,7 +84,7 @@ fn Sweeper.watch(self, first: Pattern, direction: Direction) -> Sweep {
 fn Sweeper.lead_in(self, direction: Direction) -> Pattern {
   var pattern: Pattern = 0
   for step in 1..=angle.turn {
-    outputs = field.pointing_at(angle_after(step, direction), @order, @amplitude)
+    outputs = field.pointing_at(angle_after(step, direction), @order, @strength)
     for _ in 0..ticks_per_step(@limit) { pattern = power.drive(outputs, @limit).pattern }
   }
 

@@ -1,7 +1,9 @@
 import ./simulator { Damage, Motor, SensorDamage, Simulator }
 
 fn sweep_motor(motor: Motor) -> Sweeps {
-  with Board = Simulator(motor) { both_ways(222, 8000) }
+  with Board = Simulator(motor) {
+    both_ways(Strength { amplitude: 222, milliohms: [200; 3] }, 8000)
+  }
 }
 
 test "a sweep meets the six patterns in order, each a little after its place" {

@@ -10,7 +10,8 @@ const steps_per_watch = 80  // about a quarter of a second
 const max_watches = 40
 const steady_percent = 1
 const open_milliohms = 10_000
-const even_percent = 80  // of the higher of two resistances
+const even_percent = 80      // of the higher of two resistances
+const max_shift_percent = 2  // in the ratio of two resistances. Each 1% bends the field by 0.2°.
 
 // Inductance goes with the square of the turns. So a short that leaves under 80% of a winding's
 // resistance leaves under 64% of its inductance.
@@ -46,6 +47,13 @@ pub spec fn are_close(one: [Milliohms; 3], other: [Milliohms; 3]) -> Bool {
   every i in 0..3 { 5 * (one[i] - other[i]).abs() <= max(one[i], other[i]) }
 }
 
+// The ratio of any two Wires' resistances is the same in both, to within 2%.
+pub spec fn are_in_proportion(one: [Milliohms; 3], other: [Milliohms; 3]) -> Bool {
+  every i in 0..3 {
+    every j in 0..3 { 100 * (one[i] * other[j]) <= 102 * (one[j] * other[i]) }
+  }
+}
+
 pub spec fn are_balanced(milliohms: [Milliohms; 3]) -> Bool {
   every one in milliohms {
     every other in milliohms { 5 * one >= 4 * other }
@@ -72,12 +80,18 @@ pub fn check(limit: Limit) -> [Milliohms; 3] {
 }
 
 // `check` only compares the windings with each other, so it passes three that have shorted alike.
+// And the sweeps relied on the proportions of `first`, which a slightly worse contact would change.
 pub fn check_unchanged(first: [Milliohms; 3], again: [Milliohms; 3]) {
-  claim succeeds == are_close(first, again)
+  claim succeeds == (are_close(first, again) and are_in_proportion(first, again))
 
   for i in 0..3 {
     (lower, higher) = (min(first[i], again[i]), max(first[i], again[i]))
     if is_far_below(lower, higher) { fail Fault.resistance_changed }
+    for j in 0..3 {
+      if first[i] * again[j] * 100 > first[j] * again[i] * (100 + max_shift_percent) {
+        fail Fault.resistance_changed
+      }
+    }
   }
 }
 
@@ -145,21 +159,23 @@ fn ramp_up(coils: Coils, limit: Limit) -> Duty {
 }
 
 // Watches the current, and returns none if it changed. It rises as the rotor stops, so this lowers
-// the duty when it passes the test current.
+// the duty when it passes the test current. The reading is from the middle of the watch, since the
+// weak current through a corroded plug can start the rotor too slowly for the end of it to show.
 fn steady_current(coils: Coils, edit duty: Duty, limit: Limit) -> Milliamps? {
   first = hold(coils, duty, limit)
-  var latest = first, is_steady = true
-  for _ in 1..steps_per_watch {
+  var latest = first, middle = first, is_steady = true
+  for step in 1..steps_per_watch {
     if latest > power.test_current(limit) and duty > 1 {
       duty -= 1
       is_steady = false
     }
 
     latest = hold(coils, duty, limit)
+    if step == steps_per_watch / 2 { middle = latest }
     if (latest - first).abs() * 100 > first * steady_percent { is_steady = false }
   }
 
-  if is_steady { latest } else { none }
+  if is_steady { middle } else { none }
 }
 
 // Returns none if the circuit is open.
@@ -223,8 +239,7 @@ fn have_lost_turns(pair_microhenries: [Microhenries; 3]) -> [Bool; 3] {
 
   [ab, bc, ca] = pair_microhenries
   own = [share(ab, ca, bc), share(ab, bc, ca), share(bc, ca, ab)]
-  highest = max(own[0], max(own[1], own[2]))
-  array.map(own, microhenries => microhenries * 100 < highest * shorted_percent)
+  array.map(own, microhenries => microhenries * 100 < array.highest(own) * shorted_percent)
 }
 
 // One winding's resistance or inductance, from the two pairs that have it and the one that doesn't.

@@ -58,6 +58,23 @@ test judge {
   [400, 400, none], [false; 3]          => [:conducts, :conducts, :conducts]
 }
 
+test "the resistances may change by 20% together, but only by 2% against each other" {
+  expect check_unchanged(
+    [200; 3],
+    each([250; 3], [160; 3], [204, 200, 200], [240, 240, 244]),
+  ) succeeds
+  changed: [[Milliohms; 3]] = [
+    [251; 3],
+    [159; 3],
+    [200, 205, 200],
+    [200, 200, 196],
+    [203, 198, 200],
+  ]
+  for again in changed {
+    expect check_unchanged([200; 3], again) fails :resistance_changed
+  }
+}
+
 test have_lost_turns {
   [510, 600, 510]   => [false, false, false]
   [509, 600, 509]   => [true, false, false]
@@ -82,6 +99,14 @@ test "a rotor that breaks away late doesn't spoil the measurement" {
   resting_degrees = 300.0 + each(-1.0, 1.0) * (7.8 + F64(each(0..50)) / 200.0)
   with Board = Simulator(Motor { resting_degrees }) {
     expect settle(Coils { high: :a, low: :b }, 8000).resistance() is some(399..=401)
+  }
+}
+
+// Through 2.4 Ω, friction holds the rotor for 57° around there.
+test "nor does one that creeps away, as the plugs leave it little current" {
+  damage = Damage { plug_milliohms: [1000, 1000, 0] }
+  with Board = Simulator(Motor { damage, resting_degrees: 356.6 + F64(each(0..40)) / 50.0 }) {
+    expect settle(Coils { high: :a, low: :b }, 8000).resistance() is some(2388..=2412)
   }
 }
 
