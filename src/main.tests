@@ -152,6 +152,22 @@ test "each kind of damage gets its own message" with scenarios {
   })
 }
 
+test "a sensor that dies while the wheel coasts is named" with scenarios {
+  with_tool(() => {
+    stdout = """
+      Sensors
+        H1  FAILED: stuck high, or not connected
+        H2  ok
+        H3  ok
+
+      No table: the sensors failed their test.
+      Check the sensor wires and their plug before you open the hub.
+
+      """
+    expect run_command("--stuck-high h1 --after 22s") == CommandResult { exit_code: 1, stdout }
+  })
+}
+
 test "two working sensors that switch together give no table, and aren't blamed" with scenarios {
   with_tool(() => {
     stdout = """
