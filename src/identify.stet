@@ -51,6 +51,13 @@ pub fn run(limit: Limit) -> Findings {
   claim if succeeds { spin.run(table: result.table) returned _ }
   claim if succeeds { Board.wheel_motion returned some(:forward) }
 
+  // It has a row for every pattern that was read after the sweeps, with or without power.
+  claim if succeeds {
+    after sweep.both_ways(_, _) returned _ {
+      every Board.drive(_) returned reading { result.table.has_row(reading.pattern) }
+    }
+  }
+
   // The windings were measured after the spin too, and each resistance that's reported is within
   // 20% of every measurement of it.
   claim if succeeds {
