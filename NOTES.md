@@ -10,10 +10,6 @@
   the start look like another motor, so `--shorted a --shorted b --shorted c` gets "ok, 60 mΩ" and a
   table. Where they're too weak for a table, the lock or the brake is suspected. A lowest resistance,
   or an option that gives the expected one, would name them.
-- **Should the sensors be watched after the spin?** Damage that appears after a part's last test isn't
-  reported, and for the sensors that leaves the last 7 of about 28 seconds. So
-  `--stuck-high h1 --after 22s` gets the right table, and no warning, even if an impossible pattern
-  is read. Watching while the wheel coasts would shorten that time, but can't remove it.
 - **Does the wheel turn equally freely both ways?** The corrections assume so. Drag in one direction,
   as when a rear wheel turns the pedals backward, shifts them all unnoticed: 0.5 N·m gives 4.4°. Sweeps
   at a second current could show it, or the mechanic could be told to take off the chain.
@@ -26,6 +22,7 @@
 5. The motor is left without power, however the test ends.
 6. A sensor or a winding that works is never reported as failed, whatever the state of the plugs.
 7. A bad contact never puts a correction in my table more than 1° out.
+8. I get no table if an impossible pattern was read after the sweeps.
 
 ## Other rules
 - The test current is half the limit, and at most 4 A. The limit can be 0.1 to 30 A, but below about

@@ -63,7 +63,8 @@ src/identify.stet runs these steps against the port in src/board.stet, in intege
    hysteresis, and the third shows that the forward friction is still the same.
 4. **commutation** makes a table with a slot for each of the eight sensor patterns.
 5. **spin** drives the wheel. At each edge, **commutator** looks up one row, and sets timers for its
-   corrections. Then the windings are measured once more, and compared with the first time.
+   corrections. Then the windings are measured once more, and compared with the first time. The
+   sensors are watched until the end, even while the wheel coasts.
 
 ## What's proved
 These hold whatever the board reports. The numbers are those of the rules in NOTES.md.
@@ -75,8 +76,8 @@ These hold whatever the board reports. The numbers are those of the rules in NOT
 2. **The limit.** A reading above the limit is followed by a cut. Nothing is driven again, and there's
    no table. The command runs one test, and nothing else uses the board.
 3. **No guesses.** A sweep counts only if the wheel was seen to follow it at all twelve checks. A table
-   has rows for just the six patterns that were seen. It has spun the wheel, had a row for every
-   pattern that came while it drove the wheel, and the wheel was seen to go forward.
+   has rows for just the six patterns that were seen. It has spun the wheel, and the wheel was seen
+   to go forward.
 4. **The right coils.** Each position begins halfway between the two sweeps' readings of its edge. Its
    row has that correction, and the coils with the most forward torque there, for an ideal
    three-phase motor in the wire order that the sweeps used. The spin only powers the coils of the
@@ -95,6 +96,8 @@ These hold whatever the board reports. The numbers are those of the rules in NOT
 7. **Contacts.** A table is accepted only if the sweeps were given the reported resistances, and every
    measurement found each two of them in that ratio, to within 2%. That this keeps the corrections
    within 1° is only tested, with plugs that corrode at drawn moments and limits.
+8. **Impossible patterns.** A table is accepted only if it has a row for the pattern of every tick from
+   the end of the sweeps to the end of the test.
 
 A table is accepted only if the windings were measured after the spin too. In each measurement, every
 winding had at least 80% of the highest one's resistance, and differed from its reported resistance

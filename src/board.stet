@@ -22,6 +22,10 @@ pub table Sensor | label: Str | mask: u8 {
 // The levels of all three sensors, which read H1 H2 H3 in binary.
 pub type Pattern = u8 where it < 8
 
+pub type PatternSet = [Bool; 8]  // by Pattern
+
+pub const any_pattern: PatternSet = [true; 8]
+
 pub fn Sensor.is_high(self, pattern: Pattern) -> Bool { (pattern & @mask) != 0 }
 
 pub type Duty = Int where 0 <= it <= full_duty

@@ -1,5 +1,6 @@
 // The commutation table, which says which coils to power for each sensor pattern.
-import ./board { Coils, Pattern }
+import ./array
+import ./board { Coils, Pattern, PatternSet }
 import ./field { Order }
 import ./positions { Lateness, Positions }
 
@@ -88,6 +89,12 @@ pub spec fn Table.comes_before(self, coils: Coils, pattern: Pattern) -> Bool {
 }
 
 pub fn Table.lookup(self, pattern: Pattern) -> Row? { @rows[pattern] }
+
+pub fn Table.patterns(self) -> PatternSet {
+  claim every pattern: Pattern { result[pattern] == @has_row(pattern) }
+
+  array.map(@rows, row => row is not none)
+}
 
 fn coils_at(position: Size, order: Order) -> Coils {
   require position < 6

@@ -65,14 +65,14 @@ pub fn run(limit: Limit) -> Findings {
   }
 
   claim if succeeds {
-    every windings.check(_) returned measured {
+    every windings.check(_, _) returned measured {
       windings.are_close(result.survey.milliohms, measured)
     }
   }
 
   // In none of those measurements did a winding have under 80% of another's resistance.
   claim if succeeds {
-    every windings.check(_) returned measured { windings.are_balanced(measured) }
+    every windings.check(_, _) returned measured { windings.are_balanced(measured) }
   }
 
   // The sweeps allowed for the reported resistances, and every measurement found those in the same
@@ -82,7 +82,7 @@ pub fn run(limit: Limit) -> Findings {
   }
 
   claim if succeeds {
-    every windings.check(_) returned measured {
+    every windings.check(_, _) returned measured {
       windings.are_in_proportion(result.survey.milliohms, measured)
     }
   }
@@ -113,8 +113,8 @@ fn examine(limit: Limit) -> Findings {
   cruise = spin.run(table, test_duty(survey.milliohms, limit), limit)
 
   // A spinning wheel would carry on past a winding that broke.
-  _ = power.coast(limit)
-  windings.check_unchanged(survey.milliohms, windings.check(limit))
+  _ = power.coast(limit, table.patterns())
+  windings.check_unchanged(survey.milliohms, windings.check(limit, table.patterns()))
   Findings { survey, table, cruise }
 }
 

@@ -303,6 +303,41 @@ test "a part that fails once, and then passes, isn't blamed" with Board = Simula
   }
 }
 
+// Reads 111 from a healthy motor for one tick.
+type Glitch { at_tick: Int, ticks: Int = 0 }
+
+Glitch is Board {
+  forward cut, wheel_motion
+
+  fn drive(edit self, outputs: board.Outputs) -> board.Reading {
+    @ticks += 1
+    reading = Board.drive(outputs)
+    if @ticks == @at_tick { board.Reading { ..reading, pattern: 0b111 } } else { reading }
+  }
+}
+
+test "one impossible pattern gives no table, from the rest before the spin to the last tick" {
+  last_tick = with Board = Simulator(Motor {}) {
+    _ = run(8000)
+    Board.ticks
+  }
+
+  with Board = Simulator(Motor {}) {
+    with Board = Glitch { at_tick: each(190_000, 200_000, 230_000, 260_000, last_tick) } {
+      expect run(8000) fails :impossible_patterns
+    }
+
+    expect Board.outputs == board.all_floating
+  }
+}
+
+test "a sensor that fails while the wheel coasts is named" {
+  mishap = Mishap.sensor(each(Sensor.all), each(:stuck_low, :stuck_high))
+  motor = Motor { ..scrambled.motor(), damage: mishap.damage(), healthy_ticks: 225_000 }
+  expect blamed_sensors(motor, 8000)
+    == array.map(motor.damage.sensors, damage => damage is not none)
+}
+
 // Either measurement may be the wrong one, and the first can't be repeated. A wrong first one
 // doubles the test current, so this needs a high limit to get through the spin.
 test "windings whose resistance all seems to change aren't blamed"

@@ -61,15 +61,13 @@ pub fn run(table: Table, test_duty: Duty, limit: Limit) -> Cruise {
   // One lookup to start, and one for each edge.
   claim Table.lookup.calls.size <= 1 + edges
 
-  // A table only passes if it had a row for every pattern that came while it drove the wheel.
+  // A table only passes if it had a row for every pattern that came.
   claim if succeeds {
-    every Board.drive(outputs) returned reading {
-      outputs == board.all_floating or table.has_row(reading.pattern)
-    }
+    every Board.drive(_) returned reading { table.has_row(reading.pattern) }
   }
 
   var spinner = Spinner {
-    commutator: Commutator(table, power.coast(limit, resting_ticks)),
+    commutator: Commutator(table, power.coast(limit, table.patterns(), resting_ticks)),
     duty: min(test_duty, cruising_duty),
     limit,
   }

@@ -1,6 +1,6 @@
 // Measures each pair of windings in series, and works out the state of each one.
 import ./array
-import ./board { Board, Coils, Duty, Milliamps, Wire }
+import ./board { Board, Coils, Duty, Milliamps, PatternSet, Wire }
 import ./fault { Fault }
 import ./power { Limit }
 
@@ -39,6 +39,9 @@ pub type Health =
 pub fn Health.has_failed(self) -> Bool { self is :shorted(_) | :open }
 pub fn Health.has_bad_contact(self) -> Bool { self is :bad_contact(_) }
 
+// A measurement ends at once if the current passes the limit, or a pattern isn't possible.
+data Meter { limit: Limit, possible: PatternSet = board.any_pattern }
+
 // The current that a duty gives once the rotor is at rest.
 data Settled { duty: Duty, milliamps: Milliamps }
 
@@ -61,18 +64,20 @@ pub spec fn are_balanced(milliohms: [Milliohms; 3]) -> Bool {
 }
 
 // Returns each Wire's resistance.
-pub fn check(limit: Limit) -> [Milliohms; 3] {
+pub fn check(limit: Limit, possible: PatternSet = board.any_pattern) -> [Milliohms; 3] {
   claim before Board.drive(_) { power.stayed_within(limit) }
   claim power.stayed_within(limit) or fails :overcurrent(_)
+  claim if succeeds { power.saw_only(possible) }
   claim if succeeds { are_balanced(result) }
 
+  meter = Meter { limit, possible }
   var pair_milliohms: [Milliohms?; 3] = [none; 3]
-  for i, coils in pairs { pair_milliohms[i] = settle(coils, limit).resistance() }
+  for i, coils in pairs { pair_milliohms[i] = meter.settle(coils).resistance() }
 
   // By resistance alone, a short in one winding looks like bad contacts on the other two.
   var health = judge(pair_milliohms, is_shorted: [false; 3])
   if health.any(found => found.has_bad_contact()) {
-    health = judge(pair_milliohms, is_shorted: find_shorts(limit))
+    health = judge(pair_milliohms, is_shorted: meter.find_shorts())
   }
 
   [:ok(a), :ok(b), :ok(c)] = health else fail Fault.bad_windings(health)
@@ -97,10 +102,10 @@ pub fn check_unchanged(first: [Milliohms; 3], again: [Milliohms; 3]) {
 
 // Whether each Wire's winding is shorted. A short takes turns out, which lowers the inductance, and
 // a bad contact takes none.
-fn find_shorts(limit: Limit) -> [Bool; 3] {
+fn Meter.find_shorts(self) -> [Bool; 3] {
   var pair_microhenries: [Microhenries; 3] = [0; 3]
   for i, coils in pairs {
-    pair_microhenries[i] = inductance(coils, limit) else fail Fault.uneven
+    pair_microhenries[i] = @inductance(coils) else fail Fault.uneven
   }
 
   have_lost_turns(pair_microhenries)
@@ -108,16 +113,16 @@ fn find_shorts(limit: Limit) -> [Bool; 3] {
 
 // Times the current's rise from nothing to half of its settled value, with the rotor in line so
 // that it stays still. Returns none if it can't.
-fn inductance(coils: Coils, limit: Limit) -> Microhenries? {
-  settled = settle(coils, limit)
+fn Meter.inductance(self, coils: Coils) -> Microhenries? {
+  settled = @settle(coils)
   milliohms = try settled.resistance()
   if settled.milliamps < min_rise_milliamps { return none }
 
   // The voltage that the resistance isn't using yet builds the current: L × i = R × ∫(I - i) dt.
-  _ = power.drive(board.all_floating, limit)
+  _ = power.drive(board.all_floating, @limit, @possible)
   var shortfall = 0
   for _ in 0..max_rise_ticks {
-    milliamps = power.drive(coils.outputs(settled.duty), limit).milliamps
+    milliamps = power.drive(coils.outputs(settled.duty), @limit, @possible).milliamps
     shortfall += settled.milliamps - milliamps
     if 2 * milliamps >= settled.milliamps {
       return Microhenries.of(1000 * milliohms * shortfall / (milliamps * board.ticks_per_second))
@@ -130,14 +135,15 @@ fn inductance(coils: Coils, limit: Limit) -> Microhenries? {
 // A moving rotor adds a voltage of its own, and friction can hold it for any time before it swings
 // into line. So no fixed wait is long enough, and this watches until the current is steady and the
 // wheel is still.
-fn settle(coils: Coils, limit: Limit) -> Settled {
-  claim power.stayed_within(limit) or fails :overcurrent(_)
+fn Meter.settle(self, coils: Coils) -> Settled {
+  claim power.stayed_within(@limit) or fails :overcurrent(_)
+  claim if succeeds { power.saw_only(@possible) }
   claim if succeeds { last Board.wheel_motion returned none }
 
-  var duty: Duty = ramp_up(coils, limit)
+  var duty: Duty = @ramp_up(coils)
   for _ in 0..max_watches {
     _ = Board.wheel_motion()
-    milliamps = steady_current(coils, edit duty, limit) else continue
+    milliamps = @steady_current(coils, edit duty) else continue
     if Board.wheel_motion() is none { return Settled { duty, milliamps } }
   }
 
@@ -145,14 +151,10 @@ fn settle(coils: Coils, limit: Limit) -> Settled {
 }
 
 // Returns the duty that it reached. It's slow, so that the rotor swings while the current is small.
-fn ramp_up(coils: Coils, limit: Limit) -> Duty {
+fn Meter.ramp_up(self, coils: Coils) -> Duty {
   var duty: Duty = 1
   for _ in 0..ramp_steps {
-    if hold(coils, duty, limit) < power.test_current(limit) {
-      duty += 1
-    } else if duty > 1 {
-      duty -= 1
-    }
+    if @hold(coils, duty) < power.test_current(@limit) { duty += 1 } else if duty > 1 { duty -= 1 }
   }
 
   duty
@@ -161,16 +163,16 @@ fn ramp_up(coils: Coils, limit: Limit) -> Duty {
 // Watches the current, and returns none if it changed. It rises as the rotor stops, so this lowers
 // the duty when it passes the test current. The reading is from the middle of the watch, since the
 // weak current through a corroded plug can start the rotor too slowly for the end of it to show.
-fn steady_current(coils: Coils, edit duty: Duty, limit: Limit) -> Milliamps? {
-  first = hold(coils, duty, limit)
+fn Meter.steady_current(self, coils: Coils, edit duty: Duty) -> Milliamps? {
+  first = @hold(coils, duty)
   var latest = first, middle = first, is_steady = true
   for step in 1..steps_per_watch {
-    if latest > power.test_current(limit) and duty > 1 {
+    if latest > power.test_current(@limit) and duty > 1 {
       duty -= 1
       is_steady = false
     }
 
-    latest = hold(coils, duty, limit)
+    latest = @hold(coils, duty)
     if step == steps_per_watch / 2 { middle = latest }
     if (latest - first).abs() * 100 > first * steady_percent { is_steady = false }
   }
@@ -186,10 +188,10 @@ fn Settled.resistance(self) -> Milliohms? {
 }
 
 // Holds the duty for one step, and returns the current in its last tick.
-fn hold(coils: Coils, duty: Duty, limit: Limit) -> Milliamps {
+fn Meter.hold(self, coils: Coils, duty: Duty) -> Milliamps {
   outputs = coils.outputs(duty)
-  for _ in 1..ticks_per_step { _ = power.drive(outputs, limit) }
-  power.drive(outputs, limit).milliamps
+  for _ in 1..ticks_per_step { _ = power.drive(outputs, @limit, @possible) }
+  power.drive(outputs, @limit, @possible).milliamps
 }
 
 // Takes the resistances of `pairs`, and returns each Wire's health.

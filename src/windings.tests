@@ -84,7 +84,8 @@ test have_lost_turns {
 test "a plug doesn't change the inductance that's measured" {
   damage = Damage { plug_milliohms: [each(0, 100, 1000), each(0, 1000), 0] }
   with Board = Simulator(Motor { damage }) {
-    expect inductance(Coils { high: :a, low: :b }, each(250, 1000, 2500, 8000)) is some(588..=612)
+    meter = Meter { limit: each(250, 1000, 2500, 8000) }
+    expect meter.inductance(Coils { high: :a, low: :b }) is some(588..=612)
   }
 }
 
@@ -98,7 +99,7 @@ test "the one wire that isn't shorted is ok, however corroded" {
 test "a rotor that breaks away late doesn't spoil the measurement" {
   resting_degrees = 300.0 + each(-1.0, 1.0) * (7.8 + F64(each(0..50)) / 200.0)
   with Board = Simulator(Motor { resting_degrees }) {
-    expect settle(Coils { high: :a, low: :b }, 8000).resistance() is some(399..=401)
+    expect Meter { limit: 8000 }.settle(Coils { high: :a, low: :b }).resistance() is some(399..=401)
   }
 }
 
@@ -106,7 +107,8 @@ test "a rotor that breaks away late doesn't spoil the measurement" {
 test "nor does one that creeps away, as the plugs leave it little current" {
   damage = Damage { plug_milliohms: [1000, 1000, 0] }
   with Board = Simulator(Motor { damage, resting_degrees: 356.6 + F64(each(0..40)) / 50.0 }) {
-    expect settle(Coils { high: :a, low: :b }, 8000).resistance() is some(2388..=2412)
+    expect Meter { limit: 8000 }.settle(Coils { high: :a, low: :b }).resistance()
+      is some(2388..=2412)
   }
 }
 
