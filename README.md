@@ -119,8 +119,8 @@ heap.
   count as alike. Every kind of damage is tried at drawn moments and limits, including a rubbing
   brake, a lock with play and two faults at once.
 
-`stet test --scripts` tries 800 drawn motors on the built program. Some faults show in only one motor
-in thousands, so run slow/many_motors.sh, which tries 60,000, after changing how anything is measured.
+`stet test --scripts` tries 1,200 drawn motors on the built program. Some faults show in only one motor
+in thousands, so run slow/many_motors.sh, which tries 75,000, after changing how anything is measured.
 
 Before and after the test, when the motor has no power, a few operations in reading the options and
 writing the report are checked at run time. The simulator has one kind of direct-drive motor, with no

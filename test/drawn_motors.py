@@ -2,7 +2,7 @@
 """Runs the built program on drawn motors, and checks that it never says anything false of them.
 
 Each has any wiring and limit, and most are damaged in one or two ways at some moment of the test.
-The arguments are how many healthy and how many damaged motors to draw.
+The arguments are how many motors to draw: healthy, damaged, and with a corroded plug.
 """
 import itertools
 import os
@@ -29,6 +29,9 @@ def draw_damage(draw, kinds, limit):
                 part = (wires if kind in WINDING_DAMAGE else sensors).pop()
                 options += [f"--{kind}", part.lower()]
                 broken.add(part)
+        elif kind == "corroded":
+            wire, milliohms = wires.pop(), draw.randint(1, draw.choice([10, 50, 1000]))
+            options += ["--corroded", wire.lower(), str(milliohms)]
         elif kind == "lock":
             options += ["--lock", f"{draw.uniform(0, draw.choice([10, 180])):.1f}"]
         elif kind == "brake":
@@ -39,7 +42,7 @@ def draw_damage(draw, kinds, limit):
     return options + ["--after", f"{draw.randrange(int(1000 * seconds))}ms"], broken
 
 
-def check(seed, is_damaged):
+def check(seed, condition):
     draw = random.Random(seed)
     phases, halls = draw.choice(ORDERS), draw.choice(ORDERS)
     inverted = [draw.randrange(2) for _ in range(3)]
@@ -48,16 +51,21 @@ def check(seed, is_damaged):
     options = ["--phases", phases, "--halls", halls, "--limit", str(limit)]
     for i in range(3):
         options += ["--late", f"h{i + 1}", str(late[i])] + inverted[i] * ["--inverted", f"h{i + 1}"]
-    kinds = draw.sample(DAMAGE, draw.choice([1, 1, 2])) if is_damaged else []
+    kinds = draw.sample(DAMAGE, draw.choice([1, 1, 2])) if condition == "damaged" else []
+    if condition == "corroded":
+        kinds = draw.choice([1, 2]) * ["corroded"] + draw.sample(DAMAGE, draw.choice([0, 1]))
     damage, broken = draw_damage(draw, kinds, limit)
     options += damage
 
     ran = subprocess.run([os.environ["PROGRAM"], *options], capture_output=True, encoding="utf-8")
     context = f"{' '.join(options)}\n{ran.stdout}{ran.stderr}"
     assert set(re.findall(r"(\w+) +FAILED", ran.stdout)) <= broken, f"wrong blame: {context}"
+    for wire in re.findall(r"([ABC]) +bad contact", ran.stdout):
+        assert f"--corroded {wire.lower()}" in " ".join(options), f"wrong contact: {context}"
     if ran.returncode == 1:
         assert "No table: " in ran.stdout and "Commutation" not in ran.stdout, context
-        if "brake" not in kinds:  # Only a brake can upset one test and let the next one pass.
+        # Only a brake or slight corrosion can upset one test and let the next one pass.
+        if "brake" not in kinds and "corroded" not in kinds:
             assert "but not the next" not in ran.stdout, f"lasting damage wasn't named: {context}"
         if not kinds:
             assert limit < USABLE_LIMIT, f"a healthy motor was refused: {context}"
@@ -65,7 +73,7 @@ def check(seed, is_damaged):
         return
 
     assert ran.returncode == 0, context
-    tolerance = 0.65 if "brake" in kinds else 0.35  # degrees
+    tolerance = 1 if "corroded" in kinds else 0.65 if "brake" in kinds else 0.35  # degrees
     wire = dict(zip(phases, "ABC"))
     for i, winding in enumerate(halls):
         line = f"H{i + 1}  goes with {wire[winding]}, {'inverted' if inverted[i] else 'normal'}, "
@@ -75,6 +83,7 @@ def check(seed, is_damaged):
         assert abs(degrees - late[i]) < tolerance, f"wrong correction: {context}"
 
 
-healthy, damaged = map(int, sys.argv[1:] or [200, 600])
+healthy, damaged, corroded = map(int, sys.argv[1:] or [200, 600, 400])
+conditions = healthy * ["healthy"] + damaged * ["damaged"] + corroded * ["corroded"]
 with ThreadPoolExecutor(4) as pool:
-    list(pool.map(lambda seed: check(seed, seed >= healthy), range(healthy + damaged)))
+    list(pool.map(check, itertools.count(), conditions))
