@@ -76,6 +76,7 @@ pub fn run(table: Table, test_duty: Duty, limit: Limit) -> Cruise {
 
   // As the wheel speeds up, its own voltage lowers the current and makes room for more duty.
   for _ in 0..edges - measured_edges {
+    // So the coils that the commutator chooses are those for the latest reading.
     invariant was_last_read(spinner.commutator.pattern)
 
     if spinner.cross_position().highest < power.test_current(limit) {
