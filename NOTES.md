@@ -1,18 +1,7 @@
 # Notes
 
 ## Open questions about the spec
-- **Which way is forward?** Coils and sensors can't tell: a motor and its mirror image give the same
-  signals. So the simulated stand has a roller under the tire, which says only whether the wheel went
-  forward, went backward or stood still, as a mechanic would see. It also tells a blocked wheel from
-  three dead sensors.
-- **What is the current limit?** The spec gives no number. It's 8 A, unless `--limit` sets another.
-- **Is there a resistance that's too low for any motor?** Three windings that are equally shorted from
-  the start look like another motor, so `--shorted a --shorted b --shorted c` gets "ok, 60 mΩ" and a
-  table. Where they're too weak for a table, the lock or the brake is suspected. A lowest resistance,
-  or an option that gives the expected one, would name them.
-- **Does the wheel turn equally freely both ways?** The corrections assume so. Drag in one direction,
-  as when a rear wheel turns the pedals backward, shifts them all unnoticed: 0.5 N·m gives 4.4°. Sweeps
-  at a second current could show it, or the mechanic could be told to take off the chain.
+None.
 
 ## Rules that must always hold
 1. I only get a table if the forward and backward sweeps agree on six distinct positions.
@@ -25,9 +14,13 @@
 8. I get no table if an impossible pattern was read after the sweeps.
 
 ## Other rules
-- The test current is half the limit, and at most 4 A. The limit can be 0.1 to 30 A, but below about
-  2.5 A the simulated wheel may not follow well enough for a table. A sensor that's over 40° late can
-  need a little more.
+- The stand's roller says which way is forward, since coils and sensors can't. It says only whether the
+  wheel went forward, went backward or stood still, which also tells a blocked wheel from dead sensors.
+- The wheel is taken to turn equally freely both ways.
+- The limit is 8 A, unless `--limit` sets another from 0.1 to 30 A. The test current is half the limit,
+  and at most 4 A. Below a limit of about 2.5 A the simulated wheel may not follow well enough for a
+  table. A sensor that's over 40° late can need a little more.
+- There's no lowest resistance. The wires are only compared with each other.
 - There's no table if a wire has under 80% of the highest resistance. Then a winding is shorted if it
   has under 70% of the highest inductance. Of the other wires, one has a bad contact if the lowest of
   them has under 80% of its resistance, and the rest are ok.
@@ -37,8 +30,8 @@
 - There's no table if a winding's resistances before and after the spin differ by over 20% of the
   higher one, or if the ratio of two wires' resistances changes by over 2%. That alone names no winding
   or contact, since either measurement could be the wrong one.
-- A plug that's only slightly corroded still gets a table. Its resistance is printed as part of its
-  winding's.
+- A plug that's only slightly corroded still gets a table, unless it changes during the test. Its
+  resistance is printed as part of its winding's.
 - A resistance only counts once the wheel has stood still, and the current has stayed within 1%, for
   about a quarter of a second. If that takes over about ten seconds, there's no table and no blame.
 - Bad windings or a blocked wheel end the test before the sensors are judged.
@@ -54,7 +47,8 @@
 - Two sensors that always read alike are bridged, unless they switch every half turn, to within 3°
   plus the rotor's drift. Then they just sit at the same angle, which gives no table and no name.
   Bridged sensors that are never high together are reported as stuck low.
-- 000 and 111 aren't impossible in themselves, since an inverted sensor gives them.
+- 000 and 111 aren't impossible in themselves, since an inverted sensor gives them. After the sweeps,
+  the two patterns that they didn't see are impossible.
 - The spin test goes up to a quarter of the supply voltage. It fails on an edge that's out of order,
   a second with no edge, or a current over 80% of the limit.
 - After a failure, the winding test and the sweeps are repeated up to four times to find the cause,

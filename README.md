@@ -50,6 +50,27 @@ motor's windings. The printed angles are electrical. `--help` lists every option
 It exits with 0 for an accepted table, 1 for no table, 2 for a wrong option, and 3 if the report
 couldn't be written. A whole test simulates about 28 seconds in about 20 ms.
 
+## What it can miss
+**Take the chain off a rear wheel before you test it.** The wheel is taken to turn equally freely both
+ways, and with the chain on it drags the pedals when it goes backward. Then the table is still accepted,
+with no warning, but every correction is shifted: 0.5 N·m of drag puts them 4.4° out.
+
+**Three windings that are shorted alike from the start, or three plugs that are corroded alike, look
+like another motor.** They're printed as ok, and can get a table. If the windings are too weak for one,
+the lock or the brake is suspected.
+
+**A failure late in the test can go unreported.** The table is then right for the motor as it was. At the
+default limit, these can be missed:
+- A sensor that sticks in the last 6 seconds. The wheel has almost stopped by then, and may never reach
+  the position where that sensor gives an impossible pattern.
+- A sensor that starts to flicker, or two whose wires start to touch, in the 7.5 seconds after the spin.
+  Those needn't give an impossible pattern at all.
+- Winding B or its plug in the last 1.5 seconds, while the other two are measured.
+
+**A contact is judged by the winding tests before the sweeps and after the spin.** One that's slightly
+worse throughout the sweeps, and then recovers, could shift the corrections unnoticed. One that adds
+about 10 Ω or more looks like an open winding. `--corroded` can't do either.
+
 ## How it works
 src/identify.stet runs these steps against the port in src/board.stet, in integer arithmetic.
 
@@ -91,8 +112,9 @@ These hold whatever the board reports. The numbers are those of the rules in NOT
    it fails just the windings that it's told have lost turns, and the function that decides that finds
    none if the pairs' inductances are within 10% of each other. A contact is only blamed if a wire
    that's ok has under 80% of its resistance, and never if the pairs' resistances are within 5% of
-   each other. A part is only named if two tests in a row found alike.
-   That's less than the rule, and the rest of it is tested, including how the sensors are judged.
+   each other. A part or a contact is only named if two tests in a row found alike. That's less than
+   the rule, and the rest of it is tested, including that a short is found and how the sensors are
+   judged.
 7. **Contacts.** A table is accepted only if the sweeps were given the reported resistances, and every
    measurement found each two of them in that ratio, to within 2%. That this keeps the corrections
    within 1° is only tested, with plugs that corrode at drawn moments and limits.
