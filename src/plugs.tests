@@ -94,10 +94,20 @@ fn expect_corrections(findings: Findings, late: [Shift; 3], within_tenths: Int) 
   }
 }
 
-test "plugs that are corroded nearly alike give a table, with true corrections" (drawn: Weathered) {
+// With more resistance in every wire, the rotor's swing takes longer to die away in each sweep.
+fn expect_true_table(drawn: Weathered) {
+  within_tenths = if drawn.common is none { 5 } else { 10 }
   with Board = Simulator(drawn.motor()) {
-    expect_corrections(identify.run(8000), drawn.late, within_tenths: 5)
+    expect_corrections(identify.run(8000), drawn.late, within_tenths)
   }
+}
+
+test "plugs that are corroded nearly alike give a table, with true corrections" (drawn: Weathered) {
+  expect_true_table(drawn)
+}
+
+test "so do three that are badly corroded" {
+  expect_true_table(Weathered { common: 952, excess: [8; 3], is_mirrored: true, late: [0, 7, 0] })
 }
 
 fn expect_no_false_table(drawn: Weathered, healthy_ticks: Int, limit: Limit) {
