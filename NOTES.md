@@ -27,6 +27,8 @@ None.
 - Telling a short from a bad contact takes a test current of 0.1 A, so a limit of about 0.25 A. With
   less, the resistances are just called uneven, and nothing is named.
 - A pair of 10 Ω or more is open.
+- The ammeter reads whole milliamps, so beside a badly corroded plug or under a low limit, a printed
+  resistance can be a few mΩ out.
 - There's no table if a winding's resistances before and after the spin differ by over 20% of the
   higher one, or if the ratio of two wires' resistances changes by over 2%. That alone names no winding
   or contact, since either measurement could be the wrong one.
