@@ -12,6 +12,9 @@ None.
 6. A sensor or a winding that works is never reported as failed, whatever the state of the plugs.
 7. A bad contact never puts a correction in my table more than 1° out.
 8. I get no table if an impossible pattern was read after the sweeps.
+9. Wired as printed, my controller turns the wheel forward, with the right coils at each position.
+10. I only get a hookup along with an accepted table, and after that very hookup has spun the wheel.
+11. I'm only told that I need another kind of controller if none of the 36 ways fits.
 
 ## Other rules
 - The stand's roller says which way is forward, since coils and sensors can't. It says only whether the
@@ -59,3 +62,19 @@ None.
   no table and no name.
 - Damage that appears during the test may take the current past the limit, and then isn't named. One
   fault can do that under a limit of 7.5 A, and two or three shorted windings can at 8 A too.
+- `--controller` takes `120`, `60`, or the six rows of one of those tables in any order, perhaps with its
+  power pins, its sensor pins or both swapped about. Rows are in lower case, with a comma and no space
+  between them. Anything else is a wrong option.
+- A hookup gives each power wire and each sensor its own pin. It fits if the controller then powers the
+  same coils as the motor's table at all six positions. If several fit, it's the one with A on yellow.
+- There's no hookup if the table's largest correction, either way, is over 15.0°, whether or not one
+  fits. Otherwise, if none fits, the report names the kind of controller that would, and the
+  lowest-numbered sensor whose inversion would let the given one fit.
+- A hookup is tried once the wheel has stopped after the first spin, and before the last winding test.
+  This second spin uses the controller's own table through the hookup, and switches right at each edge.
+  It has the first one's length and checks, and its figures aren't printed. With no hookup to try,
+  there's no second spin.
+- If the second spin fails, there's no table either, and the cause is sought as after any failure. If it
+  surged and the retests find nothing, the report puts that down to the controller's table.
+- At the default limit, a healthy motor with a fitting hookup and corrections within 15.0° gets that
+  hookup. Under a limit of 7 A it may surge instead.
