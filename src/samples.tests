@@ -1,4 +1,4 @@
-// Sweeps for tests, worked out on paper.
+// Sweeps and controllers for tests, worked out on paper.
 import ./angle
 import ./array
 import ./board { Pattern }
@@ -26,4 +26,27 @@ pub fn sweeps(
 pub fn agreed(late: [Int; 6] = [0; 6]) -> Positions {
   (forward, backward) = sweeps(late)
   positions.agreed_by(forward, backward)
+}
+
+// Both kinds of controller's tables, with the pins swapped about in each of the 36 ways.
+pub fn data_sheets() -> List<Text> {
+  orders = [[0, 1, 2], [0, 2, 1], [1, 0, 2], [1, 2, 0], [2, 0, 1], [2, 1, 0]]
+  var sheets = List<Text>()
+  for sheet in [
+    "101:yg,100:yb,110:gb,010:gy,011:by,001:bg", "111:yg,110:yb,100:gb,000:gy,001:by,011:bg",
+  ] {
+    for power in orders {
+      for sensors in orders {
+        sheets.push(sheet.split(',').map(row => swap_pins(row, power, sensors)).join(","))
+      }
+    }
+  }
+
+  sheets
+}
+
+fn swap_pins(row: Str, power: [Int; 3], sensors: [Int; 3]) -> Text {
+  digits = sensors.map(i => row[i])
+  letters = row.bytes[4..].map(letter => "ygb"[power["ygb".find_or_end(letter)]])
+  concat([digits, ":", letters]).utf8_lossy()
 }
