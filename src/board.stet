@@ -22,6 +22,8 @@ pub table Sensor | label: Str | mask: u8 {
 // The levels of all three sensors, which read H1 H2 H3 in binary.
 pub type Pattern = u8 where it < 8
 
+pub const all_patterns: [Pattern; 8] = [0, 1, 2, 3, 4, 5, 6, 7]
+
 pub type PatternSet = [Bool; 8]  // by Pattern
 
 pub const any_pattern: PatternSet = [true; 8]

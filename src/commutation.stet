@@ -96,6 +96,16 @@ pub fn Table.patterns(self) -> PatternSet {
   array.map(@rows, row => row is not none)
 }
 
+// In tenths of a degree, either way.
+pub fn Table.largest_correction(self) -> Size {
+  var largest = 0
+  for slot in @rows {
+    if slot is some(row) { largest = max(largest, Int(row.late).abs()) }
+  }
+
+  largest
+}
+
 fn coils_at(position: Size, order: Order) -> Coils {
   require position < 6
   claim are_best(result, position, order)

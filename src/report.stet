@@ -1,6 +1,6 @@
 // Puts the findings into words for a mechanic.
 import ./array
-import ./board { Pattern, Sensor, Wire }
+import ./board { Pattern, Sensor, Wire, all_patterns }
 import ./commutation { Row, Table }
 import ./fault { Fault }
 import ./identify { Findings, Survey }
@@ -9,8 +9,6 @@ import ./recorder
 import ./spin { Cruise }
 import ./windings
 import ./wiring
-
-const all_patterns: [Pattern; 8] = [0, 1, 2, 3, 4, 5, 6, 7]
 
 pub fn accepted(findings: Findings) -> Text {
   claim result.contains(table_section(findings.table))
