@@ -96,6 +96,27 @@ pub fn Table.patterns(self) -> PatternSet {
   array.map(@rows, row => row is not none)
 }
 
+// The same positions with the given coils, by Pattern, and no corrections.
+pub fn Table.with_fixed_coils(self, coils: [Coils?; 8]) -> Table {
+  require every pattern in board.all_patterns {
+    @rows[pattern] is none or coils[pattern] is not none
+  }
+
+  var rows: [Row?; 8] = [none; 8]
+  for pattern, slot in @rows {
+    row = slot else continue
+    rows[pattern] = Row {
+      coils: coils[pattern] else panic("each position has coils"),
+      late: 0,
+      next: row.next,
+      next_coils: coils[row.next] else panic("each position has coils"),
+      next_late: 0,
+    }
+  }
+
+  Table { rows }
+}
+
 // In tenths of a degree, either way.
 pub fn Table.largest_correction(self) -> Size {
   var largest = 0

@@ -1,5 +1,6 @@
 // Works out how to plug a motor into a controller with a fixed table.
 import ./angle
+import ./array
 import ./board { Coils, Pattern, Sensor, Wire }
 import ./commutation { Table }
 import ./controller { Controller, Kind, Pin, Pinout }
@@ -51,6 +52,12 @@ fn Hookup.matches(self, table: Table, controller: Controller, inverted: Sensor?)
   }
 
   true
+}
+
+// The controller's own table, as the motor would get it through this hookup. The motor's table only
+// says which pattern should follow which.
+pub fn Hookup.table(self, table: Table, controller: Controller) -> Table {
+  table.with_fixed_coils(array.map(board.all_patterns, pattern => @coils(controller, pattern)))
 }
 
 // What the controller powers through this hookup, while the motor's sensors read this pattern.

@@ -2,8 +2,10 @@
 import ./array
 import ./board { Board, Pattern }
 import ./commutation { Table }
+import ./controller { Controller }
 import ./fault { Fault }
 import ./field { Order, Strength }
+import ./hookup { Advice, Hookup }
 import ./positions { Positions }
 import ./power { Limit }
 import ./spin { Cruise }
@@ -16,9 +18,10 @@ const max_retests = 4
 // What the winding test and the sweeps found.
 pub data Survey { milliohms: [Milliohms; 3], order: Order, agreed: Positions }
 
-pub data Findings { survey: Survey, table: Table, cruise: Cruise }
+// `cruise` is from the spin with `table`. There's only advice if a controller was given.
+pub data Findings { survey: Survey, table: Table, cruise: Cruise, advice: Advice? }
 
-pub fn run(limit: Limit) -> Findings {
+pub fn run(limit: Limit, controller: Controller? = none) -> Findings {
   // No tick follows one in which the current passed the limit, and such a test gives no table.
   claim before Board.drive(_) { power.stayed_within(limit) }
   claim if succeeds { power.stayed_within(limit) }
@@ -95,7 +98,7 @@ pub fn run(limit: Limit) -> Findings {
   claim never allocates
   claim terminates
 
-  findings = examine(limit) catch symptom {
+  findings = examine(limit, controller) catch symptom {
     cause = diagnose(symptom, limit)
     Board.cut()
     fail cause
@@ -105,17 +108,38 @@ pub fn run(limit: Limit) -> Findings {
   findings
 }
 
-fn examine(limit: Limit) -> Findings {
+fn examine(limit: Limit, controller: Controller?) -> Findings {
   claim power.stayed_within(limit) or fails :overcurrent(_)
 
   survey = take_survey(limit)
   table = Table(survey.agreed, survey.order)
-  cruise = spin.run(table, test_duty(survey.milliohms, limit), limit)
+  duty = test_duty(survey.milliohms, limit)
+  cruise = spin.run(table, duty, limit)
+
+  var advice: Advice? = none
+  if controller is some(given) {
+    advice = hookup.advise(table, given)
+    if advice is some(:use(chosen)) { try_hookup(chosen, given, table, duty, limit) }
+  }
 
   // A spinning wheel would carry on past a winding that broke.
   _ = power.coast(limit, table.patterns())
   windings.check_unchanged(survey.milliohms, windings.check(limit, table.patterns()))
-  Findings { survey, table, cruise }
+  Findings { survey, table, cruise, advice }
+}
+
+// Lets the wheel stop, and spins it again as the controller would.
+fn try_hookup(
+  chosen: Hookup,
+  controller: Controller,
+  table: Table,
+  duty: board.Duty,
+  limit: Limit,
+) {
+  claim power.stayed_within(limit) or fails :overcurrent(_)
+
+  _ = power.coast(limit, table.patterns())
+  _ = spin.run(chosen.table(table, controller), duty, limit)
 }
 
 fn take_survey(limit: Limit) -> Survey {

@@ -1,5 +1,6 @@
 import ./array
 import ./board { Sensor, Wire }
+import ./controller { Kind }
 import ./simulator { Damage, Motor, SensorDamage, Simulator, Winding, WindingDamage }
 import ./wiring
 
@@ -142,7 +143,7 @@ test "two sensor wires that touch are named, even if the sensors are only 5° ap
   expect blamed_sensors(Motor { degrees_late, damage }, each(2500, 8000)) == [true, true, false]
 }
 
-// Notes when the wheel was last left to coast. In a test that passes, that's the end of the spin.
+// Notes when the wheel was last left to coast. In a test that passes, that ends its last spin.
 type Stopwatch { ticks: Int = 0, was_driving: Bool = false, let_go_at: Int = 0 }
 
 Stopwatch is Board {
@@ -172,10 +173,16 @@ test "the tests of damage at full speed come just before the spin ends" {
   }
 }
 
-fn try_mishap(mystery: Mystery, mishap: Mishap, healthy_ticks: Int, limit: Limit = 8000) {
+fn try_mishap(
+  mystery: Mystery,
+  mishap: Mishap,
+  healthy_ticks: Int,
+  limit: Limit = 8000,
+  controller: Controller? = none,
+) {
   with Board = Simulator(Motor { ..mystery.motor(), damage: mishap.damage(), healthy_ticks }) {
     var stopwatch = Stopwatch {}
-    findings = with Board = edit stopwatch { run(limit) } catch fault {
+    findings = with Board = edit stopwatch { run(limit, controller) } catch fault {
       expect is_fair(fault, mishap, limit)
       expect Board.outputs == board.all_floating
       return
@@ -373,5 +380,115 @@ test "damage that appears during a retest is still named" {
   damage = Damage { windings: [:open, none, none] }
   with Board = Simulator(Motor { damage, healthy_ticks: 750_000 }) {
     expect run(2000) fails :bad_windings([:open, :conducts, :conducts])
+  }
+}
+
+// The kind of controller that this motor needs.
+fn Mystery.kind(self) -> Kind {
+  if @inverted == [false; 3] or @inverted == [true; 3] { :one_twenty } else { :sixty }
+}
+
+// Checks each powered tick of the second spin against a controller that's wired with this hookup.
+type Witness {
+  controller: Controller,
+  wired: Hookup,
+  from_tick: Int,
+  ticks: Int = 0,
+  pattern: Pattern = 0,
+  edges: Int = 0,
+}
+
+Witness is Board {
+  forward cut, wheel_motion
+
+  fn drive(edit self, outputs: board.Outputs) -> board.Reading {
+    @ticks += 1
+    reading = Board.drive(outputs)
+    if @ticks > @from_tick and @edges < spin.edges and outputs != board.all_floating {
+      pair = @controller.rows[@wired.sensors.levels(@pattern)] else panic("the controller is off")
+      for i, pin in @wired.power.pins {
+        expect (outputs[i] is none) == (pin != pair.high and pin != pair.low)
+        expect (outputs[i] == 0) == (pin == pair.low)
+      }
+
+      if reading.pattern != @pattern { @edges += 1 }
+    }
+
+    @pattern = reading.pattern
+    reading
+  }
+}
+
+test "the second spin switches as the controller would, right at each edge" {
+  controller = Kind.sixty.standard()
+  wired = Hookup { power: :bgy, sensors: :ygb }
+  with Board = Simulator(scrambled.motor()) {
+    with Board = Witness { controller, wired, from_tick: at_full_speed + 2 * ticks_to_notice } {
+      expect run(8000, controller).advice == :use(wired)
+      expect Board.edges == spin.edges
+    }
+
+    expect Board.outputs == board.all_floating
+  }
+}
+
+// Returns the findings, and how many ticks the test took.
+fn run_timed(motor: Motor, controller: Controller?) -> (Findings, Int) {
+  with Board = Simulator(motor) { (run(8000, controller), Board.ticks) }
+}
+
+test "a controller changes nothing but the advice, and only a hookup makes the test longer" (
+  mystery: Mystery,
+  kind: Kind,
+) {
+  (alone, ticks_alone) = run_timed(mystery.motor(), none)
+  (findings, ticks) = run_timed(mystery.motor(), kind.standard())
+  expect Findings { ..findings, advice: none } == alone
+  if findings.advice is some(:use(_)) {
+    expect ticks > ticks_alone
+  } else {
+    expect ticks == ticks_alone
+  }
+}
+
+test "at the default limit, sensors that are up to 15° out in any direction get a hookup" {
+  degrees_late = [each(-15.0, 0.0, 15.0), each(-15.0, 0.0, 15.0), each(-15.0, 15.0)]
+  (findings, _) = run_timed(Motor { degrees_late }, Kind.one_twenty.standard())
+  expect findings.advice == :use(Hookup { power: :ygb, sensors: :ygb })
+}
+
+const at_full_speed_again = 266_000  // for the scrambled motor
+
+test "the tests of damage in the second spin come just before it ends" {
+  with Board = Simulator(scrambled.motor()) {
+    with Board = Stopwatch {} {
+      _ = run(8000, scrambled.kind().standard())
+      expect ticks_to_notice <= Board.let_go_at - at_full_speed_again <= 2 * ticks_to_notice
+    }
+  }
+}
+
+test "damage between the spins or during the second is blamed on the right part" {
+  mishap = each(
+    Mishap.winding(:a, :open),
+    Mishap.winding(:b, :shorted),
+    Mishap.sensor(:h1, :stuck_low),
+    Mishap.sensor(:h2, :flickering),
+    Mishap.sensor(:h3, :bridged),
+    Mishap.pinch,
+    Mishap.jam,
+  )
+
+  healthy_ticks = each(240_000, 255_000, at_full_speed_again)
+  try_mishap(scrambled, mishap, healthy_ticks, controller: scrambled.kind().standard())
+}
+
+test "one impossible pattern gives no hookup, from the end of the first spin to the last tick" {
+  controller = Kind.one_twenty.standard()
+  (_, last_tick) = run_timed(Motor {}, controller)
+  with Board = Simulator(Motor {}) {
+    with Board = Glitch { at_tick: each(230_000, 247_000, 260_000, 290_000, last_tick) } {
+      expect run(8000, controller) fails :impossible_patterns
+    }
   }
 }

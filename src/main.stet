@@ -8,16 +8,16 @@ import ./simulator { Simulator }
 
 // The board is used for one test and nothing else, so the power can't come back on after it.
 claim never uses Board except [identify.run]
-claim before identify.run(_) { identify.run never called }
+claim before identify.run(_, _) { identify.run never called }
 
 // That test has the limit that was asked for.
-claim before identify.run(limit) {
+claim before identify.run(limit, _) {
   any cli.read<Options>(_, _, _, _, _) returned given { limit == given.limit_milliamps() }
 }
 
 // The only table that's ever reported is one that passed the whole test.
 claim before report.accepted(findings) {
-  any identify.run(_) returned passed { passed == findings }
+  any identify.run(_, _) returned passed { passed == findings }
 }
 
 // A report is printed as it was written, and only an accepted one exits with 0.
