@@ -17,6 +17,7 @@ pub type Fault =
   | misplaced_sensors
   | turned_backward
   | ran_roughly
+  | hookup_ran_roughly  // Under a low limit, a healthy motor can do that without its corrections.
 
 pub fn Fault.blames_parts(self) -> Bool { self is :bad_windings(_) | :bad_sensors(_) }
 

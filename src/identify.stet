@@ -139,7 +139,9 @@ fn try_hookup(
   claim power.stayed_within(limit) or fails :overcurrent(_)
 
   _ = power.coast(limit, table.patterns())
-  _ = spin.run(chosen.table(table, controller), duty, limit)
+  _ = spin.run(chosen.table(table, controller), duty, limit) catch :ran_roughly {
+    fail Fault.hookup_ran_roughly
+  }
 }
 
 fn take_survey(limit: Limit) -> Survey {

@@ -96,6 +96,7 @@ fn is_fair(fault: Fault, mishap: Mishap, limit: Limit) -> Bool {
 
     // A brake makes the rotor trail, which can also push edges past the end of a sweep.
     :sweeps_disagree | :impossible_patterns | :ran_roughly => mishap is :brake(_)
+    :hookup_ran_roughly => mishap is :brake(_)
     else => false
   }
 }
@@ -491,4 +492,48 @@ test "one impossible pattern gives no hookup, from the end of the first spin to 
       expect run(8000, controller) fails :impossible_patterns
     }
   }
+}
+
+test "a surge that only the controller's table causes is put down to it" {
+  motor = Motor { degrees_late: [-15.0, 0.0, 15.0] }
+  with Board = Simulator(motor) { expect run(4000).advice is none }
+  with Board = Simulator(motor) {
+    expect run(4000, Kind.one_twenty.standard()) fails :hookup_ran_roughly
+    expect Board.outputs == board.all_floating
+  }
+}
+
+test "a surge in the first spin isn't" {
+  with Board = Simulator(Motor {}) {
+    with Board = Spike { at_tick: 200_000 } {
+      expect run(8000, Kind.one_twenty.standard()) fails :ran_roughly
+    }
+  }
+}
+
+// Reads 7 A from a healthy motor for one tick.
+type Spike { at_tick: Int, ticks: Int = 0 }
+
+Spike is Board {
+  forward cut, wheel_motion
+
+  fn drive(edit self, outputs: board.Outputs) -> board.Reading {
+    @ticks += 1
+    reading = Board.drive(outputs)
+    if @ticks == @at_tick { board.Reading { ..reading, milliamps: 7000 } } else { reading }
+  }
+}
+
+type LongSecond = Int where 0 <= it < 36
+
+test "with a controller, damage at any moment never gives a wrong table either" (
+  mystery: Mystery,
+  mishap: Mishap,
+  second: LongSecond,
+  tick: Tick,
+) {
+  // Small corrections leave a hookup to try.
+  tame = Mystery { ..mystery, late: array.map(mystery.late, degrees => degrees * 3 / 5) }
+  healthy_ticks = second * board.ticks_per_second + tick
+  try_mishap(tame, mishap, healthy_ticks, controller: tame.kind().standard())
 }

@@ -88,6 +88,10 @@ fn explain(fault: Fault) -> Text {
       the current surged in the spin test.
       Look for a bad contact or something that catches the wheel, or allow more current.
       """
+    :hookup_ran_roughly => """
+      the current surged with the controller's table.
+      Allow more current, or test again without --controller.
+      """
     :turned_backward => "the spin test didn't turn the wheel forward."
   }
 }
