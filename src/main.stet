@@ -10,9 +10,11 @@ import ./simulator { Simulator }
 claim never uses Board except [identify.run]
 claim before identify.run(_, _) { identify.run never called }
 
-// That test has the limit that was asked for.
-claim before identify.run(limit, _) {
-  any cli.read<Options>(_, _, _, _, _) returned given { limit == given.limit_milliamps() }
+// That test has the limit and the controller that were asked for.
+claim before identify.run(limit, controller) {
+  any cli.read<Options>(_, _, _, _, _) returned given {
+    limit == given.limit_milliamps() and controller == given.controller
+  }
 }
 
 // The only table that's ever reported is one that passed the whole test.
@@ -20,10 +22,12 @@ claim before report.accepted(findings) {
   any identify.run(_, _) returned passed { passed == findings }
 }
 
-// A report is printed as it was written, and only an accepted one exits with 0.
+// A report is printed as it was written, and only an accepted one exits with 0. That's 4 instead
+// if a controller was given, and there's no hookup for it.
 claim before print(text, exit_code) {
-  any report.accepted(_) returned printed { printed == text and exit_code == 0 }
-    or any report.refused(_) returned printed { printed == text and exit_code == 1 }
+  any report.accepted(findings) returned printed {
+    printed == text and exit_code == if findings.advice is none | some(:use(_)) { 0 } else { 4 }
+  } or any report.refused(_) returned printed { printed == text and exit_code == 1 }
 }
 
 fn print(text: Str, exit_code: u8) -> u8 {
@@ -34,10 +38,11 @@ fn print(text: Str, exit_code: u8) -> u8 {
 fn main() -> u8 {
   given = cli.read<Options>("motorid") catch e { return cli.report(e) }
   with Board = Simulator(given.motor()) {
-    findings = identify.run(given.limit_milliamps()) catch fault {
+    findings = identify.run(given.limit_milliamps(), given.controller) catch fault {
       return print(report.refused(fault), 1)
     }
 
-    print(report.accepted(findings), 0)
+    has_no_hookup = findings.advice is some(:too_far_out | :no_fit(_))
+    print(report.accepted(findings), if has_no_hookup { 4 } else { 0 })
   }
 }

@@ -230,3 +230,95 @@ test "a wrong --corroded is explained" with scenarios {
     }
   })
 }
+
+const scrambled = "--phases vuw --halls wuv --inverted h2 --late h1 12 --late h3 -7.5"
+
+// Expects the report that this motor gets with no controller, a blank line and the advice.
+fn expect_advice(motor: Str, controller: Str, exit_code: u8, advice: Str) {
+  alone = run_command(motor)
+  expect alone.exit_code == 0
+  expect run_command("{motor} --controller {controller}")
+    == CommandResult { exit_code, stdout: "{alone.stdout}\n{advice}\n" }
+}
+
+test "a hookup that fits follows the report" with scenarios {
+  with_tool(() => {
+    expect_advice(scrambled, "60", 0, """
+      Hookup
+        A to blue, B to green, C to yellow
+        H1 to yellow, H2 to green, H3 to blue
+        The controller's table turned the wheel forward, switching up to 12.0° out.
+      """)
+
+    inverted = "--inverted h1 --inverted h2 --inverted h3"
+    expect_advice("--phases wuv --halls wvu {inverted} --late h2 -15", "120", 0, """
+      Hookup
+        A to yellow, B to blue, C to green
+        H1 to green, H2 to blue, H3 to yellow
+        The controller's table turned the wheel forward, switching up to 15.0° out.
+      """)
+
+    sheet = "000:yb,001:yg,010:gb,101:bg,110:gy,111:by"
+    expect_advice("--phases vuw --halls vwu --inverted h3 --corroded a 40", sheet, 0, """
+      Hookup
+        A to green, B to yellow, C to blue
+        H1 to green, H2 to blue, H3 to yellow
+        The controller's table turned the wheel forward, switching up to 0.1° out.
+      """)
+
+    expect_advice("--phases uvw", "120", 0, """
+      Hookup
+        A to yellow, B to green, C to blue
+        H1 to yellow, H2 to green, H3 to blue
+        The controller's table turned the wheel forward, switching up to 0.0° out.
+      """)
+  })
+}
+
+test "with no hookup, the report says what would help" with scenarios {
+  with_tool(() => {
+    expect_advice(scrambled, "120", 4, """
+      No hookup: this motor needs a 60° controller.
+      Use one, or invert the signal of H2.
+      """)
+
+    expect_advice("--halls vuw", "60", 4, """
+      No hookup: this motor needs a 120° controller.
+      Use one, or invert the signal of H1.
+      """)
+
+    expect_advice("--inverted h3 --late h1 15.1", "120", 4, """
+      No hookup: a fixed table would switch up to 15.1° out.
+      Use a controller that takes corrections, or move the sensors.
+      """)
+  })
+}
+
+test "a winding that breaks after the second spin gives no table and no hookup" with scenarios {
+  with_tool(() => {
+    unmeasured = "carries current, but couldn't be measured"
+    wires: [Str; 3] = [unmeasured, "FAILED: open", unmeasured]
+    expect_windings("--open b --after 28s --controller 120", wires, winding_ending)
+  })
+}
+
+test "a surge with the controller's table is the whole report" with scenarios {
+  with_tool(() => {
+    stdout = """
+      No table: the current surged with the controller's table.
+      Allow more current, or test again without --controller.
+
+      """
+    expect run_command("--late h1 -15 --late h3 15 --limit 4 --controller 120")
+      == CommandResult { exit_code: 1, stdout }
+  })
+}
+
+test "a wrong --controller is named" with scenarios {
+  with_tool(() => {
+    for table in ["101:yg,100:yb,110:gb,010:gy,011:bg,001:by", "90", ""] {
+      ran = run_command("--controller {table}")
+      expect ran.exit_code == 2 and ran.stdout == "" and ran.stderr.contains("--controller")
+    }
+  })
+}

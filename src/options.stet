@@ -1,7 +1,9 @@
-// The command line. All but --limit describes the simulated motor, which the identifier can't see.
+// The command line. All but --limit and --controller describes the simulated motor, which the
+// identifier can't see.
 import cli
 import ./array
 import ./board { Sensor, Wire }
+import ./controller { Controller }
 import ./power { Limit }
 import ./simulator { Damage, Motor, Winding }
 
@@ -16,6 +18,7 @@ type Arrangement = uvw | uwv | vuw | vwu | wuv | wvu
 // Finds out how a simulated hub motor is wired, then builds and tests its commutation table.
 pub type Options {
   limit: Amps = 8.0,  // cut the current when it passes this
+  pub readonly controller: Controller?,  // find a hookup for this table: 120, 60 or 101:yg,...
   phases: Arrangement = :uvw,  // the windings on wires A, B and C
   halls: Arrangement = :uvw,  // the windings whose sensors are on H1, H2 and H3
   inverted: List<Sensor>,  // flip this sensor's polarity
@@ -41,6 +44,7 @@ pub type Options {
 
 pub Options is cli.Cli {
   limit as "--limit AMPS",
+  controller as "--controller TABLE",
   phases as "--phases ORDER",
   halls as "--halls ORDER",
   inverted as "--inverted SENSOR",

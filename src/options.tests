@@ -11,6 +11,7 @@ test "each corroded plug gets its own resistance" {
 
 fn given() -> Options {
   Options {
+    controller: none,
     inverted: [],
     late: [],
     open: [],

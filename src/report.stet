@@ -3,6 +3,7 @@ import ./array
 import ./board { Pattern, Sensor, Wire, all_patterns }
 import ./commutation { Row, Table }
 import ./fault { Fault }
+import ./hookup { Advice, Hookup }
 import ./identify { Findings, Survey }
 import ./positions { Lateness }
 import ./recorder
@@ -13,7 +14,7 @@ import ./wiring
 pub fn accepted(findings: Findings) -> Text {
   claim result.contains(table_section(findings.table))
 
-  sections = [
+  var sections: List<Text> = [
     windings_section(findings.survey.milliohms.map(milliohms => windings.Health.ok(milliohms))),
     wiring_section(findings.survey),
     table_section(findings.table),
@@ -21,6 +22,7 @@ pub fn accepted(findings: Findings) -> Text {
     "Table accepted. Every sensor and winding passed its tests.\n",
   ]
 
+  if findings.advice is some(advice) { sections.push(advice_section(advice, findings.table)) }
   sections.join("\n")
 }
 
@@ -177,8 +179,10 @@ fn describe_row(found: Row?) -> Text {
 
 fn describe_angle(tenths: Lateness, negative: Str, zero: Str, positive: Str) -> Text {
   if tenths == 0 { return zero }
-  "{tenths.abs() / 10}.{tenths.abs() % 10}° {if tenths < 0 { negative } else { positive }}"
+  "{degrees(tenths.abs())} {if tenths < 0 { negative } else { positive }}"
 }
+
+fn degrees(tenths: Size) -> Text { "{tenths / 10}.{tenths % 10}°" }
 
 fn spin_section(cruise: Cruise) -> Text {
   """
@@ -187,6 +191,34 @@ fn spin_section(cruise: Cruise) -> Text {
       It reached {cruise.edges_per_second} edges a second, on {amps(cruise.lowest)} to {amps(cruise.highest)} A.
 
     """
+}
+
+fn advice_section(advice: Advice, table: Table) -> Text {
+  worst = degrees(table.largest_correction())
+  match advice {
+    :too_far_out => """
+      No hookup: a fixed table would switch up to {worst} out.
+      Use a controller that takes corrections, or move the sensors.
+
+      """
+    :no_fit(controller) => """
+      No hookup: this motor needs a {hookup.kind_for(table).degrees}° controller.
+      Use one, or invert the signal of {hookup.sensor_to_invert(table, controller).label}.
+
+      """
+    :use(chosen) => """
+      Hookup
+      {pin_lines(chosen)}
+        The controller's table turned the wheel forward, switching up to {worst} out.
+
+      """
+  }
+}
+
+fn pin_lines(chosen: Hookup) -> Text {
+  wires = Wire.all.map(wire => "{wire.label} to {chosen.power_pin(wire).name}")
+  sensors = Sensor.all.map(sensor => "{sensor.label} to {chosen.sensor_pin(sensor).name}")
+  "  {wires.join(", ")}\n  {sensors.join(", ")}"
 }
 
 fn amps(milliamps: Int) -> Text { (F64(milliamps) / 1000.0).to_fixed(2) }

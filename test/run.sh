@@ -17,6 +17,8 @@ check() {
 check 0 usage --help
 check 0 'Table accepted' --limit 30
 check 0 'Table accepted' --blocked --after 999999h
+check 0 'A to yellow' --controller 120
+check 4 'No hookup' --controller 60
 check 1 'No table' --blocked
 check 1 'No table' --limit 0.1  # the slowest sweeps, and so the longest run
 check 1 'No table' --brake 1e308
