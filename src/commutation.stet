@@ -98,8 +98,13 @@ pub fn Table.patterns(self) -> PatternSet {
 
 // The same positions with the given coils, by Pattern, and no corrections.
 pub fn Table.with_fixed_coils(self, coils: [Coils?; 8]) -> Table {
-  require every pattern in board.all_patterns {
-    @rows[pattern] is none or coils[pattern] is not none
+  proved require every pattern: Pattern {
+    if @has_row(pattern) { coils[pattern] is not none }
+  }
+
+  claim every pattern: Pattern { result.has_row(pattern) == @has_row(pattern) }
+  claim every pattern: Pattern {
+    if result.row(pattern) is some(row) { row.coils == coils[pattern] and row.late == 0 }
   }
 
   var rows: [Row?; 8] = [none; 8]
@@ -119,6 +124,12 @@ pub fn Table.with_fixed_coils(self, coils: [Coils?; 8]) -> Table {
 
 // In tenths of a degree, either way.
 pub fn Table.largest_correction(self) -> Size {
+  claim every slot in @rows {
+    if slot is some(row) { -result <= row.late <= result }
+  }
+
+  claim result == 0 or any slot in @rows { slot is some(row) and Int(row.late).abs() == result }
+
   var largest = 0
   for slot in @rows {
     if slot is some(row) { largest = max(largest, Int(row.late).abs()) }

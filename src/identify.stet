@@ -1,6 +1,6 @@
 // The whole test of a motor, from the first current to the last.
 import ./array
-import ./board { Board, Pattern }
+import ./board { Board, Coils, Pattern }
 import ./commutation { Table }
 import ./controller { Controller }
 import ./fault { Fault }
@@ -90,6 +90,20 @@ pub fn run(limit: Limit, controller: Controller? = none) -> Findings {
     }
   }
 
+  // A hookup fits that table, and has spun the wheel with the given controller.
+  claim if succeeds { (result.advice is none) == (controller is none) }
+  claim if succeeds and result.advice is some(:use(chosen)) and controller is some(given) {
+    chosen.fits(result.table, given) and try_hookup(chosen, given) returned _
+  }
+
+  // Another kind of controller is only called for if no hookup fits.
+  claim if succeeds and result.advice is some(:no_fit(given)) {
+    controller == given and every way: Hookup { not way.fits(result.table, given) }
+  }
+
+  // With no hookup to try, there's no second spin.
+  claim if succeeds and result.advice is not some(:use(_)) { spin.run.calls.size == 1 }
+
   // A symptom is never reported without being diagnosed.
   claim if fails {
     any diagnose(_, _) returned cause { fails cause }
@@ -136,7 +150,19 @@ fn try_hookup(
   duty: board.Duty,
   limit: Limit,
 ) {
+  proved require chosen.fits(table, controller)
   claim power.stayed_within(limit) or fails :overcurrent(_)
+  claim if succeeds {
+    spin.run returned _ and last Board.wheel_motion returned some(:forward)
+  }
+
+  // It only ever powers the coils that the controller would, at the latest pattern.
+  claim before Board.drive(outputs) {
+    outputs == board.all_floating
+      or (last Board.drive returned reading and any coils: Coils {
+        chosen.powers(controller, reading.pattern, coils) and spin.powers(outputs, coils)
+      })
+  }
 
   _ = power.coast(limit, table.patterns())
   _ = spin.run(chosen.table(table, controller), duty, limit) catch :ran_roughly {

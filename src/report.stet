@@ -13,6 +13,7 @@ import ./wiring
 
 pub fn accepted(findings: Findings) -> Text {
   claim result.contains(table_section(findings.table))
+  claim if findings.advice is some(:use(chosen)) { result.contains(pin_lines(chosen)) }
 
   var sections: List<Text> = [
     windings_section(findings.survey.milliohms.map(milliohms => windings.Health.ok(milliohms))),
@@ -216,6 +217,12 @@ fn advice_section(advice: Advice, table: Table) -> Text {
 }
 
 fn pin_lines(chosen: Hookup) -> Text {
+  spec power = chosen.power.pins
+  spec signal = chosen.sensors.pins
+  claim result
+    == "  A to {power[0].name}, B to {power[1].name}, C to {power[2].name}\n"
+      + "  H1 to {signal[0].name}, H2 to {signal[1].name}, H3 to {signal[2].name}"
+
   wires = Wire.all.map(wire => "{wire.label} to {chosen.power_pin(wire).name}")
   sensors = Sensor.all.map(sensor => "{sensor.label} to {chosen.sensor_pin(sensor).name}")
   "  {wires.join(", ")}\n  {sensors.join(", ")}"

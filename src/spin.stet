@@ -36,7 +36,7 @@ spec fn obeys(outputs: Outputs, table: Table, pattern: Pattern) -> Bool {
   any coils: Coils { table.allows(pattern, coils) and powers(outputs, coils) }
 }
 
-spec fn powers(outputs: Outputs, coils: Coils) -> Bool {
+pub spec fn powers(outputs: Outputs, coils: Coils) -> Bool {
   outputs[Int(coils.low)] == 0 and every wire: Wire {
     (outputs[Int(wire)] is none) == (wire != coils.high and wire != coils.low)
   }
