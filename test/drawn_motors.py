@@ -2,9 +2,11 @@
 """Runs the built program on drawn motors, and checks that it never says anything false of them.
 
 Each has any wiring and limit, and most are damaged in one or two ways at some moment of the test.
-The arguments are how many motors to draw: healthy, damaged, and with a corroded plug.
+The arguments are how many motors to draw: healthy, damaged, with a corroded plug, and in any of
+those conditions with a controller.
 """
 import itertools
+import math
 import os
 import random
 import re
@@ -17,9 +19,14 @@ WINDING_DAMAGE = ["open", "shorted"]
 SENSOR_DAMAGE = ["stuck-low", "stuck-high", "flickering", "bridged"]
 DAMAGE = WINDING_DAMAGE + SENSOR_DAMAGE + ["pinched", "blocked", "lock", "brake"]
 USABLE_LIMIT = 2.5  # amps
+HOOKUP_LIMIT = 7  # amps. With less, a healthy motor may surge without its corrections.
+SHEETS = {
+    120: "101:yg,100:yb,110:gb,010:gy,011:by,001:bg",
+    60: "111:yg,110:yb,100:gb,000:gy,001:by,011:bg",
+}
 
 
-def draw_damage(draw, kinds, limit):
+def draw_damage(draw, kinds, limit, has_controller):
     """Returns the options, and the names of the parts that they break."""
     wires, sensors = draw.sample("ABC", 3), draw.sample(["H1", "H2", "H3"], 3)
     options, broken = [], set()
@@ -39,14 +46,50 @@ def draw_damage(draw, kinds, limit):
         else:
             options += [f"--{kind}"]
     seconds = 14 + 115 / min(limit, 8)  # about as long as a healthy motor's test
+    seconds += 7 * has_controller
     return options + ["--after", f"{draw.randrange(int(1000 * seconds))}ms"], broken
+
+
+def draw_sheet(draw, degrees):
+    """Returns a controller's rows in any order, with its pins swapped about."""
+    power, sensors = dict(zip("ygb", draw.sample("ygb", 3))), draw.sample(range(3), 3)
+    rows = draw.sample(SHEETS[degrees].split(","), 6)
+    return ["".join(row[i] for i in sensors) + f":{power[row[4]]}{power[row[5]]}" for row in rows]
+
+
+def check_advice(ran, sheet, degrees, phases, halls, inverted, context):
+    """Judges the advice by the hidden motor."""
+    worst = max(re.findall(r"([\d.]+)° \w+ the edge", ran.stdout) + ["0.0"], key=float)
+    needed = 120 if len(set(inverted)) == 1 else 60
+    advice = ran.stdout.split("\n\n")[-1]
+    assert ran.returncode == (0 if advice.startswith("Hookup") else 4), context
+    if float(worst) > 15:
+        assert f"would switch up to {worst}° out" in advice, context
+    elif needed != degrees:
+        odd = next((i for i in range(3) if inverted.count(inverted[i]) == 1), 0)
+        assert f"a {needed}° controller" in advice and f"of H{odd + 1}." in advice, context
+    else:
+        assert f"switching up to {worst}° out" in advice, context
+        pins = dict(re.findall(r"(\w+) to ([ygb])", advice))
+        assert degrees == 60 or pins["A"] == "y", context
+        pin_of = {winding: pins[wire] for winding, wire in zip(phases, "ABC")}
+        for middle in range(30, 360, 60):
+            past = {winding: middle - 120 * i for i, winding in enumerate("uvw")}
+            level = {pins[f"H{i + 1}"]: (past[halls[i]] % 360 < 180) ^ inverted[i] for i in range(3)}
+            low, _, high = sorted("uvw", key=lambda w: math.cos(math.radians(past[w] - 60)))
+            row = f"{level['y']}{level['g']}{level['b']}:{pin_of[high]}{pin_of[low]}"
+            assert row in sheet, f"wrong hookup: {context}"
 
 
 def check(seed, condition):
     draw = random.Random(seed)
+    has_controller = condition == "controller"
+    if has_controller:
+        condition = draw.choice(["healthy", "damaged", "corroded"])
     phases, halls = draw.choice(ORDERS), draw.choice(ORDERS)
     inverted = [draw.randrange(2) for _ in range(3)]
-    late = [draw.randint(-200, 200) / 10 for _ in range(3)]
+    furthest = 160 if has_controller else 200
+    late = [draw.randint(-furthest, furthest) / 10 for _ in range(3)]
     limit = draw.choice([8, draw.randint(1000, 8000) / 1000, draw.randint(80, 300) / 10])
     options = ["--phases", phases, "--halls", halls, "--limit", str(limit)]
     for i in range(3):
@@ -54,8 +97,12 @@ def check(seed, condition):
     kinds = draw.sample(DAMAGE, draw.choice([1, 1, 2])) if condition == "damaged" else []
     if condition == "corroded":
         kinds = draw.choice([1, 2]) * ["corroded"] + draw.sample(DAMAGE, draw.choice([0, 1]))
-    damage, broken = draw_damage(draw, kinds, limit)
+    damage, broken = draw_damage(draw, kinds, limit, has_controller)
     options += damage
+    if has_controller:
+        degrees = draw.choice([60, 120])
+        sheet = draw_sheet(draw, degrees)
+        options += ["--controller", ",".join(sheet)]
 
     ran = subprocess.run([os.environ["PROGRAM"], *options], capture_output=True, encoding="utf-8")
     context = f"{' '.join(options)}\n{ran.stdout}{ran.stderr}"
@@ -64,15 +111,21 @@ def check(seed, condition):
         assert f"--corroded {wire.lower()}" in " ".join(options), f"wrong contact: {context}"
     if ran.returncode == 1:
         assert "No table: " in ran.stdout and "Commutation" not in ran.stdout, context
+        assert "ookup" not in ran.stdout, context
         # Only a brake or slight corrosion can upset one test and let the next one pass.
         if "brake" not in kinds and "corroded" not in kinds:
             assert "but not the next" not in ran.stdout, f"lasting damage wasn't named: {context}"
-        if not kinds:
+        if not kinds and "surged with the controller's table" in ran.stdout:
+            assert has_controller and limit < HOOKUP_LIMIT, f"a healthy motor surged: {context}"
+        elif not kinds:
             assert limit < USABLE_LIMIT, f"a healthy motor was refused: {context}"
             assert re.search("didn't turn freely|sweeps didn't agree", ran.stdout), context
         return
 
-    assert ran.returncode == 0, context
+    if has_controller:
+        check_advice(ran, sheet, degrees, phases, halls, inverted, context)
+    else:
+        assert ran.returncode == 0, context
     tolerance = 1 if "corroded" in kinds else 0.65 if "brake" in kinds else 0.35  # degrees
     wire = dict(zip(phases, "ABC"))
     for i, winding in enumerate(halls):
@@ -83,7 +136,8 @@ def check(seed, condition):
         assert abs(degrees - late[i]) < tolerance, f"wrong correction: {context}"
 
 
-healthy, damaged, corroded = map(int, sys.argv[1:] or [200, 600, 400])
+healthy, damaged, corroded, controlled = map(int, sys.argv[1:] or [200, 600, 400, 600])
 conditions = healthy * ["healthy"] + damaged * ["damaged"] + corroded * ["corroded"]
+conditions += controlled * ["controller"]
 with ThreadPoolExecutor(4) as pool:
     list(pool.map(check, itertools.count(), conditions))
