@@ -113,9 +113,9 @@ fn Placing.motor(self) -> Motor {
 }
 
 // Whether each Sensor is reported as failed.
-fn blamed_sensors(motor: Motor, limit: Limit) -> [Bool; 3] {
+fn blamed_sensors(motor: Motor, limit: Limit, controller: Controller? = none) -> [Bool; 3] {
   with Board = Simulator(motor) {
-    _ = run(limit) catch fault {
+    _ = run(limit, controller) catch fault {
       expect fault is not :bad_windings(_) | :intermittent
       if fault is :bad_sensors(health) { return array.map(health, found => found is not :ok) }
     }
@@ -397,6 +397,7 @@ type Witness {
   ticks: Int = 0,
   pattern: Pattern = 0,
   edges: Int = 0,
+  last_edge_at: Int = 0,
 }
 
 Witness is Board {
@@ -412,15 +413,17 @@ Witness is Board {
         expect (outputs[i] == 0) == (pin == pair.low)
       }
 
+      if @edges == 0 { expect @ticks - @last_edge_at > board.ticks_per_second }  // It had stopped.
       if reading.pattern != @pattern { @edges += 1 }
     }
 
+    if reading.pattern != @pattern { @last_edge_at = @ticks }
     @pattern = reading.pattern
     reading
   }
 }
 
-test "the second spin switches as the controller would, right at each edge" {
+test "the second spin starts from rest, and switches as the controller would, right at each edge" {
   controller = Kind.sixty.standard()
   wired = Hookup { power: :bgy, sensors: :ygb }
   with Board = Simulator(scrambled.motor()) {
@@ -482,6 +485,13 @@ test "damage between the spins or during the second is blamed on the right part"
 
   healthy_ticks = each(240_000, 255_000, at_full_speed_again)
   try_mishap(scrambled, mishap, healthy_ticks, controller: scrambled.kind().standard())
+}
+
+test "a sensor that fails while the wheel coasts after the second spin is named" {
+  mishap = Mishap.sensor(each(Sensor.all), each(:stuck_low, :stuck_high))
+  motor = Motor { ..scrambled.motor(), damage: mishap.damage(), healthy_ticks: 281_000 }
+  expect blamed_sensors(motor, 8000, scrambled.kind().standard())
+    == array.map(motor.damage.sensors, damage => damage is not none)
 }
 
 test "one impossible pattern gives no hookup, from the end of the first spin to the last tick" {
