@@ -32,9 +32,9 @@ None.
 - A pair of 10 Ω or more is open.
 - The ammeter reads whole milliamps, so beside a badly corroded plug or under a low limit, a printed
   resistance can be a few mΩ out.
-- There's no table if a winding's resistances before and after the spin differ by over 20% of the
-  higher one, or if the ratio of two wires' resistances changes by over 2%. That alone names no winding
-  or contact, since either measurement could be the wrong one.
+- There's no table if a winding's resistances before the sweeps and after the last spin differ by over
+  20% of the higher one, or if the ratio of two wires' resistances changes by over 2%. That alone
+  names no winding or contact, since either measurement could be the wrong one.
 - A plug that's only slightly corroded still gets a table, unless it changes during the test. Its
   resistance is printed as part of its winding's.
 - A resistance only counts once the wheel has stood still, and the current has stayed within 1%, for

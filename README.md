@@ -47,8 +47,33 @@ motor's windings. The printed angles are electrical. `--help` lists every option
     tmp/main --lock 10               # the ring lock was left on
     tmp/main --pinched --limit 5     # a short in the cable, so the current is cut
 
-It exits with 0 for an accepted table, 1 for no table, 2 for a wrong option, and 3 if the report
-couldn't be written. A whole test simulates about 28 seconds in about 20 ms.
+It exits with 0 for an accepted table, 1 for no table, 2 for a wrong option, 3 if the report couldn't
+be written, and 4 for a table with no hookup. A whole test simulates about 28 seconds, or 34 if it
+tries a hookup, in a few hundredths of a second.
+
+## A controller with a fixed table
+Most replacement controllers can't load a table. `--controller` says how to plug the motor into one.
+Give it `120`, `60`, or the six rows from the data sheet:
+
+    120 means 101:yg,100:yb,110:gb,010:gy,011:by,001:bg
+    60 means  111:yg,110:yb,100:gb,000:gy,001:by,011:bg
+
+The digits are the levels of the yellow, green and blue sensor pins. Current goes in by the first
+letter's power pin, and out by the second's. With `--controller 60`, the report above goes on:
+
+    Hookup
+      A to blue, B to green, C to yellow
+      H1 to yellow, H2 to green, H3 to blue
+      The controller's table turned the wheel forward, switching up to 12.0° out.
+
+With `--controller 120`, none of the 36 ways fits that motor:
+
+    No hookup: this motor needs a 60° controller.
+    Use one, or invert the signal of H2.
+
+Such a controller can't apply corrections, so there's no hookup if one is over 15.0°. A hookup is tried
+in a second spin before it's printed, and if that fails there's no table either. Under a limit of 7 A,
+even a healthy motor may surge in that spin.
 
 ## What it can miss
 **Take the chain off a rear wheel before you test it.** The wheel is taken to turn equally freely both
@@ -59,17 +84,19 @@ with no warning, but every correction is shifted: 0.5 N·m of drag puts them 4.4
 like another motor.** They're printed as ok, and can get a table. If the windings are too weak for one,
 the lock or the brake is suspected.
 
-**A failure late in the test can go unreported.** The table is then right for the motor as it was. At the
-default limit, these can be missed:
-- A sensor that sticks in the last 6 seconds. The wheel has almost stopped by then, and may never reach
-  the position where that sensor gives an impossible pattern.
-- A sensor that starts to flicker, or two whose wires start to touch, in the 7.5 seconds after the spin.
-  Those needn't give an impossible pattern at all.
+**A failure late in the test can go unreported.** The table and any hookup are then right for the motor
+as it was. If a hookup is tried, its spin catches what went wrong after the first one, and the gap comes
+at the end of the longer test. At the default limit, these can be missed:
+- A sensor that sticks in the last 6 seconds, or 6.5 with a hookup. The wheel has almost stopped by
+  then, and may never reach the position where that sensor gives an impossible pattern.
+- A sensor that starts to flicker, or two whose wires start to touch, after the last spin. That's the
+  last 7.5 seconds, or about 8 with a hookup. Those needn't give an impossible pattern at all.
+- A wheel that's blocked after the last spin, or locked too late to use up the lock's play.
 - Winding B or its plug in the last 1.5 seconds, while the other two are measured.
 
-**A contact is judged by the winding tests before the sweeps and after the spin.** One that's slightly
-worse throughout the sweeps, and then recovers, could shift the corrections unnoticed. One that adds
-about 10 Ω or more looks like an open winding. `--corroded` can't do either.
+**A contact is judged by the winding tests before the sweeps and after the last spin.** One that's
+slightly worse throughout the sweeps, and then recovers, could shift the corrections unnoticed. One that
+adds about 10 Ω or more looks like an open winding. `--corroded` can't do either.
 
 ## How it works
 src/identify.stet runs these steps against the port in src/board.stet, in integer arithmetic.
@@ -84,8 +111,11 @@ src/identify.stet runs these steps against the port in src/board.stet, in intege
    hysteresis, and the third shows that the forward friction is still the same.
 4. **commutation** makes a table with a slot for each of the eight sensor patterns.
 5. **spin** drives the wheel. At each edge, **commutator** looks up one row, and sets timers for its
-   corrections. Then the windings are measured once more, and compared with the first time. The
-   sensors are watched until the end, even while the wheel coasts.
+   corrections.
+6. With `--controller`, **hookup** looks for a way that fits. If there's one, the wheel is left to stop,
+   and **spin** drives it again with the controller's table.
+7. The windings are measured once more, and compared with the first time. The sensors are watched until
+   the end, even while the wheel coasts.
 
 ## What's proved
 These hold whatever the board reports. The numbers are those of the rules in NOTES.md.
@@ -101,7 +131,7 @@ These hold whatever the board reports. The numbers are those of the rules in NOT
    to go forward.
 4. **The right coils.** Each position begins halfway between the two sweeps' readings of its edge. Its
    row has that correction, and the coils with the most forward torque there, for an ideal
-   three-phase motor in the wire order that the sweeps used. The spin only powers the coils of the
+   three-phase motor in the wire order that the sweeps used. A spin only powers the coils of the
    latest pattern's row, or a neighbor's where a correction calls for that. The report has a line for
    each pattern, with the coils of that same table.
 5. **No power.** Whether the motor passes or fails, it's left without power. The test always ends, and
@@ -120,29 +150,43 @@ These hold whatever the board reports. The numbers are those of the rules in NOT
    within 1° is only tested, with plugs that corrode at drawn moments and limits.
 8. **Impossible patterns.** A table is accepted only if it has a row for the pattern of every tick from
    the end of the sweeps to the end of the test.
+9. **The hookup.** It gives each wire and each sensor its own pin, and the report lists those pins. At
+   each of the accepted table's six patterns, the given controller then powers that row's coils. If a
+   way with A on yellow fits, the hookup has A on yellow.
+10. **Its trial.** A hookup is only reported with an accepted table, and after a spin in which the wheel
+    was seen to go forward. That spin only powered the coils that the controller would, through that
+    hookup, at the latest pattern. With no hookup to try, there's no second spin.
+11. **No hookup.** Another kind of controller is only called for if none of the 36 ways fits. The kind
+    that's found for the report does fit, and the sensor is the lowest-numbered one whose inversion would
+    let the given controller fit. A motor is turned down for its corrections just when one is over 15.0°.
 
-A table is accepted only if the windings were measured after the spin too. In each measurement, every
-winding had at least 80% of the highest one's resistance, and differed from its reported resistance
-by at most 20% of the higher of the two.
+A table is accepted only if the windings were measured after the last spin too. In each measurement,
+every winding had at least 80% of the highest one's resistance, and differed from its reported
+resistance by at most 20% of the higher of the two.
 
-Also, an edge takes at most one lookup, the whole spin takes at most 361, and the test never uses the
+Also, an edge takes at most one lookup, a whole spin takes at most 361, and the test never uses the
 heap.
 
 ## What's only tested
-- That a healthy motor gets a table. A program that refused every motor would pass the proofs.
+- That a healthy motor gets a table, and at the default limit its hookup. A program that refused every
+  motor would pass the proofs.
 - That the sweeps record the right angles and find the right wire order, and that a sweep's second
   turn has to repeat its first. So that the wiring and corrections are true of the motor is tested,
   on all 288 wirings, with sensors up to 25° out of place.
 - That the resistances and inductances are measured correctly, with the wheel still throughout.
 - That the resistances, the wiring, the corrections and the refusals are printed correctly, and that
   `--limit` is converted to milliamps correctly.
+- That `--controller` reads just the right tables, that the wheel has stopped before the second spin,
+  and that the reasons for no hookup are printed correctly.
+- That a motor that doesn't fit always has a kind of controller and a sensor to name. That's tried on
+  every wiring with every controller.
 - That the coils switch at the right moment, so that the corrections make the motor run smoothly.
 - That a blocked wheel is noticed, that the right part is named and no other, and which findings
   count as alike. Every kind of damage is tried at drawn moments and limits, including a rubbing
   brake, a lock with play and two faults at once.
 
-`stet test --scripts` tries 1,200 drawn motors on the built program. Some faults show in only one motor
-in thousands, so run slow/many_motors.sh, which tries 75,000, after changing how anything is measured.
+`stet test --scripts` tries 1,800 drawn motors on the built program. Some faults show in only one motor
+in thousands, so run slow/many_motors.sh, which tries 100,000, after changing how anything is measured.
 
 Before and after the test, when the motor has no power, a few operations in reading the options and
 writing the report are checked at run time. The simulator has one kind of direct-drive motor, with no
