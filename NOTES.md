@@ -1,7 +1,11 @@
 # Notes
 
 ## Open questions about the spec
-None.
+- Should `--tries` try again after the current has passed the limit? The ticket asks for another try
+  after any that gives no table, but rule 2 says that the current doesn't come back on. Rule 2 is kept,
+  so that try is the last, however many were asked for.
+- Should an impossible pattern in one try rule out a table from a later one? Rule 8 is taken to mean the
+  sweeps that the table came from, so it doesn't. The earlier try's failure is still printed.
 
 ## Rules that must always hold
 1. I only get a table if the forward and backward sweeps agree on six distinct positions.
@@ -15,6 +19,8 @@ None.
 9. Wired as printed, my controller turns the wheel forward, with the right coils at each position.
 10. I only get a hookup along with an accepted table, and after that very hookup has spun the wheel.
 11. I'm only told that I need another kind of controller if none of the 36 ways fits.
+12. I never get more tries than I asked for, and none after a table.
+13. A table or a hookup that I get passed one whole try, and all of its figures come from that try.
 
 ## Other rules
 - The stand's roller says which way is forward, since coils and sensors can't. It says only whether the
@@ -57,9 +63,9 @@ None.
 - The spin test goes up to a quarter of the supply voltage. It fails on an edge that's out of order,
   a second with no edge, or a current over 80% of the limit.
 - After a failure, the winding test and the sweeps are repeated up to four times to find the cause,
-  unless the limit was passed or only the resistance changed. A repeat never gives a table. A part or
-  a contact is only named if two of these tests in a row blame it, so a fault that comes and goes gives
-  no table and no name.
+  unless the limit was passed or only the resistance changed. A repeat is part of the try that failed,
+  and never gives a table. A part or a contact is only named if two of these tests in a row blame it, so
+  a fault that comes and goes gives that try no table and no name.
 - Damage that appears during the test may take the current past the limit, and then isn't named. One
   fault can do that under a limit of 7.5 A, and two or three shorted windings can at 8 A too.
 - `--controller` takes `120`, `60`, or the six rows of one of those tables in any order, perhaps with its
@@ -78,3 +84,12 @@ None.
   surged and the retests find nothing, the report puts that down to the controller's table.
 - At the default limit, a healthy motor with a fitting hookup and corrections within 15.0° gets that
   hookup. Under a limit of 7 A it may surge instead.
+- `--tries` takes a whole number from 1 to 5, and is 1 by default. A try is the whole test, with its
+  search for a cause and any hookup, and the other rules above are about one try. After one with no
+  table, the wheel coasts for 3 s before the next. A table ends the tries, even with no hookup.
+- It's the same motor in every try. `--after` counts from the start of the first, and damage stays.
+- If the first try's opening winding test passed, each later try's is compared with it, when that passes
+  too. A wire with under 80% of the resistance that it had then refuses that try, as a change of
+  resistance. A rise doesn't. If the first try's failed, no tries are compared.
+- The report and the exit code are the last try's. Each earlier try gets a line before it, with the rest
+  of its "No table:" line, and a blank line follows those.
