@@ -21,7 +21,10 @@ pub data Survey { milliohms: [Milliohms; 3], order: Order, agreed: Positions }
 // `cruise` is from the spin with `table`. There's only advice if a controller was given.
 pub data Findings { survey: Survey, table: Table, cruise: Cruise, advice: Advice? }
 
-pub fn run(limit: Limit, controller: Controller? = none) -> Findings {
+// All that a try knows of earlier ones, which is how the first one's opening winding test went.
+pub type Baseline = untried | failed | passed([Milliohms; 3])
+
+pub fn try_once(limit: Limit, controller: Controller?, edit baseline: Baseline) -> Findings {
   // No tick follows one in which the current passed the limit, and such a test gives no table.
   claim before Board.drive(_) { power.stayed_within(limit) }
   claim if succeeds { power.stayed_within(limit) }
@@ -112,7 +115,7 @@ pub fn run(limit: Limit, controller: Controller? = none) -> Findings {
   claim never allocates
   claim terminates
 
-  findings = examine(limit, controller) catch symptom {
+  findings = examine(limit, controller, edit baseline) catch symptom {
     cause = diagnose(symptom, limit)
     Board.cut()
     fail cause
@@ -122,10 +125,10 @@ pub fn run(limit: Limit, controller: Controller? = none) -> Findings {
   findings
 }
 
-fn examine(limit: Limit, controller: Controller?) -> Findings {
+fn examine(limit: Limit, controller: Controller?, edit baseline: Baseline) -> Findings {
   claim power.stayed_within(limit) or fails :overcurrent(_)
 
-  survey = take_survey(limit)
+  survey = take_survey(open_try(limit, edit baseline), limit)
   table = Table(survey.agreed, survey.order)
   duty = test_duty(survey.milliohms, limit)
   cruise = spin.run(table, duty, limit)
@@ -140,6 +143,23 @@ fn examine(limit: Limit, controller: Controller?) -> Findings {
   _ = power.coast(limit, table.patterns())
   windings.check_unchanged(survey.milliohms, windings.check(limit, table.patterns()))
   Findings { survey, table, cruise, advice }
+}
+
+// The opening winding test. After an earlier try, the wheel is left to stop first.
+fn open_try(limit: Limit, edit baseline: Baseline) -> [Milliohms; 3] {
+  claim power.stayed_within(limit) or fails :overcurrent(_)
+
+  if baseline is :untried {
+    baseline = :failed  // until the test has passed
+    first = windings.check(limit)
+    baseline = :passed(first)
+    return first
+  }
+
+  _ = power.coast(limit)
+  milliohms = windings.check(limit)
+  if baseline is :passed(first) { windings.check_not_fallen(first, milliohms) }
+  milliohms
 }
 
 // Lets the wheel stop, and spins it again as the controller would.
@@ -170,10 +190,9 @@ fn try_hookup(
   }
 }
 
-fn take_survey(limit: Limit) -> Survey {
+fn take_survey(milliohms: [Milliohms; 3], limit: Limit) -> Survey {
   claim power.stayed_within(limit) or fails :overcurrent(_)
 
-  milliohms = windings.check(limit)
   amplitude = test_duty([array.highest(milliohms); 3], limit) / 2
   sweeps = sweep.both_ways(Strength { amplitude, milliohms }, limit)
   agreed = positions.agreed_by(sweeps.forward, sweeps.backward)
@@ -224,7 +243,7 @@ fn retest(limit: Limit) -> Fault? {
   claim power.stayed_within(limit) or result is some(:overcurrent(_))
 
   _ = power.coast(limit) catch fault { return fault }
-  _ = take_survey(limit) catch fault { return fault }
+  _ = take_survey(windings.check(limit), limit) catch fault { return fault }
   none
 }
 

@@ -1,6 +1,7 @@
 import ./array
 import ./board { Sensor, Wire }
 import ./controller { Kind }
+import ./first_try { run }
 import ./simulator { Damage, Motor, SensorDamage, Simulator, Winding, WindingDamage }
 import ./wiring
 
@@ -546,4 +547,44 @@ test "with a controller, damage at any moment never gives a wrong table either" 
   tame = Mystery { ..mystery, late: array.map(mystery.late, degrees => degrees * 3 / 5) }
   healthy_ticks = second * board.ticks_per_second + tick
   try_mishap(tame, mishap, healthy_ticks, controller: tame.kind().standard())
+}
+
+test "the first try keeps its opening winding test, whatever it finds later" {
+  (healthy_ticks, expected) = each((0, Baseline.failed), (100_000, Baseline.passed([200; 3])))
+  damage = Damage { plug_milliohms: [100, 0, 0] }
+  var baseline = Baseline.untried
+  with Board = Simulator(Motor { damage, healthy_ticks }) {
+    expect try_once(8000, none, edit baseline) fails :bad_windings(_)
+  }
+
+  expect baseline == expected
+}
+
+test "a later try is refused if any wire has under 80% of its first resistance" {
+  var first: [Milliohms; 3] = [210; 3]
+  first[each(0..3)] = 251
+  var baseline = Baseline.passed(first)
+  with Board = Simulator(Motor {}) {
+    expect try_once(8000, none, edit baseline) fails :resistance_changed
+    expect Board.outputs == board.all_floating
+  }
+
+  expect baseline == :passed(first)
+}
+
+test "but not at 80%, after a rise or a change of proportions, or with nothing to compare" {
+  earlier: Baseline = each(:passed([250; 3]), :passed([60; 3]), :passed([240, 200, 200]), :failed)
+  var baseline = copy earlier
+  with Board = Simulator(scrambled.motor()) {
+    expect_truth(try_once(8000, none, edit baseline), scrambled)
+  }
+
+  expect baseline == earlier
+}
+
+test "a winding that fails a later try's opening test is named, and not just called changed" {
+  var baseline = Baseline.passed([200; 3])
+  with Board = Simulator(Motor { damage: Damage { windings: [none, :shorted, none] } }) {
+    expect try_once(8000, none, edit baseline) fails :bad_windings([:ok(_), :shorted(60), :ok(_)])
+  }
 }

@@ -7,11 +7,11 @@ import ./report
 import ./simulator { Simulator }
 
 // The board is used for one test and nothing else, so the power can't come back on after it.
-claim never uses Board except [identify.run]
-claim before identify.run(_, _) { identify.run never called }
+claim never uses Board except [identify.try_once]
+claim before identify.try_once(_, _, _) { identify.try_once never called }
 
 // That test has the limit and the controller that were asked for.
-claim before identify.run(limit, controller) {
+claim before identify.try_once(limit, controller, _) {
   any cli.read<Options>(_, _, _, _, _) returned given {
     limit == given.limit_milliamps() and controller == given.controller
   }
@@ -19,7 +19,7 @@ claim before identify.run(limit, controller) {
 
 // The only table that's ever reported is one that passed the whole test.
 claim before report.accepted(findings) {
-  any identify.run(_, _) returned passed { passed == findings }
+  any identify.try_once(_, _, _) returned passed { passed == findings }
 }
 
 // A report is printed as it was written, and only an accepted one exits with 0. That's 4 instead
@@ -38,7 +38,9 @@ fn print(text: Str, exit_code: u8) -> u8 {
 fn main() -> u8 {
   given = cli.read<Options>("motorid") catch e { return cli.report(e) }
   with Board = Simulator(given.motor()) {
-    findings = identify.run(given.limit_milliamps(), given.controller) catch fault {
+    var baseline = identify.Baseline.untried
+    limit = given.limit_milliamps()
+    findings = identify.try_once(limit, given.controller, edit baseline) catch fault {
       return print(report.refused(fault), 1)
     }
 

@@ -1,6 +1,7 @@
 // Whole tests of motors whose power plugs are corroded.
 import ./array
 import ./board { Board, Sensor }
+import ./first_try
 import ./identify { Findings }
 import ./power { Limit }
 import ./simulator { Damage, Motor, Simulator }
@@ -26,7 +27,7 @@ fn motor_with(wires: [Condition; 3], healthy_ticks: Int = 0) -> Motor {
 // Whether each Wire's winding is reported as failed.
 fn blamed_windings(motor: Motor, limit: Limit) -> [Bool; 3] {
   with Board = Simulator(motor) {
-    _ = identify.run(limit) catch fault {
+    _ = first_try.run(limit) catch fault {
       expect fault is not :bad_sensors(_)
       if fault is :bad_windings(health) { return array.map(health, found => found.has_failed()) }
     }
@@ -59,7 +60,7 @@ test "nor is a winding that works blamed under a low limit, or when the damage c
 // If it comes between two pairs' measurements, the first test takes another wire for corroded too.
 test "a contact that goes bad in any stage is named, and no other" {
   with Board = Simulator(motor_with([:corroded(100), :clean, :clean], 15_000 * each(1..19))) {
-    expect identify.run(8000) fails :bad_windings([:bad_contact(300), :ok(200), :ok(200)])
+    expect first_try.run(8000) fails :bad_windings([:bad_contact(300), :ok(200), :ok(200)])
   }
 }
 
@@ -98,7 +99,7 @@ fn expect_corrections(findings: Findings, late: [Shift; 3], within_tenths: Int) 
 fn expect_true_table(drawn: Weathered) {
   within_tenths = if drawn.common is none { 5 } else { 10 }
   with Board = Simulator(drawn.motor()) {
-    expect_corrections(identify.run(8000), drawn.late, within_tenths)
+    expect_corrections(first_try.run(8000), drawn.late, within_tenths)
   }
 }
 
@@ -112,7 +113,7 @@ test "so do three that are badly corroded" {
 
 fn expect_no_false_table(drawn: Weathered, healthy_ticks: Int, limit: Limit) {
   with Board = Simulator(drawn.motor(healthy_ticks)) {
-    findings = identify.run(limit) catch fault {
+    findings = first_try.run(limit) catch fault {
       expect not fault.blames_parts()
       return
     }

@@ -57,6 +57,11 @@ pub spec fn are_in_proportion(one: [Milliohms; 3], other: [Milliohms; 3]) -> Boo
   }
 }
 
+// Some Wire has under 80% of the resistance that it had.
+pub spec fn has_fallen(first: [Milliohms; 3], again: [Milliohms; 3]) -> Bool {
+  any i in 0..3 { 5 * again[i] < 4 * first[i] }
+}
+
 pub spec fn are_balanced(milliohms: [Milliohms; 3]) -> Bool {
   every one in milliohms {
     every other in milliohms { 5 * one >= 4 * other }
@@ -97,6 +102,16 @@ pub fn check_unchanged(first: [Milliohms; 3], again: [Milliohms; 3]) {
         fail Fault.resistance_changed
       }
     }
+  }
+}
+
+// Between tries, a plug may get worse, since each try allows for the resistances that it finds. But
+// it would also take three windings that have shorted alike for another motor.
+pub fn check_not_fallen(first: [Milliohms; 3], again: [Milliohms; 3]) {
+  claim if has_fallen(first, again) { fails :resistance_changed } else { succeeds }
+
+  for i in 0..3 {
+    if is_far_below(again[i], first[i]) { fail Fault.resistance_changed }
   }
 }
 
