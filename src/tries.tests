@@ -1,0 +1,99 @@
+import ./board { Board, Pattern }
+import ./controller { Kind }
+import ./first_try
+import ./simulator { Damage, Motor, Simulator }
+
+fn Outcome.tries_made(self) -> Int { 1 + @earlier.count(fault => fault is not none) }
+
+// Returns the outcome, and how many ticks the tries took.
+fn run_timed(
+  motor: Motor,
+  allowed: Count,
+  limit: Limit = 8000,
+  controller: Controller? = none,
+) -> (Outcome, Int) {
+  with Board = Simulator(motor) {
+    outcome = run(limit, controller, allowed)
+    expect Board.outputs == board.all_floating
+    (outcome, Board.ticks)
+  }
+}
+
+test "a table ends the tries, even with no hookup" {
+  controller: Controller? = each(none, Kind.one_twenty.standard(), Kind.sixty.standard())
+  with Board = Simulator(Motor {}) {
+    verdict = Verdict.accepted(first_try.run(8000, controller))
+    expect run_timed(Motor {}, 5, 8000, controller)
+      == (Outcome { earlier: [none; 4], verdict }, Board.ticks)
+  }
+}
+
+test "lasting damage uses up just the tries that were allowed" {
+  allowed = each(1..6)
+  (outcome, _) = run_timed(Motor { damage: Damage { windings: [:open, none, none] } }, allowed)
+  expect outcome.tries_made() == allowed
+  expect outcome.verdict == :refused(:bad_windings([:open, :conducts, :conducts]))
+}
+
+test "after a plug gets slightly worse, the second try gives a table with its own figures" {
+  motor = Motor { damage: Damage { plug_milliohms: [40, 0, 0] }, healthy_ticks: 200_000 }
+  (outcome, _) = run_timed(motor, each(2, 5))
+  expect outcome.earlier == [:resistance_changed, none, none, none]
+  expect outcome.verdict is :accepted(findings) and findings.survey.milliohms == [240, 200, 200]
+}
+
+test "three windings that short alike are refused in every later try" {
+  motor = Motor { damage: Damage { windings: [:shorted; 3] }, healthy_ticks: 140_000 }
+  (outcome, _) = run_timed(motor, 5, 30_000)
+  changed = Fault.resistance_changed
+  expect outcome.earlier == [:sweeps_disagree, changed, changed, changed]
+  expect outcome.verdict == :refused(changed)
+}
+
+// With 0.5 A the wheel doesn't follow the sweeps, so each try fails before there's any damage.
+test "a short circuit in any try is the last tick of them all" {
+  made = each(1..4)
+  (_, ticks) = run_timed(Motor {}, made, 500)
+  pinched = Motor { damage: Damage { is_pinched: true }, healthy_ticks: ticks - 1 }
+  (outcome, ticks_pinched) = run_timed(pinched, 5, 500)
+  expect outcome.verdict is :refused(:overcurrent(_))
+  expect outcome.tries_made() == made and ticks_pinched == ticks
+}
+
+// Checks that the wheel has stood for a second whenever the power comes back after a cut.
+type RestWatcher {
+  is_cut: Bool = false,
+  pattern: Pattern = 0,
+  still_ticks: Int = 0,
+  restarts: Int = 0,
+}
+
+RestWatcher is Board {
+  forward wheel_motion
+
+  fn cut(edit self) {
+    @is_cut = true
+    Board.cut()
+  }
+
+  fn drive(edit self, outputs: board.Outputs) -> board.Reading {
+    if outputs != board.all_floating and replace(edit @is_cut, false) {
+      expect @still_ticks > board.ticks_per_second
+      @restarts += 1
+    }
+
+    reading = Board.drive(outputs)
+    @still_ticks = if reading.pattern == @pattern { @still_ticks + 1 } else { 0 }
+    @pattern = reading.pattern
+    reading
+  }
+}
+
+test "the wheel stops between tries" {
+  with Board = Simulator(Motor { damage: Damage { brake_torque: 0.5 }, healthy_ticks: 100_000 }) {
+    with Board = RestWatcher {} {
+      expect run(8000, none, 3).verdict is :accepted(_)
+      expect Board.restarts == 1
+    }
+  }
+}
