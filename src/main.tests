@@ -322,3 +322,107 @@ test "a wrong --controller is named" with scenarios {
     }
   })
 }
+
+// Expects these lines, a blank one, and then just what one try gives for `motor_now`.
+fn expect_tries(arguments: Str, lines: [Str], exit_code: u8, motor_now: Str) {
+  stdout = "{lines.join("\n")}\n\n{run_command(motor_now).stdout}"
+  expect run_command(arguments) == CommandResult { exit_code, stdout }
+}
+
+const first_sweeps_failed = "Try 1 failed: the sweeps didn't agree on where the positions are."
+
+test "a brake that starts to rub only costs one try" with scenarios {
+  with_tool(() => {
+    stdout = """
+      {first_sweeps_failed}
+
+      Windings
+        A   ok, 200 mΩ
+        B   ok, 200 mΩ
+        C   ok, 200 mΩ
+
+      Wiring
+        Powering A, B, C in turn drives the wheel forward.
+        H1  goes with A, normal, in line
+        H2  goes with B, normal, in line
+        H3  goes with C, normal, in line
+
+      Commutation table
+        H1 H2 H3  Coils  Switch
+        0  0  0   off    impossible pattern
+        0  0  1   C+ B-  at the edge
+        0  1  0   B+ A-  at the edge
+        0  1  1   C+ A-  at the edge
+        1  0  0   A+ C-  at the edge
+        1  0  1   A+ B-  at the edge
+        1  1  0   B+ C-  at the edge
+        1  1  1   off    impossible pattern
+
+      Spin test
+        The wheel went forward through 360 edges, all in order.
+        It reached 195 edges a second, on 0.68 to 1.86 A.
+
+      Table accepted. Every sensor and winding passed its tests.
+
+      """
+    expect run_command("--brake 0.5 --after 10s --tries 3") == CommandResult { stdout }
+
+    advice = "No hookup: this motor needs a 120° controller.\nUse one, or invert the signal of H1."
+    expect run_command("--brake 0.5 --after 12s --controller 60 --tries 5")
+      == CommandResult { exit_code: 4, stdout: "{stdout}\n{advice}\n" }
+  })
+}
+
+test "so does a plug that gets slightly worse, and the hookup is from the next" with scenarios {
+  with_tool(() => {
+    motor = "--corroded a 40 --controller 120"
+    line = "Try 1 failed: the windings' resistance changed during the test."
+    expect_tries("{motor} --after 20s --tries 2", [line], 0, motor)
+  })
+}
+
+test "damage that has come stays, and the last try's report names it" with scenarios {
+  with_tool(() => {
+    reason = "the sensors failed their test."
+    expect_tries(
+      "--stuck-low h2 --tries 3",
+      ["Try 1 failed: {reason}", "Try 2 failed: {reason}"],
+      1,
+      "--stuck-low h2",
+    )
+
+    line = "Try 1 failed: the windings failed their test."
+    expect_tries("--open b --after 20s --tries 2", [line], 1, "--open b")
+  })
+}
+
+test "a later try doesn't take three shorted windings for another motor" with scenarios {
+  with_tool(() => {
+    stdout = """
+      {first_sweeps_failed}
+
+      No table: the windings' resistance changed during the test.
+      Look for a short in all three windings, or a bad contact.
+
+      """
+    expect run_command("--shorted a --shorted b --shorted c --limit 30 --after 14s --tries 2")
+      == CommandResult { exit_code: 1, stdout }
+  })
+}
+
+test "nothing is added if the first try gives a table, or passes the limit" with scenarios {
+  with_tool(() => {
+    for motor in ["--phases uvw", "--controller 60", "--pinched", "--pinched --after 20s"] {
+      expect run_command("{motor} --tries 5") == run_command(motor)
+    }
+  })
+}
+
+test "a wrong --tries is named" with scenarios {
+  with_tool(() => {
+    for count in ["6", "0", "-1", "2.5", "two", "99999999999999999999", ""] {
+      ran = run_command("--tries {count}")
+      expect ran.exit_code == 2 and ran.stdout == "" and ran.stderr.contains("--tries")
+    }
+  })
+}

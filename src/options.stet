@@ -1,11 +1,12 @@
-// The command line. All but --limit and --controller describes the simulated motor, which the
-// identifier can't see.
+// The command line. All but --limit, --controller and --tries describes the simulated motor, which
+// the identifier can't see.
 import cli
 import ./array
 import ./board { Sensor, Wire }
 import ./controller { Controller }
 import ./power { Limit }
 import ./simulator { Damage, Motor, Winding }
+import ./tries
 
 type Amps = F64 where 0.1 <= it <= 30.0, "has to be from 0.1 to 30"
 type Shift = F64 where -180.0 <= it <= 180.0, "has to be from -180 to 180"
@@ -19,6 +20,7 @@ type Arrangement = uvw | uwv | vuw | vwu | wuv | wvu
 pub type Options {
   limit: Amps = 8.0,  // cut the current when it passes this
   pub readonly controller: Controller?,  // find a hookup for this table: 120, 60 or 101:yg,...
+  pub readonly tries: tries.Count = 1,  // if there's no table, test up to N times in all, 1 to 5
   phases: Arrangement = :uvw,  // the windings on wires A, B and C
   halls: Arrangement = :uvw,  // the windings whose sensors are on H1, H2 and H3
   inverted: List<Sensor>,  // flip this sensor's polarity
@@ -45,6 +47,7 @@ pub type Options {
 pub Options is cli.Cli {
   limit as "--limit AMPS",
   controller as "--controller TABLE",
+  tries as "--tries N",
   phases as "--phases ORDER",
   halls as "--halls ORDER",
   inverted as "--inverted SENSOR",

@@ -37,6 +37,19 @@ pub fn refused(fault: Fault) -> Text {
   "{details}No table: {explain(fault)}\n"
 }
 
+// What goes before the last try's report.
+pub fn earlier_tries(faults: [Fault?]) -> Text {
+  var text = ""
+  for i, found in faults {
+    fault = found else break
+    (reason, _) = explain(fault).cut('\n')
+    text.add("Try {i + 1} failed: {reason}\n")
+  }
+
+  if not text.is_empty() { text.add("\n") }
+  text
+}
+
 fn explain(fault: Fault) -> Text {
   match fault {
     :overcurrent(milliamps) => """

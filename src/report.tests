@@ -10,3 +10,13 @@ test "a fault that names no part prints no table and no blame" {
   text = refused(fault)
   expect text.starts_with("No table: ") and text.contains(message) and not text.contains("FAILED")
 }
+
+test "each earlier try gets the rest of its \"No table:\" line" {
+  expect earlier_tries([none, none]) == ""
+  expect earlier_tries([:turned_backward, :bad_sensors([:ok, :erratic, :ok]), none]) == """
+    Try 1 failed: the spin test didn't turn the wheel forward.
+    Try 2 failed: the sensors failed their test.
+
+
+    """
+}
