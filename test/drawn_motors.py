@@ -2,8 +2,8 @@
 """Runs the built program on drawn motors, and checks that it never says anything false of them.
 
 Each has any wiring and limit, and most are damaged in one or two ways at some moment of the test.
-The arguments are how many motors to draw: healthy, damaged, with a corroded plug, and in any of
-those conditions with a controller.
+The arguments are how many motors to draw: healthy, damaged, with a corroded plug, in any of those
+conditions with a controller, and in any of those four with several tries.
 """
 import itertools
 import math
@@ -81,8 +81,31 @@ def check_advice(ran, sheet, degrees, phases, halls, inverted, context):
             assert row in sheet, f"wrong hookup: {context}"
 
 
+def run(options):
+    return subprocess.run([os.environ["PROGRAM"], *options], capture_output=True, encoding="utf-8")
+
+
+def check_tries(ran, once, allowed, context):
+    """Judges the number of tries. `once` is what the same motor gives without --tries."""
+    if once.returncode != 1 or "passed the limit" in once.stdout:
+        assert (ran.returncode, ran.stdout) == (once.returncode, once.stdout), context
+        return
+    earlier, report = ran.stdout.split("\n\n", 1)
+    lines = earlier.split("\n")
+    assert lines[0] == "Try 1 failed: " + re.search("No table: (.*)", once.stdout)[1], context
+    assert all(line.startswith(f"Try {i} failed: ") for i, line in enumerate(lines, 1)), context
+    assert "passed the limit" not in earlier, f"the current came back on: {context}"
+    if ran.returncode == 1 and "passed the limit" not in report:
+        assert len(lines) + 1 == allowed, context
+    else:
+        assert len(lines) + 1 <= allowed, context
+
+
 def check(seed, condition):
     draw = random.Random(seed)
+    has_tries = condition == "tries"
+    if has_tries:
+        condition = draw.choice(["healthy", "damaged", "corroded", "controller"])
     has_controller = condition == "controller"
     if has_controller:
         condition = draw.choice(["healthy", "damaged", "corroded"])
@@ -103,9 +126,14 @@ def check(seed, condition):
         degrees = draw.choice([60, 120])
         sheet = draw_sheet(draw, degrees)
         options += ["--controller", ",".join(sheet)]
+    if has_tries:
+        once, allowed = run(options), draw.randint(2, 5)
+        options += ["--tries", str(allowed)]
 
-    ran = subprocess.run([os.environ["PROGRAM"], *options], capture_output=True, encoding="utf-8")
+    ran = run(options)
     context = f"{' '.join(options)}\n{ran.stdout}{ran.stderr}"
+    if has_tries:
+        check_tries(ran, once, allowed, context)
     assert set(re.findall(r"(\w+) +FAILED", ran.stdout)) <= broken, f"wrong blame: {context}"
     for wire in re.findall(r"([ABC]) +bad contact", ran.stdout):
         assert f"--corroded {wire.lower()}" in " ".join(options), f"wrong contact: {context}"
@@ -136,8 +164,8 @@ def check(seed, condition):
         assert abs(degrees - late[i]) < tolerance, f"wrong correction: {context}"
 
 
-healthy, damaged, corroded, controlled = map(int, sys.argv[1:] or [200, 600, 400, 600])
+healthy, damaged, corroded, controlled, retried = map(int, sys.argv[1:] or [200, 600, 400, 600, 400])
 conditions = healthy * ["healthy"] + damaged * ["damaged"] + corroded * ["corroded"]
-conditions += controlled * ["controller"]
+conditions += controlled * ["controller"] + retried * ["tries"]
 with ThreadPoolExecutor(4) as pool:
     list(pool.map(check, itertools.count(), conditions))
