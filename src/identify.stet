@@ -24,10 +24,19 @@ pub data Findings { survey: Survey, table: Table, cruise: Cruise, advice: Advice
 // All that a try knows of earlier ones, which is how the first one's opening winding test went.
 pub type Baseline = untried | failed | passed([Milliohms; 3])
 
+// Whether it says how the very first winding test went.
+pub spec fn is_from_opening(baseline: Baseline) -> Bool {
+  windings.check.calls.first() is some(opening) and match opening.result {
+    some(milliohms) => baseline == :passed(milliohms)
+    none => baseline is :failed
+  }
+}
+
 pub fn try_once(limit: Limit, controller: Controller?, edit baseline: Baseline) -> Findings {
   // No tick follows one in which the current passed the limit, and such a test gives no table.
   claim before Board.drive(_) { power.stayed_within(limit) }
   claim if succeeds { power.stayed_within(limit) }
+  claim power.stayed_within(limit) or fails :overcurrent(_)
 
   // The motor is left without power, whether it passes or fails. A panic would skip the cut.
   claim after Board.drive(_) returned _ { Board.cut called }
@@ -107,6 +116,18 @@ pub fn try_once(limit: Limit, controller: Controller?, edit baseline: Baseline) 
   // With no hookup to try, there's no second spin.
   claim if succeeds and result.advice is not some(:use(_)) { spin.run.calls.size == 1 }
 
+  // The resistances and the spin's figures were measured in this try, like the positions.
+  claim if succeeds { windings.check returned result.survey.milliohms }
+  claim if succeeds { spin.run(table: result.table) returned result.cruise }
+
+  // The first try sets the baseline by its opening winding test, and no later try changes it.
+  claim if old baseline is :untried { is_from_opening(baseline) } else { baseline == old baseline }
+
+  // There's no table if a wire has under 80% of the resistance that it had then.
+  claim if succeeds and baseline is :passed(first) {
+    not windings.has_fallen(first, result.survey.milliohms)
+  }
+
   // A symptom is never reported without being diagnosed.
   claim if fails {
     any diagnose(_, _) returned cause { fails cause }
@@ -127,6 +148,11 @@ pub fn try_once(limit: Limit, controller: Controller?, edit baseline: Baseline) 
 
 fn examine(limit: Limit, controller: Controller?, edit baseline: Baseline) -> Findings {
   claim power.stayed_within(limit) or fails :overcurrent(_)
+  claim if succeeds {
+    after sweep.both_ways(_, _) returned _ {
+      every Board.drive(_) returned reading { result.table.has_row(reading.pattern) }
+    }
+  }
 
   survey = take_survey(open_try(limit, edit baseline), limit)
   table = Table(survey.agreed, survey.order)

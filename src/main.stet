@@ -23,6 +23,15 @@ claim before report.accepted(findings) {
   any identify.try_once(_, _, _) returned passed { passed == findings }
 }
 
+// What's reported is that run's verdict, and its earlier faults.
+claim before report.refused(fault) {
+  any tries.run(_, _, _) returned outcome { outcome.verdict == :refused(fault) }
+}
+
+claim before report.earlier_tries(faults) {
+  any tries.run(_, _, _) returned outcome { outcome.earlier == faults }
+}
+
 // A report is printed as it was written, after the earlier tries, and only an accepted one exits
 // with 0. That's 4 instead if a controller was given, and there's no hookup for it.
 claim before print(text, exit_code) {
