@@ -3,6 +3,7 @@ import ./board { Sensor, Wire }
 import ./controller { Kind }
 import ./first_try { run }
 import ./simulator { Damage, Motor, SensorDamage, Simulator, Winding, WindingDamage }
+import ./tries
 import ./wiring
 
 const arrangements: [[Winding; 3]; 6] = [
@@ -337,6 +338,13 @@ test "one impossible pattern gives no table, from the rest before the spin to th
     }
 
     expect Board.outputs == board.all_floating
+  }
+}
+
+test "it only costs the try that it came in" with Board = Simulator(Motor {}) {
+  with Board = Glitch { at_tick: 200_000 } {
+    outcome = tries.run(8000, none, 2)
+    expect outcome.earlier[0] == :impossible_patterns and outcome.verdict is :accepted(_)
   }
 }
 
