@@ -75,6 +75,25 @@ Such a controller can't apply corrections, so there's no hookup if one is over 1
 in a second spin before it's printed, and if that fails there's no table either. Under a limit of 7 A,
 even a healthy motor may surge in that spin.
 
+## Trying again
+A brake that starts to rub during the test, or a plug that gets slightly worse, can cost you the table.
+With `--tries N`, the wheel is left to stop and the whole test starts again, up to N tries in all. N is
+from 1 to 5, and 1 by default. The report and the exit code are the last try's:
+
+    $ tmp/main --brake 0.5 --after 10s --tries 3
+    Try 1 failed: the sweeps didn't agree on where the positions are.
+
+    Windings
+      A   ok, 200 mΩ
+    ...
+
+A table ends the tries, even with no hookup. **So does passing the current limit,** since the current
+never comes back on after that.
+
+It's the same motor throughout, so `--after` counts from the start of the first try, and damage stays.
+A later try is refused if a wire has under 80% of the resistance that it had in the first try's opening
+winding test, provided that test passed.
+
 ## What it can miss
 **Take the chain off a rear wheel before you test it.** The wheel is taken to turn equally freely both
 ways, and with the chain on it drags the pedals when it goes backward. Then the table is still accepted,
@@ -82,7 +101,12 @@ with no warning, but every correction is shifted: 0.5 N·m of drag puts them 4.4
 
 **Three windings that are shorted alike from the start, or three plugs that are corroded alike, look
 like another motor.** They're printed as ok, and can get a table. If the windings are too weak for one,
-the lock or the brake is suspected.
+the lock or the brake is suspected. With `--tries`, that also goes for three windings that short during
+the very first winding test and make it fail, which is about the first 4.5 seconds, and for three plugs
+that corrode alike in an earlier try.
+
+**A fault that comes and goes can fail one try and miss the next.** Then the "Try 1 failed" line is the
+only sign of it.
 
 **A failure late in the test can go unreported.** The table and any hookup are then right for the motor
 as it was. If a hookup is tried, its spin catches what went wrong after the first one, and the gap comes
@@ -117,15 +141,19 @@ src/identify.stet runs these steps against the port in src/board.stet, in intege
 7. The windings are measured once more, and compared with the first time. The sensors are watched until
    the end, even while the wheel coasts.
 
+That's one try, and src/tries.stet repeats it. All that it passes from one to the next is the first try's
+opening winding test.
+
 ## What's proved
-These hold whatever the board reports. The numbers are those of the rules in NOTES.md.
+These hold whatever the board reports. The numbers are those of the rules in NOTES.md. The sweeps,
+spins and measurements that they speak of are those of one try.
 
 1. **Agreement.** A table is accepted only if the forward sweep saw six distinct patterns that three
    sensors can give, and the backward sweep saw the same in reverse. Each edge's two readings are at
    most 90° apart, and those gaps are within 6° of each other. A second forward sweep repeated the
    first to within 1°. The proof starts from each sweep's six recorded edges.
-2. **The limit.** A reading above the limit is followed by a cut. Nothing is driven again, and there's
-   no table. The command runs one test, and nothing else uses the board.
+2. **The limit.** A reading above the limit is followed by a cut. Nothing is driven again, in that try or
+   another, and there's no table. Nothing but the tries uses the board.
 3. **No guesses.** A sweep counts only if the wheel was seen to follow it at all twelve checks. A table
    has rows for just the six patterns that were seen. It has spun the wheel, and the wheel was seen
    to go forward.
@@ -149,7 +177,7 @@ These hold whatever the board reports. The numbers are those of the rules in NOT
    measurement found each two of them in that ratio, to within 2%. That this keeps the corrections
    within 1° is only tested, with plugs that corrode at drawn moments and limits.
 8. **Impossible patterns.** A table is accepted only if it has a row for the pattern of every tick from
-   the end of the sweeps to the end of the test.
+   the end of the sweeps to the end of its try.
 9. **The hookup.** It gives each wire and each sensor its own pin, and the report lists those pins. At
    each of the accepted table's six patterns, the given controller then powers that row's coils. If a
    way with A on yellow fits, the hookup has A on yellow.
@@ -159,6 +187,11 @@ These hold whatever the board reports. The numbers are those of the rules in NOT
 11. **No hookup.** Another kind of controller is only called for if none of the 36 ways fits. The kind
     that's found for the report does fit, and the sensor is the lowest-numbered one whose inversion would
     let the given controller fit. A motor is turned down for its corrections just when one is over 15.0°.
+12. **Tries.** There are never more than `--tries` allows, and none after a table. Only a table or a
+    refusal for passing the limit leaves any unused.
+13. **One whole try.** The resistances, positions, table, spin figures and hookup that go to the report
+    are those that the last try found, and that try passed. If the very first winding test passed, none
+    of those resistances is under 80% of what it was then.
 
 A table is accepted only if the windings were measured after the last spin too. In each measurement,
 every winding had at least 80% of the highest one's resistance, and differed from its reported
@@ -180,13 +213,15 @@ heap.
   and that the reasons for no hookup are printed correctly.
 - That a motor that doesn't fit always has a kind of controller and a sensor to name. That's tried on
   every wiring with every controller.
+- That the wheel has stopped before another try, that a motor whose trouble has settled then gets its
+  table, and that the earlier tries' lines are printed correctly.
 - That the coils switch at the right moment, so that the corrections make the motor run smoothly.
 - That a blocked wheel is noticed, that the right part is named and no other, and which findings
   count as alike. Every kind of damage is tried at drawn moments and limits, including a rubbing
   brake, a lock with play and two faults at once.
 
-`stet test --scripts` tries 1,800 drawn motors on the built program. Some faults show in only one motor
-in thousands, so run slow/many_motors.sh, which tries 100,000, after changing how anything is measured.
+`stet test --scripts` tries 2,200 drawn motors on the built program. Some faults show in only one motor
+in thousands, so run slow/many_motors.sh, which tries 110,000, after changing how anything is measured.
 
 Before and after the test, when the motor has no power, a few operations in reading the options and
 writing the report are checked at run time. The simulator has one kind of direct-drive motor, with no
