@@ -151,9 +151,9 @@ spins and measurements that they speak of are those of one try.
 1. **Agreement.** A table is accepted only if the forward sweep saw six distinct patterns that three
    sensors can give, and the backward sweep saw the same in reverse. Each edge's two readings are at
    most 90° apart, and those gaps are within 6° of each other. A second forward sweep repeated the
-   first to within 1°. The proof starts from each sweep's six recorded edges.
-2. **The limit.** A reading above the limit is followed by a cut. Nothing is driven again, in that try or
-   another, and there's no table. Nothing but the tries uses the board.
+   first to within 1°. Recording each sweep's six edges is only tested.
+2. **The limit.** A reading above the limit is followed by a cut. Nothing is powered again, in that try
+   or another, and there's no table.
 3. **No guesses.** A sweep counts only if the wheel was seen to follow it at all twelve checks. A table
    has rows for just the six patterns that were seen. It has spun the wheel, and the wheel was seen
    to go forward.
@@ -163,39 +163,45 @@ spins and measurements that they speak of are those of one try.
    latest pattern's row, or a neighbor's where a correction calls for that. The report has a line for
    each pattern, with the coils of that same table.
 5. **No power.** Whether the motor passes or fails, it's left without power. The test always ends, and
-   nothing in it can panic, including the simulator. Being killed isn't covered, so a real board
+   nothing in it can crash, including the simulator. Being killed isn't covered, so a real board
    would need a watchdog.
-6. **Blame.** A resistance only counts if the last look at the wheel found it still. The function that
-   judges the windings calls none open if a pair with it has a resistance. If all the pairs have one,
-   it fails just the windings that it's told have lost turns, and the function that decides that finds
-   none if the pairs' inductances are within 10% of each other. A contact is only blamed if a wire
-   that's ok has under 80% of its resistance, and never if the pairs' resistances are within 5% of
-   each other. A part or a contact is only named if two tests in a row found alike. That's less than
-   the rule, and the rest of it is tested, including that a short is found and how the sensors are
-   judged.
-7. **Contacts.** A table is accepted only if the sweeps were given the reported resistances, and every
-   measurement found each two of them in that ratio, to within 2%. That this keeps the corrections
-   within 1° is only tested, with plugs that corrode at drawn moments and limits.
-8. **Impossible patterns.** A table is accepted only if it has a row for the pattern of every tick from
-   the end of the sweeps to the end of its try.
+6. **Blame.** A part or a contact is only named if two tests in a row found alike. That a working part
+   is never blamed is only tested, apart from these pieces. The wires are measured in pairs.
+   - A resistance only counts if the last look at the wheel found it still. †
+   - A winding isn't called open if a pair with it has a resistance. †
+   - If every pair has one, a winding is only failed for its inductance, and never when the pairs'
+     inductances are within 10% of each other. †
+   - A contact is only blamed if a good wire has under 80% of its resistance, and never when the pairs'
+     resistances are within 5% of each other. †
+7. **Contacts.** A table is accepted only if the sweeps allowed for the reported resistances, and the
+   windings were measured again after the last spin. In every measurement:
+   - each winding had at least 80% of the highest one's resistance
+   - each differed from its reported resistance by at most 20% of the higher of the two
+   - any two were in the reported ratio, to within 2%
+
+   That this keeps the corrections within 1° is only tested, with plugs that corrode at drawn moments
+   and limits.
+8. **Impossible patterns.** A table is accepted only if it has a row for every pattern that was read
+   from the end of the sweeps to the end of its try. That one during a sweep is noticed is only
+   tested. A passing glitch before the sweeps, or in the run-up to one, isn't noticed.
 9. **The hookup.** It gives each wire and each sensor its own pin, and the report lists those pins. At
-   each of the accepted table's six patterns, the given controller then powers that row's coils. If a
-   way with A on yellow fits, the hookup has A on yellow.
+   each of the accepted table's six patterns, the given controller then powers that row's coils.
+   - If a way with A on yellow fits, the hookup has A on yellow. †
 10. **Its trial.** A hookup is only reported with an accepted table, and after a spin in which the wheel
     was seen to go forward. That spin only powered the coils that the controller would, through that
-    hookup, at the latest pattern. With no hookup to try, there's no second spin.
-11. **No hookup.** Another kind of controller is only called for if none of the 36 ways fits. The kind
-    that's found for the report does fit, and the sensor is the lowest-numbered one whose inversion would
-    let the given controller fit. A motor is turned down for its corrections just when one is over 15.0°.
+    hookup, at the latest pattern. A table with no hookup had no second spin.
+11. **No hookup.** Another kind of controller is only called for if none of the 36 ways fits.
+    - A motor is turned down for its corrections just when one is over 15.0°. †
+    - The suggested kind of controller fits, and so would yours with the suggested sensor inverted.
+      Both are checked on every call, and it's the lowest-numbered sensor that would do. †
 12. **Tries.** There are never more than `--tries` allows, and none after a table. Only a table or a
     refusal for passing the limit leaves any unused.
 13. **One whole try.** The resistances, positions, table, spin figures and hookup that go to the report
     are those that the last try found, and that try passed. If the very first winding test passed, none
     of those resistances is under 80% of what it was then.
 
-A table is accepted only if the windings were measured after the last spin too. In each measurement,
-every winding had at least 80% of the highest one's resistance, and differed from its reported
-resistance by at most 20% of the higher of the two.
+† This is proved just of the step that decides it. That the step gets the right figures, and that its
+answer is the one in your report, is only tested.
 
 Also, an edge takes at most one lookup, a whole spin takes at most 361, and the test never uses the
 heap.
@@ -215,7 +221,8 @@ heap.
   every wiring with every controller.
 - That the wheel has stopped before another try, that a motor whose trouble has settled then gets its
   table, and that the earlier tries' lines are printed correctly.
-- That the coils switch at the right moment, so that the corrections make the motor run smoothly.
+- That a spin lasts its 360 edges, and that the coils switch at the right moment, so that the
+  corrections make the motor run smoothly.
 - That a blocked wheel is noticed, that the right part is named and no other, and which findings
   count as alike. Every kind of damage is tried at drawn moments and limits, including a rubbing
   brake, a lock with play and two faults at once.
