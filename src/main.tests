@@ -410,6 +410,41 @@ test "a later try doesn't take three shorted windings for another motor" with sc
   })
 }
 
+const changed_ending = """
+  No table: the windings' resistance changed during the test.
+  Look for a short in all three windings, or a bad contact.
+  """
+
+test "a later try is refused if a pair of wires has changed by over 20%" with scenarios {
+  with_tool(() => {
+    for (motor, reason) in [
+      (
+        "--shorted a --shorted b --shorted c --after 3s",
+        "a sensor or a winding failed one test, but not the next.",
+      ),
+      (
+        "--corroded a 1000 --corroded b 1000 --corroded c 1000 --after 10s",
+        "the wheel didn't turn freely.",
+      ),
+      (
+        "--corroded a 40 --corroded b 55 --corroded c 55 --after 20s",
+        "the windings' resistance changed during the test.",
+      ),
+    ] {
+      expect run_command("{motor} --tries 2")
+        == CommandResult { exit_code: 1, stdout: "Try 1 failed: {reason}\n\n{changed_ending}\n" }
+    }
+  })
+}
+
+test "but not if each has changed by less" with scenarios {
+  with_tool(() => {
+    motor = "--corroded a 30 --corroded b 45 --corroded c 45"
+    line = "Try 1 failed: the windings' resistance changed during the test."
+    expect_tries("{motor} --after 20s --tries 2", [line], 0, motor)
+  })
+}
+
 test "nothing is added if the first try gives a table, or passes the limit" with scenarios {
   with_tool(() => {
     for motor in ["--phases uvw", "--controller 60", "--pinched", "--pinched --after 20s"] {
