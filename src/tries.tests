@@ -1,3 +1,4 @@
+import ./array
 import ./board { Board, Pattern }
 import ./controller { Kind }
 import ./first_try
@@ -94,6 +95,35 @@ test "the wheel stops between tries" {
     with Board = RestWatcher {} {
       expect run(8000, none, 3).verdict is :accepted(_)
       expect Board.restarts == 1
+    }
+  }
+}
+
+type Corrosion = Int where 1 <= it <= 1000
+type Excess = Int where 0 <= it <= 20  // in percent
+
+// Damage that's so alike in the three wires that a winding test passes.
+type Decline = shorted | corroded(Corrosion, [Excess; 3])
+
+fn Decline.damage(self) -> Damage {
+  :corroded(common, excess) = self else return Damage { windings: [:shorted; 3] }
+  Damage { plug_milliohms: array.map(excess, percent => common + (200 + common) * percent / 100) }
+}
+
+// The first try has measured its first pair of wires by 2 s, and its last by 5 s.
+type OpeningTick = Int where 20_000 <= it < 50_000
+type LaterTick = Int where 50_000 <= it < 250_000
+
+test "whenever three wires change alike, no table has a pair that's over 20% from the first" (
+  decline: Decline,
+  moments: (OpeningTick, LaterTick),
+) {
+  for healthy_ticks in [moments.0, moments.1] {
+    (outcome, _) = run_timed(Motor { damage: decline.damage(), healthy_ticks }, 2, 30_000)
+    :accepted(findings) = outcome.verdict else continue
+    [a, b, c] = findings.survey.milliohms
+    for pair in if healthy_ticks < 50_000 { [a + b; 3] } else { [a + b, b + c, c + a] } {
+      expect 320 <= pair <= 500
     }
   }
 }
