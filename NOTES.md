@@ -1,26 +1,24 @@
 # Notes
 
 ## Open questions about the spec
-- Should `--tries` try again after the current has passed the limit? The ticket asks for another try
-  after any that gives no table, but rule 2 says that the current doesn't come back on. Rule 2 is kept,
-  so that try is the last, however many were asked for.
-- Should an impossible pattern in one try rule out a table from a later one? Rule 8 is taken to mean the
-  sweeps that the table came from, so it doesn't. The earlier try's failure is still printed.
+None.
 
 ## Rules that must always hold
 1. I only get a table if the forward and backward sweeps agree on six distinct positions.
-2. The test current is cut as soon as it passes the limit, and doesn't come back on.
+2. The test current is cut as soon as it passes the limit, and doesn't come back on. That try is the last.
 3. A blocked wheel or an impossible sensor pattern never gives me a guessed table.
 4. A table that I get turns my wheel forward, with the right coils at each position.
 5. The motor is left without power, however the test ends.
 6. A sensor or a winding that works is never reported as failed, whatever the state of the plugs.
 7. A bad contact never puts a correction in my table more than 1° out.
-8. I get no table if an impossible pattern was read after the sweeps.
+8. A try gives me no table if it read an impossible pattern after its sweeps. A later try still can.
 9. Wired as printed, my controller turns the wheel forward, with the right coils at each position.
 10. I only get a hookup along with an accepted table, and after that very hookup has spun the wheel.
 11. I'm only told that I need another kind of controller if none of the 36 ways fits.
 12. I never get more tries than I asked for, and none after a table.
 13. A table or a hookup that I get passed one whole try, and all of its figures come from that try.
+14. A later try never gives me a table if a pair of wires has changed by over 20% since the first try's
+    opening test measured it.
 
 ## Other rules
 - The stand's roller says which way is forward, since coils and sensors can't. It says only whether the
@@ -90,6 +88,10 @@
 - It's the same motor in every try. `--after` counts from the start of the first, and damage stays.
 - If the first try's opening winding test passed, each later try's is compared with it, when that passes
   too. A wire with under 80% of the resistance that it had then refuses that try, as a change of
-  resistance. A rise doesn't. If the first try's failed, no tries are compared.
+  resistance.
+- The resistance of each pair of wires in the first try's opening test is kept too, whether or not that
+  test passed. A pair that was open, or that the test didn't get to, has none. When a later try's opening
+  or closing test passes, a pair whose two resistances differ by over 20% of the higher, up or down,
+  refuses that try as a change of resistance.
 - The report and the exit code are the last try's. Each earlier try gets a line before it, with the rest
   of its "No table:" line, and a blank line follows those.

@@ -92,7 +92,8 @@ never comes back on after that.
 
 It's the same motor throughout, so `--after` counts from the start of the first try, and damage stays.
 A later try is refused if a wire has under 80% of the resistance that it had in the first try's opening
-winding test, provided that test passed.
+winding test, provided that test passed. Passed or not, it's also refused if a pair of wires that the
+test measured has since changed by over 20% of the higher resistance, up or down.
 
 ## What it can miss
 **Take the chain off a rear wheel before you test it.** The wheel is taken to turn equally freely both
@@ -101,9 +102,8 @@ with no warning, but every correction is shifted: 0.5 N·m of drag puts them 4.4
 
 **Three windings that are shorted alike from the start, or three plugs that are corroded alike, look
 like another motor.** They're printed as ok, and can get a table. If the windings are too weak for one,
-the lock or the brake is suspected. With `--tries`, that also goes for three windings that short during
-the very first winding test and make it fail, which is about the first 4.5 seconds, and for three plugs
-that corrode alike in an earlier try.
+the lock or the brake is suspected. That also goes for damage that comes before the first pair of wires
+has been measured, which is about the first 1.5 seconds.
 
 **A fault that comes and goes can fail one try and miss the next.** Then the "Try 1 failed" line is the
 only sign of it.

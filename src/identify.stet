@@ -10,7 +10,7 @@ import ./positions { Positions }
 import ./power { Limit }
 import ./spin { Cruise }
 import ./sweep
-import ./windings { Milliohms }
+import ./windings { Milliohms, PairMilliohms }
 
 // Damage that appears during the second retest is found by the third, and confirmed by the fourth.
 const max_retests = 4
@@ -22,14 +22,27 @@ pub data Survey { milliohms: [Milliohms; 3], order: Order, agreed: Positions }
 pub data Findings { survey: Survey, table: Table, cruise: Cruise, advice: Advice? }
 
 // All that a try knows of earlier ones, which is how the first one's opening winding test went.
-pub type Baseline = untried | failed | passed([Milliohms; 3])
+pub type Baseline = untried | failed(PairMilliohms) | passed([Milliohms; 3], PairMilliohms)
+
+pub fn Baseline.pairs(self) -> PairMilliohms {
+  match self {
+    :untried => windings.no_pairs
+    :failed(pairs) | :passed(_, pairs) => pairs
+  }
+}
 
 // Whether it says how the very first winding test went.
 pub spec fn is_from_opening(baseline: Baseline) -> Bool {
   windings.check.calls.first() is some(opening) and match opening.result {
-    some(milliohms) => baseline == :passed(milliohms)
-    none => baseline is :failed
+    some(milliohms) => baseline is :passed(kept, _) and kept == milliohms
+    none => baseline is :failed(_)
   }
+}
+
+// Whether these are the pairs that the first try's opening winding test measured, passed or not.
+pub spec fn are_first_pairs(pairs: PairMilliohms) -> Bool {
+  any open_first_try(_, left) returned _ { left.pairs() == pairs }
+    or any open_first_try(_, left) failed _ { left.pairs() == pairs }
 }
 
 pub fn try_once(limit: Limit, controller: Controller?, edit baseline: Baseline) -> Findings {
@@ -80,14 +93,14 @@ pub fn try_once(limit: Limit, controller: Controller?, edit baseline: Baseline) 
   }
 
   claim if succeeds {
-    every windings.check(_, _) returned measured {
+    every windings.check(_, _, _) returned measured {
       windings.are_close(result.survey.milliohms, measured)
     }
   }
 
   // In none of those measurements did a winding have under 80% of another's resistance.
   claim if succeeds {
-    every windings.check(_, _) returned measured { windings.are_balanced(measured) }
+    every windings.check(_, _, _) returned measured { windings.are_balanced(measured) }
   }
 
   // The sweeps allowed for the reported resistances, and every measurement found those in the same
@@ -97,7 +110,7 @@ pub fn try_once(limit: Limit, controller: Controller?, edit baseline: Baseline) 
   }
 
   claim if succeeds {
-    every windings.check(_, _) returned measured {
+    every windings.check(_, _, _) returned measured {
       windings.are_in_proportion(result.survey.milliohms, measured)
     }
   }
@@ -121,11 +134,22 @@ pub fn try_once(limit: Limit, controller: Controller?, edit baseline: Baseline) 
   claim if succeeds { spin.run(table: result.table) returned result.cruise }
 
   // The first try sets the baseline by its opening winding test, and no later try changes it.
-  claim if old baseline is :untried { is_from_opening(baseline) } else { baseline == old baseline }
+  claim if old baseline is :untried {
+    is_from_opening(baseline) and are_first_pairs(baseline.pairs())
+  } else {
+    baseline == old baseline
+  }
 
   // There's no table if a wire has under 80% of the resistance that it had then.
-  claim if succeeds and baseline is :passed(first) {
+  claim if succeeds and baseline is :passed(first, _) {
     not windings.has_fallen(first, result.survey.milliohms)
+  }
+
+  // Nor is there in a later try if a pair has changed by over 20%, in either of its winding tests.
+  claim if succeeds {
+    every windings.check(_, pairs, _) returned _ {
+      windings.pairs_are_close((old baseline).pairs(), pairs)
+    }
   }
 
   // A symptom is never reported without being diagnosed.
@@ -154,6 +178,7 @@ fn examine(limit: Limit, controller: Controller?, edit baseline: Baseline) -> Fi
     }
   }
 
+  first_pairs = baseline.pairs()
   survey = take_survey(open_try(limit, edit baseline), limit)
   table = Table(survey.agreed, survey.order)
   duty = test_duty(survey.milliohms, limit)
@@ -167,7 +192,9 @@ fn examine(limit: Limit, controller: Controller?, edit baseline: Baseline) -> Fi
 
   // A spinning wheel would carry on past a winding that broke.
   _ = power.coast(limit, table.patterns())
-  windings.check_unchanged(survey.milliohms, windings.check(limit, table.patterns()))
+  var pairs = windings.no_pairs
+  windings.check_unchanged(survey.milliohms, windings.check(limit, edit pairs, table.patterns()))
+  windings.check_pairs_unchanged(first_pairs, pairs)
   Findings { survey, table, cruise, advice }
 }
 
@@ -175,16 +202,28 @@ fn examine(limit: Limit, controller: Controller?, edit baseline: Baseline) -> Fi
 fn open_try(limit: Limit, edit baseline: Baseline) -> [Milliohms; 3] {
   claim power.stayed_within(limit) or fails :overcurrent(_)
 
-  if baseline is :untried {
-    baseline = :failed  // until the test has passed
-    first = windings.check(limit)
-    baseline = :passed(first)
-    return first
-  }
+  if baseline is :untried { return open_first_try(limit, edit baseline) }
 
   _ = power.coast(limit)
-  milliohms = windings.check(limit)
-  if baseline is :passed(first) { windings.check_not_fallen(first, milliohms) }
+  var pairs = windings.no_pairs
+  milliohms = windings.check(limit, edit pairs)
+  if baseline is :passed(first, _) { windings.check_not_fallen(first, milliohms) }
+  windings.check_pairs_unchanged(baseline.pairs(), pairs)
+  milliohms
+}
+
+fn open_first_try(limit: Limit, edit baseline: Baseline) -> [Milliohms; 3] {
+  claim power.stayed_within(limit) or fails :overcurrent(_)
+  claim any windings.check(_, pairs, _) returned _ { baseline.pairs() == pairs }
+    or any windings.check(_, pairs, _) failed _ { baseline.pairs() == pairs }
+
+  var pairs = windings.no_pairs
+  milliohms = windings.check(limit, edit pairs) catch fault {
+    baseline = :failed(pairs)
+    fail fault
+  }
+
+  baseline = :passed(milliohms, pairs)
   milliohms
 }
 
@@ -269,7 +308,8 @@ fn retest(limit: Limit) -> Fault? {
   claim power.stayed_within(limit) or result is some(:overcurrent(_))
 
   _ = power.coast(limit) catch fault { return fault }
-  _ = take_survey(windings.check(limit), limit) catch fault { return fault }
+  var pairs = windings.no_pairs
+  _ = take_survey(windings.check(limit, edit pairs), limit) catch fault { return fault }
   none
 }
 

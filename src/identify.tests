@@ -557,8 +557,18 @@ test "with a controller, damage at any moment never gives a wrong table either" 
   try_mishap(tame, mishap, healthy_ticks, controller: tame.kind().standard())
 }
 
+fn passed_with(milliohms: [Milliohms; 3]) -> Baseline {
+  [a, b, c] = milliohms
+  :passed(milliohms, [a + b, b + c, c + a])
+}
+
 test "the first try keeps its opening winding test, whatever it finds later" {
-  (healthy_ticks, expected) = each((0, Baseline.failed), (100_000, Baseline.passed([200; 3])))
+  (healthy_ticks, expected) = each(
+    (0, Baseline.failed([500, 400, 500])),
+    (20_000, Baseline.failed([400, 400, 500])),
+    (100_000, passed_with([200; 3])),
+  )
+
   damage = Damage { plug_milliohms: [100, 0, 0] }
   var baseline = Baseline.untried
   with Board = Simulator(Motor { damage, healthy_ticks }) {
@@ -571,17 +581,42 @@ test "the first try keeps its opening winding test, whatever it finds later" {
 test "a later try is refused if any wire has under 80% of its first resistance" {
   var first: [Milliohms; 3] = [210; 3]
   first[each(0..3)] = 251
-  var baseline = Baseline.passed(first)
+  var baseline = passed_with(first)
   with Board = Simulator(Motor {}) {
     expect try_once(8000, none, edit baseline) fails :resistance_changed
     expect Board.outputs == board.all_floating
   }
 
-  expect baseline == :passed(first)
+  expect baseline == passed_with(first)
 }
 
-test "but not at 80%, after a rise or a change of proportions, or with nothing to compare" {
-  earlier: Baseline = each(:passed([250; 3]), :passed([60; 3]), :passed([240, 200, 200]), :failed)
+test "or if any pair has changed by over 20%, whether or not the first test passed" {
+  var pairs = windings.no_pairs
+  pairs[each(0..3)] = each(319, 501)
+  var baseline: Baseline = each(:failed(pairs), :passed([200; 3], pairs))
+  with Board = Simulator(Motor {}) {
+    expect try_once(8000, none, edit baseline) fails :resistance_changed
+    expect Board.ticks < 90_000  // It didn't go on to the sweeps.
+  }
+}
+
+test "or if a pair only passes 20% in the later try's closing test" {
+  var baseline = passed_with([180; 3])
+  damage = Damage { plug_milliohms: [30; 3] }
+  with Board = Simulator(Motor { damage, healthy_ticks: 230_000 }) {
+    expect try_once(8000, none, edit baseline) fails :resistance_changed
+  }
+}
+
+test "but not at 20% either way, after a change of proportions, or with nothing to compare" {
+  earlier = each(
+    passed_with([250; 3]),
+    passed_with([160; 3]),
+    passed_with([240, 200, 200]),
+    Baseline.failed([500, 320, none]),
+    Baseline.failed(windings.no_pairs),
+  )
+
   var baseline = copy earlier
   with Board = Simulator(scrambled.motor()) {
     expect_truth(try_once(8000, none, edit baseline), scrambled)
@@ -590,8 +625,17 @@ test "but not at 80%, after a rise or a change of proportions, or with nothing t
   expect baseline == earlier
 }
 
+test "a first test that's cut short keeps the pairs that it had measured" {
+  var baseline = Baseline.untried
+  with Board = Simulator(Motor { damage: Damage { is_pinched: true }, healthy_ticks: 20_000 }) {
+    expect try_once(8000, none, edit baseline) fails :overcurrent(_)
+  }
+
+  expect baseline == :failed([400, none, none])
+}
+
 test "a winding that fails a later try's opening test is named, and not just called changed" {
-  var baseline = Baseline.passed([200; 3])
+  var baseline = passed_with([200; 3])
   with Board = Simulator(Motor { damage: Damage { windings: [none, :shorted, none] } }) {
     expect try_once(8000, none, edit baseline) fails :bad_windings([:ok(_), :shorted(60), :ok(_)])
   }

@@ -28,6 +28,11 @@ const pairs = [
 pub type Milliohms = Int where 0 <= it < open_milliohms
 type Microhenries = Size
 
+// The resistance of each of `pairs`. There's none for one that's open, or wasn't measured.
+pub type PairMilliohms = [Milliohms?; 3]
+
+pub const no_pairs: PairMilliohms = [none; 3]
+
 pub type Health =
   | ok(Milliohms)
   | bad_contact(Milliohms)  // The winding is whole, and its plug adds resistance.
@@ -62,21 +67,34 @@ pub spec fn has_fallen(first: [Milliohms; 3], again: [Milliohms; 3]) -> Bool {
   any i in 0..3 { 5 * again[i] < 4 * first[i] }
 }
 
+// Each pair that has a resistance in `first` has one in `again`, within 20% of the higher one.
+pub spec fn pairs_are_close(first: PairMilliohms, again: PairMilliohms) -> Bool {
+  every i in 0..3 {
+    if first[i] is some(one) {
+      again[i] is some(other) and 5 * (one - other).abs() <= max(one, other)
+    }
+  }
+}
+
 pub spec fn are_balanced(milliohms: [Milliohms; 3]) -> Bool {
   every one in milliohms {
     every other in milliohms { 5 * one >= 4 * other }
   }
 }
 
-// Returns each Wire's resistance.
-pub fn check(limit: Limit, possible: PatternSet = board.any_pattern) -> [Milliohms; 3] {
+// Returns each Wire's resistance. It leaves the pairs' in `pair_milliohms`, even if it fails.
+pub fn check(
+  limit: Limit,
+  edit pair_milliohms: PairMilliohms,
+  possible: PatternSet = board.any_pattern,
+) -> [Milliohms; 3] {
   claim before Board.drive(_) { power.stayed_within(limit) }
   claim power.stayed_within(limit) or fails :overcurrent(_)
   claim if succeeds { power.saw_only(possible) }
   claim if succeeds { are_balanced(result) }
 
   meter = Meter { limit, possible }
-  var pair_milliohms: [Milliohms?; 3] = [none; 3]
+  pair_milliohms = no_pairs
   for i, coils in pairs { pair_milliohms[i] = meter.settle(coils).resistance() }
 
   // By resistance alone, a short in one winding looks like bad contacts on the other two.
@@ -95,8 +113,7 @@ pub fn check_unchanged(first: [Milliohms; 3], again: [Milliohms; 3]) {
   claim succeeds == (are_close(first, again) and are_in_proportion(first, again))
 
   for i in 0..3 {
-    (lower, higher) = (min(first[i], again[i]), max(first[i], again[i]))
-    if is_far_below(lower, higher) { fail Fault.resistance_changed }
+    if are_far_apart(first[i], again[i]) { fail Fault.resistance_changed }
     for j in 0..3 {
       if first[i] * again[j] * 100 > first[j] * again[i] * (100 + max_shift_percent) {
         fail Fault.resistance_changed
@@ -105,13 +122,24 @@ pub fn check_unchanged(first: [Milliohms; 3], again: [Milliohms; 3]) {
   }
 }
 
-// Between tries, a plug may get worse, since each try allows for the resistances that it finds. But
-// it would also take three windings that have shorted alike for another motor.
+// Between tries, a plug may get slightly worse, since each try allows for the resistances that it
+// finds. But it would also take three windings that have shorted alike for another motor.
 pub fn check_not_fallen(first: [Milliohms; 3], again: [Milliohms; 3]) {
   claim if has_fallen(first, again) { fails :resistance_changed } else { succeeds }
 
   for i in 0..3 {
     if is_far_below(again[i], first[i]) { fail Fault.resistance_changed }
+  }
+}
+
+// Unlike a Wire's, a pair's resistance is true even if the test failed, or the motor changed in it.
+pub fn check_pairs_unchanged(first: PairMilliohms, again: PairMilliohms) {
+  claim if pairs_are_close(first, again) { succeeds } else { fails :resistance_changed }
+
+  for i in 0..3 {
+    one = first[i] else continue
+    other = again[i] else fail Fault.resistance_changed
+    if are_far_apart(one, other) { fail Fault.resistance_changed }
   }
 }
 
@@ -210,7 +238,7 @@ fn Meter.hold(self, coils: Coils, duty: Duty) -> Milliamps {
 }
 
 // Takes the resistances of `pairs`, and returns each Wire's health.
-fn judge(pair_milliohms: [Milliohms?; 3], is_shorted: [Bool; 3]) -> [Health; 3] {
+fn judge(pair_milliohms: PairMilliohms, is_shorted: [Bool; 3]) -> [Health; 3] {
   // Equal windings aren't blamed for errors of measurement that put the pairs up to 5% apart.
   claim if pair_milliohms is [some(ab), some(bc), some(ca)]
       and 100 * min(ab, min(bc, ca)) >= 95 * max(ab, max(bc, ca)) {
@@ -274,6 +302,10 @@ fn compare(wire: Wire, milliohms: [Milliohms; 3], is_shorted: [Bool; 3]) -> Heal
 }
 
 fn is_far_below(lower: Milliohms, higher: Milliohms) -> Bool { lower * 100 < higher * even_percent }
+
+fn are_far_apart(one: Milliohms, other: Milliohms) -> Bool {
+  is_far_below(min(one, other), max(one, other))
+}
 
 table continuity(conducts_with_it: Bool, conducts_without_it: Bool) -> Health {
   true  | _     => :conducts

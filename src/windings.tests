@@ -1,8 +1,13 @@
 import ./board { Board }
 import ./simulator { Damage, Motor, Simulator }
 
+fn check_board(limit: Limit) -> [Milliohms; 3] {
+  var pair_milliohms = no_pairs
+  check(limit, edit pair_milliohms)
+}
+
 fn check_motor(damage: Damage, limit: Limit = 8000) -> [Milliohms; 3] {
-  with Board = Simulator(Motor { damage }) { check(limit) }
+  with Board = Simulator(Motor { damage }) { check_board(limit) }
 }
 
 test "healthy windings are measured exactly, within any limit" {
@@ -43,7 +48,7 @@ test "with two open windings, the third isn't blamed" {
 
 test "a pinched cable is cut in the first tick" {
   with Board = Simulator(Motor { damage: Damage { is_pinched: true } }) {
-    expect check(30_000) fails :overcurrent(_)
+    expect check_board(30_000) fails :overcurrent(_)
     expect Board.ticks == 1 and Board.outputs == board.all_floating
   }
 }
@@ -72,6 +77,14 @@ test "the resistances may change by 20% together, but only by 2% against each ot
   ]
   for again in changed {
     expect check_unchanged([200; 3], again) fails :resistance_changed
+  }
+}
+
+test "a pair that was measured may change by 20% of the higher, up or down" {
+  expect check_pairs_unchanged([400, 400, none], [500, 320, 9999]) succeeds
+  changed: [PairMilliohms] = [[501, 400, 400], [400, 319, 400], [none, 400, 400]]
+  for again in changed {
+    expect check_pairs_unchanged([400, 400, none], again) fails :resistance_changed
   }
 }
 
@@ -131,16 +144,16 @@ Restless is Board {
 
 test "a wheel that keeps moving isn't measured, even if its current is steady" {
   with Board = Restless { milliamps: 3000, ripple: 0, motion: each(:forward, :backward) } {
-    expect check(8000) fails :unsteady
+    expect check_board(8000) fails :unsteady
   }
 }
 
 test "a current that keeps changing by over 1% isn't measured" {
   with Board = Restless { milliamps: 3000, ripple: 30, motion: none } {
-    expect check(8000) succeeds
+    expect check_board(8000) succeeds
   }
 
   with Board = Restless { milliamps: 3000, ripple: 31, motion: none } {
-    expect check(8000) fails :unsteady
+    expect check_board(8000) fails :unsteady
   }
 }
