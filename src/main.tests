@@ -445,6 +445,18 @@ test "but not if each has changed by less" with scenarios {
   })
 }
 
+const intermittent = "a sensor, a winding or a plug failed one test, but not the next."
+
+test "a dirty plug that fails one test isn't put down to a sensor or a winding" with scenarios {
+  with_tool(() => {
+    stdout = "No table: {intermittent}\nLook for a bad contact, and try again.\n"
+    expect run_command("--corroded b 46 --after 2s") == CommandResult { exit_code: 1, stdout }
+
+    line = "Try 1 failed: {intermittent}"
+    expect_tries("--corroded b 46 --after 2s --tries 2", [line], 0, "--corroded b 46")
+  })
+}
+
 test "nothing is added if the first try gives a table, or passes the limit" with scenarios {
   with_tool(() => {
     for motor in ["--phases uvw", "--controller 60", "--pinched", "--pinched --after 20s"] {
