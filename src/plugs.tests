@@ -1,9 +1,11 @@
 // Whole tests of motors whose power plugs are corroded.
 import ./array
 import ./board { Board, Sensor }
+import ./fault { Fault }
 import ./first_try
 import ./identify { Findings }
 import ./power { Limit }
+import ./report
 import ./simulator { Damage, Motor, Simulator }
 
 type Corrosion = Int where 1 <= it <= 1000
@@ -109,6 +111,28 @@ test "plugs that are corroded nearly alike give a table, with true corrections" 
 
 test "so do three that are badly corroded" {
   expect_true_table(Weathered { common: 952, excess: [8; 3], is_mirrored: true, late: [0, 7, 0] })
+}
+
+// If the reason says that something failed, that has to allow for a plug.
+fn expect_fair_reason(fault: Fault) {
+  for line in report.refused(fault).lines() {
+    if line.contains("failed") or line.contains("FAILED") { expect line.contains("plug") }
+  }
+}
+
+type OpeningTick = Int where 0 <= it < 5 * board.ticks_per_second
+
+test "when only plugs are dirty, no reason says that only a sensor or a winding can have failed" (
+  slight: Weathered,
+  plugs: [Corrosion?; 3],
+  healthy_ticks: OpeningTick,
+) {
+  damage = Damage { plug_milliohms: array.map(plugs, milliohms => milliohms else 0) }
+  for motor in [slight.motor(healthy_ticks), Motor { damage, healthy_ticks }] {
+    with Board = Simulator(motor) {
+      _ = first_try.run(8000) catch fault { expect_fair_reason(fault) }
+    }
+  }
 }
 
 fn expect_no_false_table(drawn: Weathered, healthy_ticks: Int, limit: Limit) {
