@@ -410,6 +410,8 @@ test "a later try doesn't take three shorted windings for another motor" with sc
   })
 }
 
+const intermittent = "a sensor, a winding or a plug failed one test, but not the next."
+
 const changed_ending = """
   No table: the windings' resistance changed during the test.
   Look for a short in all three windings, or a bad contact.
@@ -418,10 +420,7 @@ const changed_ending = """
 test "a later try is refused if a pair of wires has changed by over 20%" with scenarios {
   with_tool(() => {
     for (motor, reason) in [
-      (
-        "--shorted a --shorted b --shorted c --after 3s",
-        "a sensor or a winding failed one test, but not the next.",
-      ),
+      ("--shorted a --shorted b --shorted c --after 3s", intermittent),
       (
         "--corroded a 1000 --corroded b 1000 --corroded c 1000 --after 10s",
         "the wheel didn't turn freely.",
@@ -444,8 +443,6 @@ test "but not if each has changed by less" with scenarios {
     expect_tries("{motor} --after 20s --tries 2", [line], 0, motor)
   })
 }
-
-const intermittent = "a sensor, a winding or a plug failed one test, but not the next."
 
 test "a dirty plug that fails one test isn't put down to a sensor or a winding" with scenarios {
   with_tool(() => {

@@ -69,7 +69,7 @@ fn explain(fault: Fault) -> Text {
       Check the sensor wires and their plug before you open the hub.
       """
     :intermittent => """
-      a sensor or a winding failed one test, but not the next.
+      a sensor, a winding or a plug failed one test, but not the next.
       Look for a bad contact, and try again.
       """
     :unsteady => """
