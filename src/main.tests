@@ -454,6 +454,36 @@ test "a dirty plug that fails one test isn't put down to a sensor or a winding" 
   })
 }
 
+test "a part that only an earlier try named is still in the report" with scenarios {
+  with_tool(() => {
+    motor = "--phases vwu --late h1 -3.6 --late h2 -19.2 --inverted h3 --late h3 0.9"
+    stdout = """
+      Try 1 failed: the sensors failed their test.
+        H1  FAILED: switches erratically
+      Try 2 failed: the wheel didn't turn freely.
+
+      No table: the wheel didn't turn freely.
+      Check the lock and the brake. A very low current limit can cause this too.
+
+      """
+    expect run_command("{motor} --lock 169 --flickering h1 --after 15962ms --tries 3")
+      == CommandResult { exit_code: 1, stdout }
+  })
+}
+
+test "an earlier try lists its bad contacts too, and not the wires that are ok" with scenarios {
+  with_tool(() => {
+    motor = "--corroded a 100 --shorted b"
+    lines: [Str] = [
+      "Try 1 failed: the windings failed their test.",
+      "  A   bad contact, 300 mΩ",
+      "  B   FAILED: shorted, 60 mΩ",
+    ]
+
+    expect_tries("{motor} --tries 2", lines, 1, motor)
+  })
+}
+
 test "nothing is added if the first try gives a table, or passes the limit" with scenarios {
   with_tool(() => {
     for motor in ["--phases uvw", "--controller 60", "--pinched", "--pinched --after 20s"] {
