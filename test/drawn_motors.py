@@ -91,8 +91,10 @@ def check_tries(ran, once, allowed, context):
         assert (ran.returncode, ran.stdout) == (once.returncode, once.stdout), context
         return
     earlier, report = ran.stdout.split("\n\n", 1)
-    lines = earlier.split("\n")
-    assert lines[0] == "Try 1 failed: " + re.search("No table: (.*)", once.stdout)[1], context
+    lines = re.split(r"\n(?! )", earlier)  # each with the parts that are named under it
+    named = re.findall(r"\n  \w+ +(?:FAILED|bad contact).*", once.stdout)
+    reason = re.search("No table: (.*)", once.stdout)[1]
+    assert lines[0] == f"Try 1 failed: {reason}{''.join(named)}", context
     assert all(line.startswith(f"Try {i} failed: ") for i, line in enumerate(lines, 1)), context
     assert "passed the limit" not in earlier, f"the current came back on: {context}"
     if ran.returncode == 1 and "passed the limit" not in report:
