@@ -19,6 +19,7 @@ None.
 13. A table or a hookup that I get passed one whole try, and all of its figures come from that try.
 14. A later try never gives me a table if a pair of wires has changed by over 20% since the first try's
     opening test measured it.
+15. Every part that any try named is named in my report.
 
 ## Other rules
 - The stand's roller says which way is forward, since coils and sensors can't. It says only whether the
@@ -94,4 +95,5 @@ None.
   or closing test passes, a pair whose two resistances differ by over 20% of the higher, up or down,
   refuses that try as a change of resistance.
 - The report and the exit code are the last try's. Each earlier try gets a line before it, with the rest
-  of its "No table:" line, and a blank line follows those.
+  of its "No table:" line. Under that come the lines of its Windings or Sensors section that say "FAILED"
+  or "bad contact", with no heading. A blank line follows them all.

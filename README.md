@@ -87,6 +87,12 @@ from 1 to 5, and 1 by default. The report and the exit code are the last try's:
       A   ok, 200 mΩ
     ...
 
+Any part that an earlier try named is listed under its line:
+
+    Try 1 failed: the sensors failed their test.
+      H1  FAILED: switches erratically
+    Try 2 failed: the wheel didn't turn freely.
+
 A table ends the tries, even with no hookup. **So does passing the current limit,** since the current
 never comes back on after that.
 
@@ -105,8 +111,8 @@ like another motor.** They're printed as ok, and can get a table. If the winding
 the lock or the brake is suspected. That also goes for damage that comes before the first pair of wires
 has been measured, which is about the first 1.5 seconds.
 
-**A fault that comes and goes can fail one try and miss the next.** Then the "Try 1 failed" line is the
-only sign of it.
+**A fault that comes and goes can fail one try and miss the next.** Then the "Try 1 failed" line, with
+any part that's named under it, is the only sign of it.
 
 **A failure late in the test can go unreported.** The table and any hookup are then right for the motor
 as it was. If a hookup is tried, its spin catches what went wrong after the first one, and the gap comes

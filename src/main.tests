@@ -383,7 +383,7 @@ test "so does a plug that gets slightly worse, and the hookup is from the next" 
 
 test "damage that has come stays, and the last try's report names it" with scenarios {
   with_tool(() => {
-    reason = "the sensors failed their test."
+    reason = "the sensors failed their test.\n  H2  FAILED: stuck low"
     expect_tries(
       "--stuck-low h2 --tries 3",
       ["Try 1 failed: {reason}", "Try 2 failed: {reason}"],
@@ -391,7 +391,7 @@ test "damage that has come stays, and the last try's report names it" with scena
       "--stuck-low h2",
     )
 
-    line = "Try 1 failed: the windings failed their test."
+    line = "Try 1 failed: the windings failed their test.\n  B   FAILED: open"
     expect_tries("--open b --after 20s --tries 2", [line], 1, "--open b")
   })
 }

@@ -44,9 +44,28 @@ pub fn earlier_tries(faults: [Fault?]) -> Text {
     fault = found else break
     (reason, _) = explain(fault).cut('\n')
     text.add("Try {i + 1} failed: {reason}\n")
+    text.add(named_parts(fault))
   }
 
   if not text.is_empty() { text.add("\n") }
+  text
+}
+
+// The lines of the fault's Windings or Sensors section that blame a part or a contact.
+fn named_parts(fault: Fault) -> Text {
+  var text = ""
+  match fault {
+    :bad_windings(health) => for i, found in health {
+      if found.has_failed() or found.has_bad_contact() {
+        text.add(winding_line(Wire.all[i], found))
+      }
+    }
+    :bad_sensors(health) => for i, found in health {
+      if found is not :ok { text.add(sensor_line(Sensor.all[i], found)) }
+    }
+    else => {}
+  }
+
   text
 }
 
@@ -118,8 +137,12 @@ fn has_only_bad_contacts(health: [windings.Health]) -> Bool {
 
 fn windings_section(health: [windings.Health]) -> Text {
   var text = "Windings\n"
-  for i, wire in Wire.all { text.add("  {wire.label}   {describe_winding(health[i])}\n") }
+  for i, wire in Wire.all { text.add(winding_line(wire, health[i])) }
   text
+}
+
+fn winding_line(wire: Wire, health: windings.Health) -> Text {
+  "  {wire.label}   {describe_winding(health)}\n"
 }
 
 fn describe_winding(health: windings.Health) -> Text {
@@ -135,8 +158,12 @@ fn describe_winding(health: windings.Health) -> Text {
 
 fn sensors_section(health: [recorder.Health]) -> Text {
   var text = "Sensors\n"
-  for i, sensor in Sensor.all { text.add("  {sensor.label}  {describe_sensor(health[i])}\n") }
+  for i, sensor in Sensor.all { text.add(sensor_line(sensor, health[i])) }
   text
+}
+
+fn sensor_line(sensor: Sensor, health: recorder.Health) -> Text {
+  "  {sensor.label}  {describe_sensor(health)}\n"
 }
 
 fn describe_sensor(health: recorder.Health) -> Text {

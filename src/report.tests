@@ -16,6 +16,7 @@ test "each earlier try gets the rest of its \"No table:\" line" {
   expect earlier_tries([:turned_backward, :bad_sensors([:ok, :erratic, :ok]), none]) == """
     Try 1 failed: the spin test didn't turn the wheel forward.
     Try 2 failed: the sensors failed their test.
+      H2  FAILED: switches erratically
 
 
     """
