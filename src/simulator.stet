@@ -10,8 +10,6 @@ const winding_henries = 0.0003
 const shorted_turns = 0.3  // the part of a shorted winding that still works
 const pinch_ohms = 0.6
 const magnet_webers = 0.025
-const wheel_inertia = 0.1
-const bearing_torque = 0.5
 const hysteresis = 0.02    // A sensor switches when the field is this far past zero: about 1°.
 const roller_slack = 0.05  // The roller doesn't notice a smaller movement than this.
 const flicker_ticks = 701  // A flickering sensor is wrong for one tick in this many.
@@ -35,6 +33,8 @@ pub data Damage {
   brake_torque: F64 = 0.0,
 }
 
+pub data Wheel { inertia: F64 = 0.1, bearing_torque: F64 = 0.5 }
+
 // The hidden facts that the identifier has to find.
 pub data Motor {
   windings: [Winding; 3] = [:u, :v, :w],  // by Wire
@@ -42,6 +42,7 @@ pub data Motor {
   inverted: [Bool; 3] = [false; 3],       // by Sensor
   degrees_late: [F64; 3] = [0.0; 3],      // by Sensor
   resting_degrees: F64 = 0.0,             // where the rotor is when the test begins
+  wheel: Wheel = Wheel {},
   damage: Damage = Damage {},
   healthy_ticks: Int = 0,  // The damage appears after this many.
 }
@@ -133,11 +134,11 @@ fn Simulator.update_currents(edit self, edit coupling: [F64; 3]) {
 }
 
 fn Simulator.update_rotor(edit self, coupling: [F64; 3]) {
-  speed_per_torque = pole_pairs * tick_seconds / wheel_inertia
+  speed_per_torque = pole_pairs * tick_seconds / @motor.wheel.inertia
   free_speed = @speed + pole_pairs * math.dot(coupling, @amps) * speed_per_torque
 
   // Friction can stop the wheel, but never turns it back.
-  friction = (bearing_torque + @damage.brake_torque) * speed_per_torque
+  friction = (@motor.wheel.bearing_torque + @damage.brake_torque) * speed_per_torque
   @speed = free_speed - free_speed.clamp(-friction, friction)
   if @damage.lock_play is some(play) {
     travel = @angle + @speed * tick_seconds - @lock_angle
