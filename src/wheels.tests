@@ -3,7 +3,8 @@ import ./board { Board }
 import ./controller { Kind }
 import ./first_try
 import ./hookup { Hookup }
-import ./simulator { Motor, Simulator, Wheel }
+import ./simulator { Damage, Motor, Simulator, Wheel }
+import ./tries
 
 // The usual wheel stops from full speed in under 2 s.
 fn wheel_with(inertia: F64 = 1.0, friction: F64 = 1.0) -> Wheel {
@@ -18,5 +19,53 @@ test "a wheel that's heavy or runs freely gets its table, and its hookup" {
   with Board = Simulator(motor) {
     expect first_try.run(8000, Kind.one_twenty.standard()).advice
       == :use(Hookup { power: :ygb, sensors: :ygb })
+  }
+}
+
+// Checks that whenever the power has been off for over a second, it only comes back to a wheel at
+// rest. It asks the simulator, and not the roller.
+type Onlooker { simulator: Simulator, idle_ticks: Int = 0, is_turning: Bool = false }
+
+Onlooker is Board {
+  fn drive(edit self, outputs: board.Outputs) -> board.Reading {
+    if outputs == board.all_floating {
+      @idle_ticks += 1
+    } else if replace(edit @idle_ticks, 0) > board.ticks_per_second {
+      expect not @is_turning
+    }
+
+    before = @simulator.angle
+    reading = with Board = edit @simulator { Board.drive(outputs) }
+    @is_turning = @simulator.angle != before
+    reading
+  }
+
+  fn cut(edit self) {
+    with Board = edit @simulator { Board.cut() }
+  }
+
+  fn wheel_motion(edit self) -> board.Direction? {
+    with Board = edit @simulator { Board.wheel_motion() }
+  }
+}
+
+type Tenths = Int where 10 <= it <= 35
+type Tick = Int where 0 <= it < 60 * board.ticks_per_second
+
+// The slowest of these takes 23 s to stop.
+fn drawn_wheel(heavier: Tenths, freer: Tenths) -> Wheel {
+  wheel_with(inertia: F64(heavier) / 10.0, friction: 10.0 / F64(freer))
+}
+
+test "whatever the wheel, it has stopped before a spin, a winding test, a retest or a try" (
+  heavier: Tenths,
+  freer: Tenths,
+  healthy_ticks: Tick,
+) {
+  damage = Damage { sensors: [:flickering, none, none] }
+  motor = Motor { wheel: drawn_wheel(heavier, freer), damage, healthy_ticks }
+  with Board = Onlooker { simulator: Simulator(motor) } {
+    expect tries.run(8000, Kind.one_twenty.standard(), 2).verdict is :accepted(_)
+      | :refused(:bad_sensors([:erratic, :ok, :ok]))
   }
 }
