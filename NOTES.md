@@ -44,6 +44,9 @@ None.
   resistance is printed as part of its winding's.
 - A resistance only counts once the wheel has stood still, and the current has stayed within 1%, for
   about a quarter of a second. If that takes over about ten seconds, there's no table and no blame.
+- The wheel is left to stop after each spin, before each repeat and before each later try. That takes
+  3 s, or until the roller has stood still for a quarter of a second. If it's still moving at 30 s, the
+  try is refused as never having settled.
 - Bad windings or a blocked wheel end the test before the sensors are judged.
 - Sweeps agree if each edge's forward reading is 0° to 90° past its backward one, those six gaps are
   within 6° of each other, and each edge repeats to within 3° on the second turn.
@@ -62,9 +65,9 @@ None.
 - The spin test goes up to a quarter of the supply voltage. It fails on an edge that's out of order,
   a second with no edge, or a current over 80% of the limit.
 - After a failure, the winding test and the sweeps are repeated up to four times to find the cause,
-  unless the limit was passed or only the resistance changed. A repeat is part of the try that failed,
-  and never gives a table. A part or a contact is only named if two of these tests in a row blame it, so
-  a fault that comes and goes gives that try no table and no name.
+  unless the limit was passed, the wheel never stopped or only the resistance changed. A repeat is part
+  of the try that failed, and never gives a table. A part or a contact is only named if two of these
+  tests in a row blame it, so a fault that comes and goes gives that try no table and no name.
 - Damage that appears during the test may take the current past the limit, and then isn't named. One
   fault can do that under a limit of 7.5 A, and two or three shorted windings can at 8 A too.
 - `--controller` takes `120`, `60`, or the six rows of one of those tables in any order, perhaps with its
@@ -85,7 +88,7 @@ None.
   hookup. Under a limit of 7 A it may surge instead.
 - `--tries` takes a whole number from 1 to 5, and is 1 by default. A try is the whole test, with its
   search for a cause and any hookup, and the other rules above are about one try. After one with no
-  table, the wheel coasts for 3 s before the next. A table ends the tries, even with no hookup.
+  table, the wheel is left to stop before the next. A table ends the tries, even with no hookup.
 - It's the same motor in every try. `--after` counts from the start of the first, and damage stays.
 - If the first try's opening winding test passed, each later try's is compared with it, when that passes
   too. A wire with under 80% of the resistance that it had then refuses that try, as a change of

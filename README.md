@@ -49,7 +49,8 @@ motor's windings. The printed angles are electrical. `--help` lists every option
 
 It exits with 0 for an accepted table, 1 for no table, 2 for a wrong option, 3 if the report couldn't
 be written, and 4 for a table with no hookup. A whole test simulates about 28 seconds, or 34 if it
-tries a hookup, in a few hundredths of a second.
+tries a hookup, in a few hundredths of a second. A wheel that's heavier or runs more freely takes longer,
+as it gets up to 30 seconds to stop after each spin.
 
 ## A controller with a fixed table
 Most replacement controllers can't load a table. `--controller` says how to plug the motor into one.

@@ -9,6 +9,7 @@ pub type Fault =
   | bad_sensors([recorder.Health; 3])   // by Sensor
   | intermittent                        // A part failed one test, and not the next.
   | unsteady
+  | never_stopped
   | uneven  // It could be a bad contact or a shorted winding.
   | resistance_changed
   | blocked

@@ -191,7 +191,7 @@ fn examine(limit: Limit, controller: Controller?, edit baseline: Baseline) -> Fi
   }
 
   // A spinning wheel would carry on past a winding that broke.
-  _ = power.coast(limit, table.patterns())
+  power.coast(limit, table.patterns())
   var pairs = windings.no_pairs
   windings.check_unchanged(survey.milliohms, windings.check(limit, edit pairs, table.patterns()))
   windings.check_pairs_unchanged(first_pairs, pairs)
@@ -204,7 +204,7 @@ fn open_try(limit: Limit, edit baseline: Baseline) -> [Milliohms; 3] {
 
   if baseline is :untried { return open_first_try(limit, edit baseline) }
 
-  _ = power.coast(limit)
+  power.coast(limit)
   var pairs = windings.no_pairs
   milliohms = windings.check(limit, edit pairs)
   if baseline is :passed(first, _) { windings.check_not_fallen(first, milliohms) }
@@ -249,7 +249,7 @@ fn try_hookup(
       })
   }
 
-  _ = power.coast(limit, table.patterns())
+  power.coast(limit, table.patterns())
   _ = spin.run(chosen.table(table, controller), duty, limit) catch :ran_roughly {
     fail Fault.hookup_ran_roughly
   }
@@ -290,6 +290,9 @@ fn diagnose(symptom: Fault, limit: Limit) -> Fault {
     // A retest would take three shorted windings for healthy, and their weakness for a lock.
     if latest is :resistance_changed { break }
 
+    // The wheel has had all the time that it gets, and a retest would begin with another wait.
+    if latest is :never_stopped { break }
+
     again = retest(limit) else break
     if again.is_like(latest) { return again }
     latest = again
@@ -307,7 +310,7 @@ spec fn finding(symptom: Fault, retests: [CallOf<retest>], count: Int) -> Fault?
 fn retest(limit: Limit) -> Fault? {
   claim power.stayed_within(limit) or result is some(:overcurrent(_))
 
-  _ = power.coast(limit) catch fault { return fault }
+  power.coast(limit) catch fault { return fault }
   var pairs = windings.no_pairs
   _ = take_survey(windings.check(limit, edit pairs), limit) catch fault { return fault }
   none

@@ -6,7 +6,9 @@ import ./fault { Fault }
 pub type Limit = Int where 100 <= it <= 30_000
 
 const max_test_current = 4000
-const coasting_ticks = 3 * board.ticks_per_second  // enough to stop from full speed
+const min_coasting_ticks = 3 * board.ticks_per_second  // Most wheels stop from full speed in this.
+const max_coasting_ticks = 30 * board.ticks_per_second
+const ticks_per_look = board.ticks_per_second / 4  // at the roller
 
 // The current to aim for. It leaves room for what a swinging rotor adds.
 pub fn test_current(limit: Limit) -> Milliamps { min(limit / 2, max_test_current) }
@@ -35,12 +37,24 @@ pub fn drive(outputs: Outputs, limit: Limit, possible: PatternSet = board.any_pa
   reading
 }
 
-// Lets the wheel come to rest without power, and returns the pattern where it stops.
-pub fn coast(
-  limit: Limit,
-  possible: PatternSet = board.any_pattern,
-  ticks: Size = coasting_ticks,
-) -> Pattern {
+// Leaves the wheel without power until it has stopped.
+pub fn coast(limit: Limit, possible: PatternSet = board.any_pattern) {
+  claim if succeeds { saw_only(possible) }
+  claim stayed_within(limit) or fails :overcurrent(_)
+  claim if succeeds { last Board.wheel_motion returned none }
+
+  _ = pause(min_coasting_ticks - ticks_per_look, limit, possible)
+  _ = Board.wheel_motion()
+  for _ in min_coasting_ticks..=max_coasting_ticks by ticks_per_look {
+    _ = pause(ticks_per_look, limit, possible)
+    if Board.wheel_motion() is none { return }
+  }
+
+  fail Fault.never_stopped
+}
+
+// Lets these ticks pass without power, and returns the last pattern.
+pub fn pause(ticks: Size, limit: Limit, possible: PatternSet) -> Pattern {
   claim if succeeds { saw_only(possible) }
   claim stayed_within(limit) or fails :overcurrent(_)
   claim if succeeds {

@@ -28,6 +28,35 @@ test "full duty is cut in its second tick" with Board = Simulator(Motor {}) {
   expect Board.outputs == board.all_floating
 }
 
+// A wheel that rolls for this many ticks.
+type Rolling { until_tick: Int, ticks: Int = 0, looked_at: Int = 0 }
+
+Rolling is Board {
+  fn drive(edit self, outputs: Outputs) -> Reading {
+    expect outputs == board.all_floating
+    @ticks += 1
+    Reading { pattern: 1, milliamps: 0 }
+  }
+
+  fn cut(self) {}
+  fn wheel_motion(edit self) -> board.Direction? {
+    if replace(edit @looked_at, @ticks) < @until_tick { :backward } else { none }
+  }
+}
+
+test "a coast takes 3 s, or until the wheel has stood for a quarter of a second" {
+  (until_tick, ticks) = each((0, 30_000), (27_500, 30_000), (27_501, 32_500), (297_500, 300_000))
+  with Board = Rolling { until_tick } {
+    coast(8000)
+    expect Board.ticks == ticks
+  }
+}
+
+test "but no more than 30 s" with Board = Rolling { until_tick: 297_501 } {
+  expect coast(8000) fails :never_stopped
+  expect Board.ticks == 300_000
+}
+
 test test_current {
   3000   => 1500
   8000   => 4000

@@ -91,7 +91,7 @@ fn explain(fault: Fault) -> Text {
       a sensor, a winding or a plug failed one test, but not the next.
       Look for a bad contact, and try again.
       """
-    :unsteady => """
+    :unsteady | :never_stopped => """
       the windings couldn't be measured, as the wheel or the current never settled.
       Keep the wheel still, and look for a bad contact.
       """

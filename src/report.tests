@@ -2,6 +2,7 @@ test "a fault that names no part prints no table and no blame" {
   (fault, message): (Fault, Text) = each(
     (:intermittent, "failed one test, but not the next"),
     (:unsteady, "never settled"),
+    (:never_stopped, "never settled"),
     (:impossible_patterns, "patterns that a turning wheel can't"),
     (:ran_roughly, "surged"),
     (:turned_backward, "didn't turn the wheel forward"),

@@ -67,7 +67,7 @@ pub fn run(table: Table, test_duty: Duty, limit: Limit) -> Cruise {
   }
 
   var spinner = Spinner {
-    commutator: Commutator(table, power.coast(limit, table.patterns(), resting_ticks)),
+    commutator: Commutator(table, power.pause(resting_ticks, limit, table.patterns())),
     duty: min(test_duty, cruising_duty),
     limit,
   }

@@ -49,6 +49,14 @@ Onlooker is Board {
   }
 }
 
+test "a wheel that's still moving after 30 s is refused there and then" {
+  motor = Motor { wheel: wheel_with(friction: 1.0 / 20.0) }
+  with Board = Onlooker { simulator: Simulator(motor) } {
+    expect first_try.run(8000) fails :never_stopped
+    expect Board.idle_ticks == 30 * board.ticks_per_second and Board.is_turning
+  }
+}
+
 type Tenths = Int where 10 <= it <= 35
 type Tick = Int where 0 <= it < 60 * board.ticks_per_second
 
