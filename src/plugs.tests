@@ -6,7 +6,7 @@ import ./first_try
 import ./identify { Findings }
 import ./power { Limit }
 import ./report
-import ./simulator { Damage, Motor, Simulator }
+import ./simulator { BadSpell, Damage, Motor, Simulator }
 
 type Corrosion = Int where 1 <= it <= 1000
 type Condition = clean | corroded(Corrosion) | shorted
@@ -159,4 +159,17 @@ test "nor is it if one corrodes during the first winding test, or just after it"
   var drawn = Weathered { common: none, excess: [0; 3], is_mirrored: false, late: [15; 3] }
   drawn.excess[each(0..3)] = each(2, 3, 6)
   expect_no_false_table(drawn, each(20_000, 35_000, 50_000), 8000)
+}
+
+test "a plug that's worse throughout the sweeps, and then recovers, gives no table" {
+  bad_spell = BadSpell {
+    wire: :a,
+    milliohms: each(200, 30),
+    from_tick: 46_000,
+    until_tick: 195_000,
+  }
+
+  with Board = Simulator(Motor { bad_spell }) {
+    expect first_try.run(8000) fails :resistance_changed
+  }
 }

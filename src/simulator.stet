@@ -35,6 +35,9 @@ pub data Damage {
 
 pub data Wheel { inertia: F64 = 0.1, bearing_torque: F64 = 0.5 }
 
+// One Wire's plug is worse for a while, and then recovers.
+pub data BadSpell { wire: Wire, milliohms: Int, from_tick: Int, until_tick: Int }
+
 // The hidden facts that the identifier has to find.
 pub data Motor {
   windings: [Winding; 3] = [:u, :v, :w],  // by Wire
@@ -45,6 +48,7 @@ pub data Motor {
   wheel: Wheel = Wheel {},
   damage: Damage = Damage {},
   healthy_ticks: Int = 0,  // The damage appears after this many.
+  bad_spell: BadSpell? = none,
 }
 
 // A unit vector. With one for each part, a tick needs just the rotor's sine and cosine.
@@ -121,7 +125,7 @@ fn Simulator.update_currents(edit self, edit coupling: [F64; 3]) {
 
     coupling[i] *= turns
     inductive_ohms = winding_henries * turns * turns / tick_seconds
-    plug_ohms = F64(@damage.plug_milliohms[i]) / 1000.0
+    plug_ohms = @plug_ohms(Wire.all[i])
     siemens[i] = 1.0 / (winding_ohms * turns + plug_ohms + inductive_ohms)
     applied = supply_volts * F64(duty) / F64(board.full_duty)
     volts[i] = applied - coupling[i] * @speed + inductive_ohms * @amps[i]
@@ -131,6 +135,15 @@ fn Simulator.update_currents(edit self, edit coupling: [F64; 3]) {
   total = siemens.sum()
   star_volts = if total > 0.0 { math.dot(siemens, volts) / total } else { 0.0 }
   for i in 0..3 { @amps[i] = siemens[i] * (volts[i] - star_volts) }
+}
+
+fn Simulator.plug_ohms(self, wire: Wire) -> F64 {
+  var milliohms = F64(@damage.plug_milliohms[Int(wire)])
+  if @motor.bad_spell is some(spell) and spell.wire == wire {
+    if spell.from_tick < @ticks <= spell.until_tick { milliohms += F64(spell.milliohms) }
+  }
+
+  milliohms / 1000.0
 }
 
 fn Simulator.update_rotor(edit self, coupling: [F64; 3]) {

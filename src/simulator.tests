@@ -21,6 +21,17 @@ test "a corroded plug adds to its own wire's resistance, once its time has come"
   }
 }
 
+test "a bad spell adds to that, between its two moments" {
+  second = board.ticks_per_second
+  bad_spell = BadSpell { wire: :a, milliohms: 100, from_tick: second, until_tick: 3 * second }
+  with Board = Simulator(Motor { damage: Damage { plug_milliohms: [100, 0, 0] }, bad_spell }) {
+    expect hold(:a, :b).milliamps == 2880
+    expect hold(:a, :b).milliamps == 2400
+    expect hold(:b, :c).milliamps == 3600
+    expect hold(:a, :b).milliamps == 2880
+  }
+}
+
 test "the rotor lines up with the powered coils, short of friction"
     with Board = Simulator(Motor {}) {
   _ = hold(:a, :b)
