@@ -1,6 +1,6 @@
 // Whole tests of motors whose power plugs are corroded.
 import ./array
-import ./board { Board, Sensor }
+import ./board { Board, Sensor, Wire }
 import ./fault { Fault }
 import ./first_try
 import ./identify { Findings }
@@ -169,6 +169,81 @@ test "a plug that's worse throughout the sweeps, and then recovers, gives no tab
     until_tick: 195_000,
   }
 
+  with Board = Simulator(Motor { bad_spell }) {
+    expect first_try.run(8000) fails :resistance_changed
+  }
+}
+
+fn expect_true_or_none(drawn: Weathered, bad_spell: BadSpell, limit: Limit = 8000) {
+  with Board = Simulator(Motor { ..drawn.motor(), bad_spell }) {
+    findings = first_try.run(limit) catch fault {
+      if fault is :bad_windings(health) { expect not health.any(found => found.has_failed()) }
+      expect fault is not :bad_sensors(_)
+      return
+    }
+
+    expect_corrections(findings, drawn.late, within_tenths: 10)
+  }
+}
+
+test "whenever a plug gets worse and recovers, and by however much, no correction is over 1° out" (
+  drawn: Weathered,
+  wire: Wire,
+  milliohms: Corrosion,
+  moments: (Tick, Tick),
+  limit: UsableLimit,
+) {
+  // Under a limit of 8 A, the sweeps are slower in proportion.
+  from_tick = min(moments.0, moments.1) * 8000 / min(limit, 8000)
+  until_tick = max(moments.0, moments.1) * 8000 / min(limit, 8000)
+  expect_true_or_none(drawn, BadSpell { wire, milliohms, from_tick, until_tick }, limit)
+}
+
+// Most of those spells fail some other test. The next three kinds are the hardest to notice.
+type Slight = Int where 1 <= it <= 60
+type BeforeSweeps = Int where 45_000 <= it < 75_000
+type AfterSweeps = Int where 185_000 <= it < 245_000
+type InBackwardSweep = Int where 112_000 <= it < 146_000
+type Instant = Int where 1 <= it <= 300
+
+fn clean_plugs(late: [Shift; 3]) -> Weathered {
+  Weathered { common: none, excess: [0; 3], is_mirrored: false, late }
+}
+
+test "nor is one if the spell lasts through the sweeps" (
+  late: [Shift; 3],
+  wire: Wire,
+  milliohms: Slight,
+  from_tick: BeforeSweeps,
+  until_tick: AfterSweeps,
+) {
+  expect_true_or_none(clean_plugs(late), BadSpell { wire, milliohms, from_tick, until_tick })
+}
+
+test "nor if it's only in the backward sweep, which isn't repeated" (
+  drawn: Weathered,
+  wire: Wire,
+  milliohms: Slight,
+  moments: (InBackwardSweep, InBackwardSweep),
+) {
+  (from_tick, until_tick) = (min(moments.0, moments.1), max(moments.0, moments.1))
+  expect_true_or_none(drawn, BadSpell { wire, milliohms, from_tick, until_tick })
+}
+
+test "nor if it's over in an instant, and only jolts the rotor" (
+  late: [Shift; 3],
+  wire: Wire,
+  milliohms: Corrosion,
+  from_tick: InBackwardSweep,
+  ticks: Instant,
+) {
+  until_tick = from_tick + ticks
+  expect_true_or_none(clean_plugs(late), BadSpell { wire, milliohms, from_tick, until_tick })
+}
+
+test "a jolt that shifts just one reading of one edge gives no table" {
+  from_tick = each(117_800, 122_200)
+  bad_spell = BadSpell { wire: :a, milliohms: 200, from_tick, until_tick: from_tick + 200 }
   with Board = Simulator(Motor { bad_spell }) {
     expect first_try.run(8000) fails :resistance_changed
   }
