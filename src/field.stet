@@ -46,6 +46,19 @@ pub fn pointing_at(at: Angle, order: Order, strength: Strength) -> Outputs {
   outputs
 }
 
+// The Wire that carries the most current while the field points here.
+pub fn strongest_wire(at: Angle, order: Order) -> Wire { order.wires[2 - at / angle.sixth % 3] }
+
+test "the strongest wire is the one that's driven furthest from the middle" (
+  at: Angle,
+  order: Order,
+) {
+  outputs = pointing_at(at, order, Strength { amplitude: middle_duty, milliohms: [200; 3] })
+  swings =
+    array.map(outputs, duty => ((duty else panic("it drives all three")) - middle_duty).abs())
+  expect swings[Int(strongest_wire(at, order))] >= array.highest(swings) - 1
+}
+
 test pointing_at {
   1500, :abc, Strength { amplitude: 200, milliohms: [200; 3] }        => [5200, 4900, 4900]
   2700, :abc, Strength { amplitude: 200, milliohms: [200; 3] }        => [4900, 5200, 4900]

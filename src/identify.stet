@@ -59,13 +59,13 @@ pub fn try_once(limit: Limit, controller: Controller?, edit baseline: Baseline) 
   // table has rows for just those, and they're where the sweeps saw them.
   claim if succeeds {
     any sweep.both_ways(_, _) returned sweeps {
-      positions.sweeps_agree(sweeps.forward, sweeps.backward)
-        and positions.is_repeated(sweeps.forward, sweeps.again)
-        and result.survey.agreed.is_placed_by(sweeps.forward, sweeps.backward)
+      positions.sweeps_agree(sweeps.forward.crossings, sweeps.backward.crossings)
+        and positions.is_repeated(sweeps.forward.crossings, sweeps.again.crossings)
+        and result.survey.agreed.is_placed_by(sweeps.forward.crossings, sweeps.backward.crossings)
         and result.survey.order == sweeps.order
         and every pattern: Pattern {
           result.table.has_row(pattern)
-            == sweeps.forward.any(crossing => crossing.pattern == pattern)
+            == sweeps.forward.crossings.any(crossing => crossing.pattern == pattern)
         }
     }
   }
@@ -260,8 +260,8 @@ fn take_survey(milliohms: [Milliohms; 3], limit: Limit) -> Survey {
 
   amplitude = test_duty([array.highest(milliohms); 3], limit) / 2
   sweeps = sweep.both_ways(Strength { amplitude, milliohms }, limit)
-  agreed = positions.agreed_by(sweeps.forward, sweeps.backward)
-  positions.check_repeated(sweeps.forward, sweeps.again)
+  agreed = positions.agreed_by(sweeps.forward.crossings, sweeps.backward.crossings)
+  positions.check_repeated(sweeps.forward.crossings, sweeps.again.crossings)
   Survey { milliohms, order: sweeps.order, agreed }
 }
 

@@ -73,6 +73,11 @@ pub fn Recorder.finish(self) -> Sweep {
   array.from_fn(i => @crossings[i])
 }
 
+// The crossings of `finish`, as they came again. One that the sweep ended before is left as it was.
+pub fn Recorder.second_turn(self) -> Sweep {
+  array.from_fn(i => @crossings[if i + 6 < @crossing_count { i + 6 } else { i }])
+}
+
 fn Recorder.health(self, sensor: Sensor) -> Health {
   edges = @edge_counts[Int(sensor)]
   if edges == 0 {

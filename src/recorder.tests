@@ -16,6 +16,14 @@ test "two like turns give the first, even if an edge at the end comes or goes" {
   expect sweep.map(crossing => crossing.at) == [0, 600, 1200, 1800, 2400, 3000]
 }
 
+test "the second turn is kept too, with the first one's edge for any that it missed" {
+  count = each(11, 12, 13)
+  var recorder = Recorder(0b001)
+  for i in 0..count { recorder.note(one_turn[i % 6], i % 6 * angle.sixth + i / 6) }
+  expect recorder.second_turn().map(crossing => crossing.at)
+    == [1, 601, 1201, 1801, 2401, if count == 11 { 3000 } else { 3001 }]
+}
+
 test "the second turn has to repeat the first one's angles" {
   expect replay(one_turn + one_turn, drift: each(-30, 30)) succeeds
   expect replay(one_turn + one_turn, drift: each(-31, 31)) fails :sweeps_disagree

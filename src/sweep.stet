@@ -1,6 +1,6 @@
 // Drags the rotor slowly around with a turning field, and records where the sensors switch.
 import ./angle { Angle }
-import ./board { Board, Direction, Pattern }
+import ./board { Board, Direction, Milliamps, Pattern }
 import ./fault { Fault }
 import ./field { Order, Strength }
 import ./power { Limit }
@@ -10,8 +10,14 @@ import ./recorder { Recorder, Sweep }
 // slowly, or the rotor's own voltage would hold it far behind.
 fn ticks_per_step(limit: Limit) -> Size { 16_000 / power.test_current(limit) }
 
+pub const half_turns = 2 * recorder.turns
+
+// What one sweep saw. In each half turn, each Wire carries the most current for one sixth of a
+// turn, and `milliamps` has the average over that sixth.
+pub data Pass { crossings: Sweep, second_turn: Sweep, milliamps: [[Milliamps; 3]; half_turns] }
+
 // `again` is a second forward sweep, which shows whether the friction changed on the way.
-pub data Sweeps { order: Order, forward: Sweep, backward: Sweep, again: Sweep }
+pub data Sweeps { order: Order, forward: Pass, backward: Pass, again: Pass }
 
 data Sweeper { order: Order, strength: Strength, limit: Limit }
 
@@ -50,7 +56,7 @@ fn find_order(strength: Strength, limit: Limit) -> Order {
   }
 }
 
-fn Sweeper.record(self, direction: Direction) -> Sweep {
+fn Sweeper.record(self, direction: Direction) -> Pass {
   claim power.stayed_within(@limit) or fails :overcurrent(_)
   claim if succeeds { Sweeper.watch(direction: direction) returned result }
 
@@ -59,7 +65,7 @@ fn Sweeper.record(self, direction: Direction) -> Sweep {
   @watch(pattern, direction)
 }
 
-fn Sweeper.watch(self, first: Pattern, direction: Direction) -> Sweep {
+fn Sweeper.watch(self, first: Pattern, direction: Direction) -> Pass {
   // A locked wheel still rocks, so it has to be seen to follow the field in each sixth of a turn.
   claim if succeeds { Board.wheel_motion.calls.size == 12 }
   claim if succeeds {
@@ -67,17 +73,27 @@ fn Sweeper.watch(self, first: Pattern, direction: Direction) -> Sweep {
   }
 
   var seen = Recorder(first)
+  var milliamps: [[Milliamps; 3]; half_turns] = [[0; 3]; half_turns]
   for sixth in 0..6 * recorder.turns {
+    var total = 0
     for step in 1..=angle.sixth {
       at = angle_after(sixth * angle.sixth + step, direction)
       outputs = field.pointing_at(at, @order, @strength)
-      for _ in 0..ticks_per_step(@limit) { seen.note(power.drive(outputs, @limit).pattern, at) }
+      for _ in 0..ticks_per_step(@limit) {
+        reading = power.drive(outputs, @limit)
+        seen.note(reading.pattern, at)
+        total += reading.milliamps
+      }
     }
 
     if Board.wheel_motion() != direction { fail Fault.blocked }
+
+    middle = angle_after(sixth * angle.sixth + angle.sixth / 2, direction)
+    wire = field.strongest_wire(middle, @order)
+    milliamps[sixth / 3][Int(wire)] = total / (angle.sixth * ticks_per_step(@limit))
   }
 
-  seen.finish()
+  Pass { crossings: seen.finish(), second_turn: seen.second_turn(), milliamps }
 }
 
 // One turn for the rotor to catch the field and settle behind it. Returns the last pattern.
