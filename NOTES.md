@@ -1,7 +1,10 @@
 # Notes
 
 ## Open questions about the spec
-None.
+- Should a motor whose plugs never change keep its table, even if its corrections may be over 1° out?
+  With a heavy wheel and three badly corroded plugs, or a wheel over ten times as heavy, the rotor can
+  still be swinging during a sweep. That looks just like a plug's bad spell. Rule 7 is kept, so such a
+  motor is now and then refused as a change of resistance.
 
 ## Rules that must always hold
 1. I only get a table if the forward and backward sweeps agree on six distinct positions.
@@ -10,7 +13,7 @@ None.
 4. A table that I get turns my wheel forward, with the right coils at each position.
 5. The motor is left without power, however the test ends.
 6. A sensor or a winding that works is never reported as failed, whatever the state of the plugs.
-7. A bad contact never puts a correction in my table more than 1° out.
+7. A bad contact never puts a correction in my table more than 1° out, even if it recovers.
 8. A try gives me no table if it read an impossible pattern after its sweeps. A later try still can.
 9. Wired as printed, my controller turns the wheel forward, with the right coils at each position.
 10. I only get a hookup along with an accepted table, and after that very hookup has spun the wheel.
@@ -40,6 +43,10 @@ None.
 - There's no table if a winding's resistances before the sweeps and after the last spin differ by over
   20% of the higher one, or if the ratio of two wires' resistances changes by over 2%. That alone
   names no winding or contact, since either measurement could be the wrong one.
+- A try that has passed everything else is also refused as a change of resistance if its sweeps show signs
+  of a plug that was worse for a while. One sign is how far a correction would move if it came from later
+  readings of its edge. The other is how far apart the wires' currents were, where 1% counts as 0.5°. The
+  two may add up to 0.9°, and the currents may be 1.4% apart. One half turn in four is let off that.
 - A plug that's only slightly corroded still gets a table, unless it changes during the test. Its
   resistance is printed as part of its winding's.
 - A resistance only counts once the wheel has stood still, and the current has stayed within 1%, for

@@ -125,9 +125,17 @@ at the end of the longer test. At the default limit, these can be missed:
 - A wheel that's blocked after the last spin, or locked too late to use up the lock's play.
 - Winding B or its plug in the last 1.5 seconds, while the other two are measured.
 
-**A contact is judged by the winding tests before the sweeps and after the last spin.** One that's
-slightly worse throughout the sweeps, and then recovers, could shift the corrections unnoticed. One that
-adds about 10 Ω or more looks like an open winding. `--corroded` can't do either.
+**A plug that gets worse and then recovers** is refused as a change of resistance if it could have put a
+correction over 1° out. It's only named if two winding tests see it. No option does this, and these limits
+remain:
+- A spell that's too slight to matter, or that misses the sweeps, can pass with no sign.
+- The 1° was tested with one spell of one plug, on wheels up to 2.7 times as heavy as the usual one. A
+  heavier wheel makes more of a slight spell: 1.1° was seen at 3.5 times, and 1.6° at 5 times. Several
+  spells that move an edge alike in each turn could pass too.
+- The check errs on the safe side. A plug that changes can cost a table that was only 0.5° out. So, rarely,
+  can a rotor that keeps swinging, as NOTES.md explains.
+
+A plug that adds about 10 Ω or more looks like an open winding. `--corroded` can't add that much.
 
 ## How it works
 src/identify.stet runs these steps against the port in src/board.stet, in integer arithmetic.
@@ -147,6 +155,8 @@ src/identify.stet runs these steps against the port in src/board.stet, in intege
    and **spin** drives it again with the controller's table.
 7. The windings are measured once more, and compared with the first time. The sensors are watched until
    the end, even while the wheel coasts.
+8. **doubt** goes back over the sweeps for signs of a plug that was worse in between: wires whose currents
+   were uneven, or an edge that moved from one turn to the next.
 
 That's one try, and src/tries.stet repeats it. All that it passes from one to the next is the first try's
 opening winding test.

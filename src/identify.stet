@@ -3,13 +3,14 @@ import ./array
 import ./board { Board, Coils, Pattern }
 import ./commutation { Table }
 import ./controller { Controller }
+import ./doubt
 import ./fault { Fault }
 import ./field { Order, Strength }
 import ./hookup { Advice, Hookup }
 import ./positions { Positions }
 import ./power { Limit }
 import ./spin { Cruise }
-import ./sweep
+import ./sweep { Sweeps }
 import ./windings { Milliohms, PairMilliohms }
 
 // Damage that appears during the second retest is found by the third, and confirmed by the fourth.
@@ -115,6 +116,11 @@ pub fn try_once(limit: Limit, controller: Controller?, edit baseline: Baseline) 
     }
   }
 
+  // Nor did those sweeps show signs of a plug that was worse in between.
+  claim if succeeds {
+    after sweep.both_ways(_, _) returned sweeps { doubt.check(sweeps) returned _ }
+  }
+
   // A hookup fits that table, and has spun the wheel with the given controller.
   claim if succeeds { (result.advice is none) == (controller is none) }
   claim if succeeds and result.advice is some(:use(chosen)) and controller is some(given) {
@@ -179,7 +185,7 @@ fn examine(limit: Limit, controller: Controller?, edit baseline: Baseline) -> Fi
   }
 
   first_pairs = baseline.pairs()
-  survey = take_survey(open_try(limit, edit baseline), limit)
+  (survey, sweeps) = take_survey(open_try(limit, edit baseline), limit)
   table = Table(survey.agreed, survey.order)
   duty = test_duty(survey.milliohms, limit)
   cruise = spin.run(table, duty, limit)
@@ -195,6 +201,9 @@ fn examine(limit: Limit, controller: Controller?, edit baseline: Baseline) -> Fi
   var pairs = windings.no_pairs
   windings.check_unchanged(survey.milliohms, windings.check(limit, edit pairs, table.patterns()))
   windings.check_pairs_unchanged(first_pairs, pairs)
+
+  // This comes last, since most other faults would also raise doubt, and have a better reason.
+  doubt.check(sweeps)
   Findings { survey, table, cruise, advice }
 }
 
@@ -255,14 +264,14 @@ fn try_hookup(
   }
 }
 
-fn take_survey(milliohms: [Milliohms; 3], limit: Limit) -> Survey {
+fn take_survey(milliohms: [Milliohms; 3], limit: Limit) -> (Survey, Sweeps) {
   claim power.stayed_within(limit) or fails :overcurrent(_)
 
   amplitude = test_duty([array.highest(milliohms); 3], limit) / 2
   sweeps = sweep.both_ways(Strength { amplitude, milliohms }, limit)
   agreed = positions.agreed_by(sweeps.forward.crossings, sweeps.backward.crossings)
   positions.check_repeated(sweeps.forward.crossings, sweeps.again.crossings)
-  Survey { milliohms, order: sweeps.order, agreed }
+  (Survey { milliohms, order: sweeps.order, agreed }, sweeps)
 }
 
 // A part that fails in the middle of a measurement can make another look guilty. So this surveys

@@ -6,7 +6,7 @@ import ./first_try
 import ./identify { Findings }
 import ./power { Limit }
 import ./report
-import ./simulator { BadSpell, Damage, Motor, Simulator }
+import ./simulator { BadSpell, Damage, Motor, Simulator, Wheel }
 
 type Corrosion = Int where 1 <= it <= 1000
 type Condition = clean | corroded(Corrosion) | shorted
@@ -246,5 +246,52 @@ test "a jolt that shifts just one reading of one edge gives no table" {
   bad_spell = BadSpell { wire: :a, milliohms: 200, from_tick, until_tick: from_tick + 200 }
   with Board = Simulator(Motor { bad_spell }) {
     expect first_try.run(8000) fails :resistance_changed
+  }
+}
+
+// This was 1.1° out with no bound on the currents alone.
+test "nor does a slight spell that a heavy wheel makes more of" {
+  motor = Motor {
+    degrees_late: [13.7, 13.6, 1.3],
+    wheel: Wheel { inertia: 0.27 },
+    damage: Damage { plug_milliohms: [48, 0, 48] },
+    bad_spell: BadSpell { wire: :b, milliohms: 8, from_tick: 44_639, until_tick: 229_161 },
+  }
+
+  with Board = Simulator(motor) { expect first_try.run(16_000) fails :resistance_changed }
+}
+
+test "a spell that already spoiled the sweeps is refused for that" {
+  bad_spell = BadSpell { wire: :a, milliohms: 200, from_tick: 46_000, until_tick: 110_000 }
+  with Board = Simulator(Motor { bad_spell }) { expect first_try.run(8000) fails :sweeps_disagree }
+}
+
+type Rubbing = Int where 0 <= it <= 100  // in hundredths of a newton-meter
+
+// The rotor's own voltage makes such a motor's currents uneven too.
+test "uneven plugs that don't change raise no doubt, whatever the brake and the limit" (
+  drawn: Weathered,
+  rubbing: Rubbing,
+  limit: UsableLimit,
+) {
+  var motor = drawn.motor()
+  motor.damage.brake_torque = F64(rubbing) / 100.0
+  with Board = Simulator(motor) {
+    _ = first_try.run(limit) catch fault { expect fault is not :resistance_changed }
+  }
+}
+
+test "nor does a brake that starts to rub" (rubbing: Rubbing, healthy_ticks: Tick) {
+  for brake_torque in [F64(rubbing) / 100.0, F64(rubbing) / 1500.0] {
+    with Board = Simulator(Motor { damage: Damage { brake_torque }, healthy_ticks }) {
+      _ = first_try.run(8000) catch fault { expect fault is not :resistance_changed }
+    }
+  }
+}
+
+test "plugs that get 2% worse, or 5% worse all alike, keep their table whenever they do" {
+  damage = Damage { plug_milliohms: each([4, 0, 0], [10, 10, 10]) }
+  with Board = Simulator(Motor { damage, healthy_ticks: 50_000 + 7000 * each(0..20) }) {
+    expect first_try.run(8000) succeeds
   }
 }

@@ -17,7 +17,7 @@ pub const half_turns = 2 * recorder.turns
 pub data Pass { crossings: Sweep, second_turn: Sweep, milliamps: [[Milliamps; 3]; half_turns] }
 
 // `again` is a second forward sweep, which shows whether the friction changed on the way.
-pub data Sweeps { order: Order, forward: Pass, backward: Pass, again: Pass }
+pub data Sweeps { order: Order, strength: Strength, forward: Pass, backward: Pass, again: Pass }
 
 data Sweeper { order: Order, strength: Strength, limit: Limit }
 
@@ -42,7 +42,7 @@ pub fn both_ways(strength: Strength, limit: Limit) -> Sweeps {
   forward = sweeper.record(:forward)
   backward = sweeper.record(:backward)
   again = sweeper.record(:forward)
-  Sweeps { order: sweeper.order, forward, backward, again }
+  Sweeps { order: sweeper.order, strength, forward, backward, again }
 }
 
 fn find_order(strength: Strength, limit: Limit) -> Order {
