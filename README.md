@@ -196,8 +196,8 @@ spins and measurements that they speak of are those of one try.
    - each differed from its reported resistance by at most 20% of the higher of the two
    - any two were in the reported ratio, to within 2%
 
-   That this keeps the corrections within 1° is only tested, with plugs that corrode at drawn moments
-   and limits.
+   The sweeps were also checked for signs of a plug that recovered. That all this keeps the corrections
+   within 1° is only tested, with plugs that corrode, or get worse and recover, at drawn moments and limits.
 8. **Impossible patterns.** A table is accepted only if it has a row for every pattern that was read
    from the end of the sweeps to the end of its try. That one during a sweep is noticed is only
    tested. A passing glitch before the sweeps, or in the run-up to one, isn't noticed.
@@ -216,12 +216,20 @@ spins and measurements that they speak of are those of one try.
 13. **One whole try.** The resistances, positions, table, spin figures and hookup that go to the report
     are those that the last try found, and that try passed. If the very first winding test passed, none
     of those resistances is under 80% of what it was then.
+14. **Changed pairs.** If a later try gives a table, each pair's resistance in both of its winding tests
+    was within 20% of any that the very first winding test left, whether or not that passed. That a
+    winding test leaves every pair that it measured is only tested.
+15. **Named parts.** The report begins with the earlier tries, and that part has the line of every winding,
+    contact and sensor that one of them named. What those lines say and where they stand is only tested,
+    as is the last try's own list.
 
 † This is proved just of the step that decides it. That the step gets the right figures, and that its
 answer is the one in your report, is only tested.
 
-Also, an edge takes at most one lookup, a whole spin takes at most 361, and the test never uses the
-heap.
+A wait for the wheel to stop takes 3 to 30 seconds, and the test only goes on if the roller then showed
+it still. Such a look at the roller comes before the second spin, and before every winding test but the
+very first. Also, an edge takes at most one lookup, a whole spin takes at most 361, and the test never
+uses the heap.
 
 ## What's only tested
 - That a healthy motor gets a table, and at the default limit its hookup. A program that refused every
@@ -232,12 +240,15 @@ heap.
 - That the resistances and inductances are measured correctly, with the wheel still throughout.
 - That the resistances, the wiring, the corrections and the refusals are printed correctly, and that
   `--limit` is converted to milliamps correctly.
-- That `--controller` reads just the right tables, that the wheel has stopped before the second spin,
-  and that the reasons for no hookup are printed correctly.
+- That `--controller` reads just the right tables, and that the reasons for no hookup are printed
+  correctly.
+- That the wheel really has stopped when the roller says so, that the wait is no longer than it needs, and
+  that a heavy or free-running wheel gets its table and hookup.
+- That a motor whose plugs don't change isn't taken for one whose plug recovered.
 - That a motor that doesn't fit always has a kind of controller and a sensor to name. That's tried on
   every wiring with every controller.
-- That the wheel has stopped before another try, that a motor whose trouble has settled then gets its
-  table, and that the earlier tries' lines are printed correctly.
+- That a motor whose trouble has settled gets its table in another try, and that the earlier tries' lines
+  are printed correctly.
 - That a spin lasts its 360 edges, and that the coils switch at the right moment, so that the
   corrections make the motor run smoothly.
 - That a blocked wheel is noticed, that the right part is named and no other, and which findings

@@ -158,6 +158,12 @@ pub fn try_once(limit: Limit, controller: Controller?, edit baseline: Baseline) 
     }
   }
 
+  // Only the very first winding test can begin without the wheel having been seen to stop.
+  claim before windings.check(_, _, _) {
+    (old baseline is :untried and windings.check never called)
+      or last Board.wheel_motion returned none
+  }
+
   // A symptom is never reported without being diagnosed.
   claim if fails {
     any diagnose(_, _) returned cause { fails cause }
@@ -249,6 +255,8 @@ fn try_hookup(
   claim if succeeds {
     spin.run returned _ and last Board.wheel_motion returned some(:forward)
   }
+
+  claim before spin.run(_, _, _) { last Board.wheel_motion returned none }
 
   // It only ever powers the coils that the controller would, at the latest pattern.
   claim before Board.drive(outputs) {

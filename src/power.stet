@@ -41,11 +41,20 @@ pub fn drive(outputs: Outputs, limit: Limit, possible: PatternSet = board.any_pa
 pub fn coast(limit: Limit, possible: PatternSet = board.any_pattern) {
   claim if succeeds { saw_only(possible) }
   claim stayed_within(limit) or fails :overcurrent(_)
+
+  // It takes 3 to 30 s, and only returns once the roller has shown that the wheel is still.
   claim if succeeds { last Board.wheel_motion returned none }
+  claim if succeeds { Board.drive.calls.size >= 30_000 }
+  claim Board.drive.calls.size <= 300_000
+  claim if fails :never_stopped {
+    Board.drive.calls.size == 300_000 and last Board.wheel_motion returned some(_)
+  }
 
   _ = pause(min_coasting_ticks - ticks_per_look, limit, possible)
   _ = Board.wheel_motion()
-  for _ in min_coasting_ticks..=max_coasting_ticks by ticks_per_look {
+  for until in min_coasting_ticks..=max_coasting_ticks by ticks_per_look {
+    invariant Board.drive.calls.size == until - ticks_per_look
+
     _ = pause(ticks_per_look, limit, possible)
     if Board.wheel_motion() is none { return }
   }
@@ -57,6 +66,8 @@ pub fn coast(limit: Limit, possible: PatternSet = board.any_pattern) {
 pub fn pause(ticks: Size, limit: Limit, possible: PatternSet) -> Pattern {
   claim if succeeds { saw_only(possible) }
   claim stayed_within(limit) or fails :overcurrent(_)
+  claim if succeeds { Board.drive.calls.size == max(ticks, 1) }
+  claim succeeds or fails :overcurrent(_) | :impossible_patterns
   claim if succeeds {
     last Board.drive returned reading and reading.pattern == result
   }

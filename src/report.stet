@@ -39,9 +39,13 @@ pub fn refused(fault: Fault) -> Text {
 
 // What goes before the last try's report.
 pub fn earlier_tries(faults: [Fault?]) -> Text {
+  claim every found in faults {
+    if found is some(fault) { result.contains(named_parts(fault)) }
+  }
+
   var text = ""
   for i, found in faults {
-    fault = found else break
+    fault = found else continue
     (reason, _) = explain(fault).cut('\n')
     text.add("Try {i + 1} failed: {reason}\n")
     text.add(named_parts(fault))
@@ -53,6 +57,20 @@ pub fn earlier_tries(faults: [Fault?]) -> Text {
 
 // The lines of the fault's Windings or Sensors section that blame a part or a contact.
 fn named_parts(fault: Fault) -> Text {
+  claim if fault is :bad_windings(health) {
+    every i in 0..3 {
+      if health[i] is :open | :shorted(_) | :bad_contact(_) {
+        result.contains(winding_line(Wire.all[i], health[i]))
+      }
+    }
+  }
+
+  claim if fault is :bad_sensors(health) {
+    every i in 0..3 {
+      health[i] is :ok or result.contains(sensor_line(Sensor.all[i], health[i]))
+    }
+  }
+
   var text = ""
   match fault {
     :bad_windings(health) => for i, found in health {

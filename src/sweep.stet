@@ -77,13 +77,9 @@ fn Sweeper.watch(self, first: Pattern, direction: Direction) -> Pass {
   for sixth in 0..6 * recorder.turns {
     var total = 0
     for step in 1..=angle.sixth {
-      at = angle_after(sixth * angle.sixth + step, direction)
-      outputs = field.pointing_at(at, @order, @strength)
-      for _ in 0..ticks_per_step(@limit) {
-        reading = power.drive(outputs, @limit)
-        seen.note(reading.pattern, at)
-        total += reading.milliamps
-      }
+      invariant 0 <= total <= (step - 1) * ticks_per_step(@limit) * board.max_milliamps
+
+      total += @hold(angle_after(sixth * angle.sixth + step, direction), edit seen)
     }
 
     if Board.wheel_motion() != direction { fail Fault.blocked }
@@ -94,6 +90,21 @@ fn Sweeper.watch(self, first: Pattern, direction: Direction) -> Pass {
   }
 
   Pass { crossings: seen.finish(), second_turn: seen.second_turn(), milliamps }
+}
+
+// Points the field here for one step, and returns the sum of its ticks' currents.
+fn Sweeper.hold(self, at: Angle, edit seen: Recorder) -> Size {
+  claim if succeeds { result <= ticks_per_step(@limit) * board.max_milliamps }
+
+  outputs = field.pointing_at(at, @order, @strength)
+  var total = 0
+  for _ in 0..ticks_per_step(@limit) {
+    reading = power.drive(outputs, @limit)
+    seen.note(reading.pattern, at)
+    total += reading.milliamps
+  }
+
+  total
 }
 
 // One turn for the rotor to catch the field and settle behind it. Returns the last pattern.

@@ -4,7 +4,7 @@ import ./controller { Controller }
 import ./fault { Fault }
 import ./identify { Baseline, Findings }
 import ./power { Limit }
-import ./windings
+import ./windings { PairMilliohms }
 
 const max_count = 5
 
@@ -47,6 +47,14 @@ pub fn run(limit: Limit, controller: Controller?, allowed: Count) -> Outcome {
     not windings.has_fallen(first, findings.survey.milliohms)
   }
 
+  // After more than one try, nor is any pair over 20% from what that test measured, passed or not.
+  claim identify.open_first_try.calls.size == 1
+  claim if result.verdict is :accepted(_) and result.earlier[0] is not none {
+    last windings.check(_, closing, _) returned _ and any first: PairMilliohms {
+      identify.are_first_pairs(first) and windings.pairs_are_close(first, closing)
+    }
+  }
+
   // No tick of any try follows one in which the current passed the limit, and there's no table.
   claim before Board.drive(_) { power.stayed_within(limit) }
   claim if result.verdict is :accepted(_) { power.stayed_within(limit) }
@@ -61,6 +69,9 @@ pub fn run(limit: Limit, controller: Controller?, allowed: Count) -> Outcome {
   var baseline = Baseline.untried
   var verdict = next_verdict(limit, controller, edit baseline)
   for i in 0..allowed - 1 {
+    invariant next_verdict.calls.size == i + 1 and lists_earlier(earlier, next_verdict.calls)
+    invariant identify.is_from_opening(baseline) and identify.are_first_pairs(baseline.pairs())
+
     :refused(fault) = verdict else break
 
     // Once the current has passed the limit, it never comes back on.
