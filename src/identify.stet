@@ -146,6 +146,8 @@ pub fn try_once(limit: Limit, controller: Controller?, edit baseline: Baseline) 
     baseline == old baseline
   }
 
+  claim open_first_try.calls.size == if old baseline is :untried { 1 } else { 0 }
+
   // There's no table if a wire has under 80% of the resistance that it had then.
   claim if succeeds and baseline is :passed(first, _) {
     not windings.has_fallen(first, result.survey.milliohms)

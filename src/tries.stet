@@ -69,8 +69,20 @@ pub fn run(limit: Limit, controller: Controller?, allowed: Count) -> Outcome {
   var baseline = Baseline.untried
   var verdict = next_verdict(limit, controller, edit baseline)
   for i in 0..allowed - 1 {
-    invariant next_verdict.calls.size == i + 1 and lists_earlier(earlier, next_verdict.calls)
+    invariant identify.try_once.calls.size == i + 1 and next_verdict.calls.size == i + 1
+    invariant next_verdict.calls[i].result == verdict
+    invariant power.stayed_within(limit) or verdict is :refused(:overcurrent(_))
+    invariant lists_earlier(earlier, next_verdict.calls)
+    invariant identify.open_first_try.calls.size == 1
     invariant identify.is_from_opening(baseline) and identify.are_first_pairs(baseline.pairs())
+    invariant if verdict is :accepted(findings) and baseline is :passed(first, _) {
+      not windings.has_fallen(first, findings.survey.milliohms)
+    }
+
+    invariant if verdict is :accepted(_) and earlier[0] is not none {
+      last windings.check(_, closing, _) returned _
+        and windings.pairs_are_close(baseline.pairs(), closing)
+    }
 
     :refused(fault) = verdict else break
 
