@@ -109,8 +109,8 @@ with no warning, but every correction is shifted: 0.5 N·m of drag puts them 4.4
 
 **Three windings that are shorted alike from the start, or three plugs that are corroded alike, look
 like another motor.** They're printed as ok, and can get a table. If the windings are too weak for one,
-the lock or the brake is suspected. That also goes for damage that comes before the first pair of wires
-has been measured, which is about the first 1.5 seconds.
+the lock or the brake is suspected. The same goes if that happens before the first pair of wires has been
+measured, which takes about 1.5 seconds.
 
 **A fault that comes and goes can fail one try and miss the next.** Then the "Try 1 failed" line, with
 any part that's named under it, is the only sign of it.

@@ -69,9 +69,11 @@ pub fn run(limit: Limit, controller: Controller?, allowed: Count) -> Outcome {
   var baseline = Baseline.untried
   var verdict = next_verdict(limit, controller, edit baseline)
   for i in 0..allowed - 1 {
+    // The claims above, for the tries so far. The prover can find some, but only by a long search.
     invariant identify.try_once.calls.size == i + 1 and next_verdict.calls.size == i + 1
     invariant next_verdict.calls[i].result == verdict
     invariant power.stayed_within(limit) or verdict is :refused(:overcurrent(_))
+    invariant verdict is :accepted(_) or identify.try_once never returned _
     invariant lists_earlier(earlier, next_verdict.calls)
     invariant identify.open_first_try.calls.size == 1
     invariant identify.is_from_opening(baseline) and identify.are_first_pairs(baseline.pairs())
