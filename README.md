@@ -132,6 +132,8 @@ remain:
 - The 1° was tested with one spell of one plug, on wheels up to 2.7 times as heavy as the usual one. A
   heavier wheel makes more of a slight spell: 1.1° was seen at 3.5 times, and 1.6° at 5 times. Several
   spells that move an edge alike in each turn could pass too.
+- A wheel that's about twice as heavy, with three badly corroded plugs, keeps swinging even with no spell.
+  One such motor in thousands passed 1.1° out.
 - The check errs on the safe side. A plug that changes can cost a table that was only 0.5° out. So, rarely,
   can a rotor that keeps swinging, as NOTES.md explains.
 
