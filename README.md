@@ -47,6 +47,8 @@ motor's windings. The printed angles are electrical. `--help` lists every option
     tmp/main --lock 10               # the ring lock was left on
     tmp/main --pinched --limit 5     # a short in the cable, so the current is cut
 
+The current limit is 8 A, unless `--limit` sets another from 0.1 to 30 A.
+
 It exits with 0 for an accepted table, 1 for no table, 2 for a wrong option, 3 if the report couldn't
 be written, and 4 for a table with no hookup. A whole test simulates about 28 seconds, or 34 if it
 tries a hookup, in a few hundredths of a second. A wheel that's heavier or runs more freely takes longer,
@@ -164,8 +166,8 @@ That's one try, and src/tries.stet repeats it. All that it passes from one to th
 opening winding test.
 
 ## What's proved
-These hold whatever the board reports. The numbers are those of the rules in NOTES.md. The sweeps,
-spins and measurements that they speak of are those of one try.
+These hold whatever the board reports. The sweeps, spins and measurements that they speak of are those
+of one try.
 
 1. **Agreement.** A table is accepted only if the forward sweep saw six distinct patterns that three
    sensors can give, and the backward sweep saw the same in reverse. Each edge's two readings are at
