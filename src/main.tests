@@ -500,3 +500,106 @@ test "a wrong --tries is named" with scenarios {
     }
   })
 }
+
+test "three sensors that are 35° late are printed as 25° early and inverted" with scenarios {
+  with_tool(() => {
+    stdout = """
+      Windings
+        A   ok, 200 mΩ
+        B   ok, 200 mΩ
+        C   ok, 200 mΩ
+
+      Wiring
+        Powering A, B, C in turn drives the wheel forward.
+        H1  goes with C, inverted, 25.0° early
+        H2  goes with A, inverted, 25.0° early
+        H3  goes with B, inverted, 25.0° early
+
+      Commutation table
+        H1 H2 H3  Coils  Switch
+        0  0  0   off    impossible pattern
+        0  0  1   A+ B-  25.0° after the edge
+        0  1  0   C+ A-  25.0° after the edge
+        0  1  1   C+ B-  25.0° after the edge
+        1  0  0   B+ C-  25.0° after the edge
+        1  0  1   A+ C-  25.0° after the edge
+        1  1  0   B+ A-  25.0° after the edge
+        1  1  1   off    impossible pattern
+
+      Spin test
+        The wheel went forward through 360 edges, all in order.
+        It reached 201 edges a second, on 0.10 to 1.17 A.
+
+      Table accepted. Every sensor and winding passed its tests.
+
+      """
+    expect run_command("--late h1 35 --late h2 35 --late h3 35") == CommandResult { stdout }
+  })
+}
+
+test "a sensor that's 70° late has come out of its slot" with scenarios {
+  with_tool(() => {
+    stdout = """
+      No table: the six positions are too uneven to correct.
+      A sensor has probably come out of its slot.
+
+      """
+    expect run_command("--late h1 70") == CommandResult { exit_code: 1, stdout }
+  })
+}
+
+test "a cut current is the whole report, however many tries were allowed" with scenarios {
+  with_tool(() => {
+    stdout = """
+      No table: the current passed the limit, and was cut at 60.00 A.
+      Look for a short circuit, or for something that stopped the wheel.
+
+      """
+    expect run_command("--pinched --limit 5 --tries 3") == CommandResult { exit_code: 1, stdout }
+  })
+}
+
+test "two bridged sensors are both listed under an earlier try" with scenarios {
+  with_tool(() => {
+    stdout = """
+      Try 1 failed: the sensors failed their test.
+        H1  FAILED: always reads the same as H3
+        H3  FAILED: always reads the same as H1
+
+      Sensors
+        H1  FAILED: always reads the same as H3
+        H2  ok
+        H3  FAILED: always reads the same as H1
+
+      No table: the sensors failed their test.
+      Check the sensor wires and their plug before you open the hub.
+
+      """
+    expect run_command("--bridged h1 --bridged h3 --tries 2")
+      == CommandResult { exit_code: 1, stdout }
+  })
+}
+
+test "with two open windings, an earlier try lists no part" with scenarios {
+  with_tool(() => {
+    stdout = """
+      Try 1 failed: the windings failed their test.
+
+      Windings
+        A   no current: two or more are open, or the motor is unplugged
+        B   no current: two or more are open, or the motor is unplugged
+        C   no current: two or more are open, or the motor is unplugged
+
+      {winding_ending}
+
+      """
+    expect run_command("--open a --open b --tries 2") == CommandResult { exit_code: 1, stdout }
+  })
+}
+
+test "a wrong --bridged is named" with scenarios {
+  with_tool(() => {
+    ran = run_command("--bridged h1")
+    expect ran.exit_code == 2 and ran.stdout == "" and ran.stderr.contains("--bridged")
+  })
+}
