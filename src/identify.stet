@@ -11,7 +11,7 @@ import ./positions { Positions }
 import ./power { Limit }
 import ./spin { Cruise }
 import ./sweep { Sweeps }
-import ./windings { Milliohms, PairMilliohms }
+import ./windings { Milliohms, WindingTest }
 
 // Damage that appears during the second retest is found by the third, and confirmed by the fourth.
 const max_retests = 4
@@ -22,28 +22,14 @@ pub data Survey { milliohms: [Milliohms; 3], order: Order, agreed: Positions }
 // `cruise` is from the spin with `table`. There's only advice if a controller was given.
 pub data Findings { survey: Survey, table: Table, cruise: Cruise, advice: Advice? }
 
-// All that a try knows of earlier ones, which is how the first one's opening winding test went.
-pub type Baseline = untried | failed(PairMilliohms) | passed([Milliohms; 3], PairMilliohms)
+// All that a try knows of earlier ones, which is the first one's opening winding test.
+pub type Baseline = untried | tried(WindingTest)
 
-pub fn Baseline.pairs(self) -> PairMilliohms {
-  match self {
-    :untried => windings.no_pairs
-    :failed(pairs) | :passed(_, pairs) => pairs
-  }
-}
-
-// Whether it says how the very first winding test went.
+// Whether it holds the very first winding test.
 pub spec fn is_from_opening(baseline: Baseline) -> Bool {
-  windings.check.calls.first() is some(opening) and match opening.result {
-    some(milliohms) => baseline is :passed(kept, _) and kept == milliohms
-    none => baseline is :failed(_)
-  }
-}
-
-// Whether these are the pairs that the first try's opening winding test measured, passed or not.
-pub spec fn are_first_pairs(pairs: PairMilliohms) -> Bool {
-  any open_first_try(_, left) returned _ { left.pairs() == pairs }
-    or any open_first_try(_, left) failed _ { left.pairs() == pairs }
+  baseline is :tried(first)
+    and windings.run_test.calls.first() is some(opening)
+    and opening.result == first
 }
 
 pub fn try_once(limit: Limit, controller: Controller?, edit baseline: Baseline) -> Findings {
@@ -90,18 +76,20 @@ pub fn try_once(limit: Limit, controller: Controller?, edit baseline: Baseline) 
   // The windings were measured after the spin too, and each resistance that's reported is within
   // 20% of every measurement of it.
   claim if succeeds {
-    after spin.run(_, _, _) returned _ { windings.check returned _ }
+    after spin.run(_, _, _) returned _ { windings.run_test returned _ }
   }
 
   claim if succeeds {
-    every windings.check(_, _, _) returned measured {
-      windings.are_close(result.survey.milliohms, measured)
+    every windings.run_test(_, _) returned found {
+      found.verdict is :passed(measured) and windings.are_close(result.survey.milliohms, measured)
     }
   }
 
   // In none of those measurements did a winding have under 80% of another's resistance.
   claim if succeeds {
-    every windings.check(_, _, _) returned measured { windings.are_balanced(measured) }
+    every windings.run_test(_, _) returned found {
+      found.verdict is :passed(measured) and windings.are_balanced(measured)
+    }
   }
 
   // The sweeps allowed for the reported resistances, and every measurement found those in the same
@@ -111,8 +99,9 @@ pub fn try_once(limit: Limit, controller: Controller?, edit baseline: Baseline) 
   }
 
   claim if succeeds {
-    every windings.check(_, _, _) returned measured {
-      windings.are_in_proportion(result.survey.milliohms, measured)
+    every windings.run_test(_, _) returned found {
+      found.verdict is :passed(measured)
+        and windings.are_in_proportion(result.survey.milliohms, measured)
     }
   }
 
@@ -136,33 +125,30 @@ pub fn try_once(limit: Limit, controller: Controller?, edit baseline: Baseline) 
   claim if succeeds and result.advice is not some(:use(_)) { spin.run.calls.size == 1 }
 
   // The resistances and the spin's figures were measured in this try, like the positions.
-  claim if succeeds { windings.check returned result.survey.milliohms }
+  claim if succeeds {
+    any windings.run_test(_, _) returned found { found.verdict == :passed(result.survey.milliohms) }
+  }
+
   claim if succeeds { spin.run(table: result.table) returned result.cruise }
 
   // The first try sets the baseline by its opening winding test, and no later try changes it.
-  claim if old baseline is :untried {
-    is_from_opening(baseline) and are_first_pairs(baseline.pairs())
-  } else {
-    baseline == old baseline
-  }
-
-  claim open_first_try.calls.size == if old baseline is :untried { 1 } else { 0 }
+  claim if old baseline is :untried { is_from_opening(baseline) } else { baseline == old baseline }
 
   // There's no table if a wire has under 80% of the resistance that it had then.
-  claim if succeeds and baseline is :passed(first, _) {
-    not windings.has_fallen(first, result.survey.milliohms)
+  claim if succeeds and baseline is :tried(first) and first.verdict is :passed(milliohms) {
+    not windings.has_fallen(milliohms, result.survey.milliohms)
   }
 
   // Nor is there in a later try if a pair has changed by over 20%, in either of its winding tests.
-  claim if succeeds {
-    every windings.check(_, pairs, _) returned _ {
-      windings.pairs_are_close((old baseline).pairs(), pairs)
+  claim if succeeds and old baseline is :tried(first) {
+    every windings.run_test(_, _) returned found {
+      windings.pairs_are_close(first.pairs, found.pairs)
     }
   }
 
   // Only the very first winding test can begin without the wheel having been seen to stop.
-  claim before windings.check(_, _, _) {
-    (old baseline is :untried and windings.check never called)
+  claim before windings.run_test(_, _) {
+    (old baseline is :untried and windings.run_test never called)
       or last Board.wheel_motion returned none
   }
 
@@ -192,7 +178,7 @@ fn examine(limit: Limit, controller: Controller?, edit baseline: Baseline) -> Fi
     }
   }
 
-  first_pairs = baseline.pairs()
+  known = baseline
   (survey, sweeps) = take_survey(open_try(limit, edit baseline), limit)
   table = Table(survey.agreed, survey.order)
   duty = test_duty(survey.milliohms, limit)
@@ -206,9 +192,9 @@ fn examine(limit: Limit, controller: Controller?, edit baseline: Baseline) -> Fi
 
   // A spinning wheel would carry on past a winding that broke.
   power.coast(limit, table.patterns())
-  var pairs = windings.no_pairs
-  windings.check_unchanged(survey.milliohms, windings.check(limit, edit pairs, table.patterns()))
-  windings.check_pairs_unchanged(first_pairs, pairs)
+  closing = windings.run_test(limit, table.patterns())
+  windings.check_unchanged(survey.milliohms, closing.wires())
+  if known is :tried(first) { windings.check_pairs_unchanged(first.pairs, closing.pairs) }
 
   // This comes last, since most other faults would also raise doubt, and have a better reason.
   doubt.check(sweeps)
@@ -219,28 +205,17 @@ fn examine(limit: Limit, controller: Controller?, edit baseline: Baseline) -> Fi
 fn open_try(limit: Limit, edit baseline: Baseline) -> [Milliohms; 3] {
   claim power.stayed_within(limit) or fails :overcurrent(_)
 
-  if baseline is :untried { return open_first_try(limit, edit baseline) }
-
-  power.coast(limit)
-  var pairs = windings.no_pairs
-  milliohms = windings.check(limit, edit pairs)
-  if baseline is :passed(first, _) { windings.check_not_fallen(first, milliohms) }
-  windings.check_pairs_unchanged(baseline.pairs(), pairs)
-  milliohms
-}
-
-fn open_first_try(limit: Limit, edit baseline: Baseline) -> [Milliohms; 3] {
-  claim power.stayed_within(limit) or fails :overcurrent(_)
-  claim any windings.check(_, pairs, _) returned _ { baseline.pairs() == pairs }
-    or any windings.check(_, pairs, _) failed _ { baseline.pairs() == pairs }
-
-  var pairs = windings.no_pairs
-  milliohms = windings.check(limit, edit pairs) catch fault {
-    baseline = :failed(pairs)
-    fail fault
+  :tried(first) = baseline else {
+    opening = windings.run_test(limit)
+    baseline = :tried(opening)
+    return opening.wires()
   }
 
-  baseline = :passed(milliohms, pairs)
+  power.coast(limit)
+  opening = windings.run_test(limit)
+  milliohms = opening.wires()
+  if first.verdict is :passed(wires) { windings.check_not_fallen(wires, milliohms) }
+  windings.check_pairs_unchanged(first.pairs, opening.pairs)
   milliohms
 }
 
@@ -330,8 +305,7 @@ fn retest(limit: Limit) -> Fault? {
   claim power.stayed_within(limit) or result is some(:overcurrent(_))
 
   power.coast(limit) catch fault { return fault }
-  var pairs = windings.no_pairs
-  _ = take_survey(windings.check(limit, edit pairs), limit) catch fault { return fault }
+  _ = take_survey(windings.run_test(limit).wires(), limit) catch fault { return fault }
   none
 }
 

@@ -4,6 +4,7 @@ import ./controller { Kind }
 import ./first_try { run }
 import ./simulator { Damage, Motor, SensorDamage, Simulator, Winding, WindingDamage }
 import ./tries
+import ./windings { PairMilliohms }
 import ./wiring
 
 const arrangements: [[Winding; 3]; 6] = [
@@ -559,13 +560,20 @@ test "with a controller, damage at any moment never gives a wrong table either" 
 
 fn passed_with(milliohms: [Milliohms; 3]) -> Baseline {
   [a, b, c] = milliohms
-  :passed(milliohms, [a + b, b + c, c + a])
+  :tried(WindingTest { pairs: [a + b, b + c, c + a], verdict: :passed(milliohms) })
+}
+
+fn failed_with(pairs: PairMilliohms, fault: Fault = :unsteady) -> Baseline {
+  :tried(WindingTest { pairs, verdict: :failed(fault) })
 }
 
 test "the first try keeps its opening winding test, whatever it finds later" {
   (healthy_ticks, expected) = each(
-    (0, Baseline.failed([500, 400, 500])),
-    (20_000, Baseline.failed([400, 400, 500])),
+    (0, failed_with([500, 400, 500], :bad_windings([:bad_contact(300), :ok(200), :ok(200)]))),
+    (
+      20_000,
+      failed_with([400, 400, 500], :bad_windings([:bad_contact(250), :ok(150), :bad_contact(250)])),
+    ),
     (100_000, passed_with([200; 3])),
   )
 
@@ -591,9 +599,10 @@ test "a later try is refused if any wire has under 80% of its first resistance" 
 }
 
 test "or if any pair has changed by over 20%, whether or not the first test passed" {
-  var pairs = windings.no_pairs
+  var pairs: PairMilliohms = [none; 3]
   pairs[each(0..3)] = each(319, 501)
-  var baseline: Baseline = each(:failed(pairs), :passed([200; 3], pairs))
+  verdict: windings.Verdict = each(:failed(:unsteady), :passed([200; 3]))
+  var baseline = Baseline.tried(WindingTest { pairs, verdict })
   with Board = Simulator(Motor {}) {
     expect try_once(8000, none, edit baseline) fails :resistance_changed
     expect Board.ticks < 90_000  // It didn't go on to the sweeps.
@@ -613,8 +622,8 @@ test "but not at 20% either way, after a change of proportions, or with nothing 
     passed_with([250; 3]),
     passed_with([160; 3]),
     passed_with([240, 200, 200]),
-    Baseline.failed([500, 320, none]),
-    Baseline.failed(windings.no_pairs),
+    failed_with([500, 320, none]),
+    failed_with([none; 3]),
   )
 
   var baseline = copy earlier
@@ -631,7 +640,9 @@ test "a first test that's cut short keeps the pairs that it had measured" {
     expect try_once(8000, none, edit baseline) fails :overcurrent(_)
   }
 
-  expect baseline == :failed([400, none, none])
+  expect baseline is :tried(first)
+    and first.pairs == [400, none, none]
+    and first.verdict is :failed(:overcurrent(_))
 }
 
 test "a winding that fails a later try's opening test is named, and not just called changed" {

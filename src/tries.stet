@@ -4,7 +4,7 @@ import ./controller { Controller }
 import ./fault { Fault }
 import ./identify { Baseline, Findings }
 import ./power { Limit }
-import ./windings { PairMilliohms }
+import ./windings
 
 const max_count = 5
 
@@ -42,17 +42,16 @@ pub fn run(limit: Limit, controller: Controller?, allowed: Count) -> Outcome {
 
   // No wire of an accepted motor has under 80% of its resistance in the very first winding test.
   claim if result.verdict is :accepted(findings)
-      and windings.check.calls.first() is some(opening)
-      and opening.result is some(first) {
+      and windings.run_test.calls.first()?.result is some(opening)
+      and opening.verdict is :passed(first) {
     not windings.has_fallen(first, findings.survey.milliohms)
   }
 
   // After more than one try, nor is any pair over 20% from what that test measured, passed or not.
-  claim identify.open_first_try.calls.size == 1
   claim if result.verdict is :accepted(_) and result.earlier[0] is not none {
-    last windings.check(_, closing, _) returned _ and any first: PairMilliohms {
-      identify.are_first_pairs(first) and windings.pairs_are_close(first, closing)
-    }
+    windings.run_test.calls.first()?.result is some(first)
+      and last windings.run_test returned closing
+      and windings.pairs_are_close(first.pairs, closing.pairs)
   }
 
   // No tick of any try follows one in which the current passed the limit, and there's no table.
@@ -75,15 +74,16 @@ pub fn run(limit: Limit, controller: Controller?, allowed: Count) -> Outcome {
     invariant power.stayed_within(limit) or verdict is :refused(:overcurrent(_))
     invariant verdict is :accepted(_) or identify.try_once never returned _
     invariant lists_earlier(earlier, next_verdict.calls)
-    invariant identify.open_first_try.calls.size == 1
-    invariant identify.is_from_opening(baseline) and identify.are_first_pairs(baseline.pairs())
-    invariant if verdict is :accepted(findings) and baseline is :passed(first, _) {
-      not windings.has_fallen(first, findings.survey.milliohms)
+    invariant identify.is_from_opening(baseline)
+    invariant if verdict is :accepted(findings)
+        and baseline is :tried(first)
+        and first.verdict is :passed(milliohms) {
+      not windings.has_fallen(milliohms, findings.survey.milliohms)
     }
 
-    invariant if verdict is :accepted(_) and earlier[0] is not none {
-      last windings.check(_, closing, _) returned _
-        and windings.pairs_are_close(baseline.pairs(), closing)
+    invariant if verdict is :accepted(_) and earlier[0] is not none and baseline is :tried(first) {
+      last windings.run_test returned closing
+        and windings.pairs_are_close(first.pairs, closing.pairs)
     }
 
     :refused(fault) = verdict else break

@@ -31,7 +31,18 @@ type Microhenries = Size
 // The resistance of each of `pairs`. There's none for one that's open, or wasn't measured.
 pub type PairMilliohms = [Milliohms?; 3]
 
-pub const no_pairs: PairMilliohms = [none; 3]
+// What one winding test found. It only compares the Wires with each other, and passes with the
+// resistance of each. The pairs that it measured are true even if it failed.
+pub data WindingTest { pairs: PairMilliohms, verdict: Verdict }
+pub type Verdict = passed([Milliohms; 3]) | failed(Fault)
+
+// Returns each Wire's resistance, or fails with the test's fault.
+pub fn WindingTest.wires(self) -> [Milliohms; 3] {
+  match @verdict {
+    :passed(milliohms) => milliohms
+    :failed(fault) => fail fault
+  }
+}
 
 pub type Health =
   | ok(Milliohms)
@@ -82,32 +93,25 @@ pub spec fn are_balanced(milliohms: [Milliohms; 3]) -> Bool {
   }
 }
 
-// Returns each Wire's resistance. It leaves the pairs' in `pair_milliohms`, even if it fails.
-pub fn check(
-  limit: Limit,
-  edit pair_milliohms: PairMilliohms,
-  possible: PatternSet = board.any_pattern,
-) -> [Milliohms; 3] {
+pub fn run_test(limit: Limit, possible: PatternSet = board.any_pattern) -> WindingTest {
   claim before Board.drive(_) { power.stayed_within(limit) }
-  claim power.stayed_within(limit) or fails :overcurrent(_)
-  claim if succeeds { power.saw_only(possible) }
-  claim if succeeds { are_balanced(result) }
+  claim power.stayed_within(limit) or result.verdict is :failed(:overcurrent(_))
+  claim if result.verdict is :passed(_) { power.saw_only(possible) }
+  claim if result.verdict is :passed(milliohms) { are_balanced(milliohms) }
 
   meter = Meter { limit, possible }
-  pair_milliohms = no_pairs
-  for i, coils in pairs { pair_milliohms[i] = meter.settle(coils).resistance() }
-
-  // By resistance alone, a short in one winding looks like bad contacts on the other two.
-  var health = judge(pair_milliohms, is_shorted: [false; 3])
-  if health.any(found => found.has_bad_contact()) {
-    health = judge(pair_milliohms, is_shorted: meter.find_shorts())
+  var measured: PairMilliohms = [none; 3]
+  verdict: Verdict = {
+    for i, coils in pairs { measured[i] = meter.settle(coils).resistance() }
+    :passed(meter.healthy_wires(measured))
+  } catch fault {
+    :failed(fault)
   }
 
-  [:ok(a), :ok(b), :ok(c)] = health else fail Fault.bad_windings(health)
-  [a, b, c]
+  WindingTest { pairs: measured, verdict }
 }
 
-// `check` only compares the windings with each other, so it passes three that have shorted alike.
+// A test only compares the windings with each other, so it passes three that have shorted alike.
 // And the sweeps relied on the proportions of `first`, which a slightly worse contact would change.
 pub fn check_unchanged(first: [Milliohms; 3], again: [Milliohms; 3]) {
   claim succeeds == (are_close(first, again) and are_in_proportion(first, again))
@@ -141,6 +145,18 @@ pub fn check_pairs_unchanged(first: PairMilliohms, again: PairMilliohms) {
     other = again[i] else fail Fault.resistance_changed
     if are_far_apart(one, other) { fail Fault.resistance_changed }
   }
+}
+
+// Returns each Wire's resistance, and fails unless all three are ok.
+fn Meter.healthy_wires(self, pair_milliohms: PairMilliohms) -> [Milliohms; 3] {
+  // By resistance alone, a short in one winding looks like bad contacts on the other two.
+  var health = judge(pair_milliohms, is_shorted: [false; 3])
+  if health.any(found => found.has_bad_contact()) {
+    health = judge(pair_milliohms, is_shorted: @find_shorts())
+  }
+
+  [:ok(a), :ok(b), :ok(c)] = health else fail Fault.bad_windings(health)
+  [a, b, c]
 }
 
 // Whether each Wire's winding is shorted. A short takes turns out, which lowers the inductance, and

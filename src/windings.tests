@@ -1,10 +1,7 @@
 import ./board { Board }
 import ./simulator { Damage, Motor, Simulator }
 
-fn check_board(limit: Limit) -> [Milliohms; 3] {
-  var pair_milliohms = no_pairs
-  check(limit, edit pair_milliohms)
-}
+fn check_board(limit: Limit) -> [Milliohms; 3] { run_test(limit).wires() }
 
 fn check_motor(damage: Damage, limit: Limit = 8000) -> [Milliohms; 3] {
   with Board = Simulator(Motor { damage }) { check_board(limit) }
