@@ -193,8 +193,10 @@ fn examine(limit: Limit, controller: Controller?, edit baseline: Baseline) -> Fi
   // A spinning wheel would carry on past a winding that broke.
   power.coast(limit, table.patterns())
   closing = windings.run_test(limit, table.patterns())
-  windings.check_unchanged(survey.milliohms, closing.wires())
-  if known is :tried(first) { windings.check_pairs_unchanged(first.pairs, closing.pairs) }
+  windings.check_closing_against_opening(survey.milliohms, closing.wires())
+  if known is :tried(first) {
+    windings.check_pairs_against_first_try(first.pairs, closing.pairs)
+  }
 
   // This comes last, since most other faults would also raise doubt, and have a better reason.
   doubt.check(sweeps)
@@ -214,8 +216,8 @@ fn open_try(limit: Limit, edit baseline: Baseline) -> [Milliohms; 3] {
   power.coast(limit)
   opening = windings.run_test(limit)
   milliohms = opening.wires()
-  if first.verdict is :passed(wires) { windings.check_not_fallen(wires, milliohms) }
-  windings.check_pairs_unchanged(first.pairs, opening.pairs)
+  if first.verdict is :passed(wires) { windings.check_wires_against_first_try(wires, milliohms) }
+  windings.check_pairs_against_first_try(first.pairs, opening.pairs)
   milliohms
 }
 

@@ -111,38 +111,39 @@ pub fn run_test(limit: Limit, possible: PatternSet = board.any_pattern) -> Windi
   WindingTest { pairs: measured, verdict }
 }
 
-// A test only compares the windings with each other, so it passes three that have shorted alike.
-// And the sweeps relied on the proportions of `first`, which a slightly worse contact would change.
-pub fn check_unchanged(first: [Milliohms; 3], again: [Milliohms; 3]) {
-  claim succeeds == (are_close(first, again) and are_in_proportion(first, again))
+// Compares a try's two winding tests, each of which would pass three windings that have shorted
+// alike. The sweeps relied on the opening one's proportions, so even a slightly worse contact fails
+// here. Between tries it may pass, since each try allows for the resistances that it finds.
+pub fn check_closing_against_opening(opening: [Milliohms; 3], closing: [Milliohms; 3]) {
+  claim succeeds == (are_close(opening, closing) and are_in_proportion(opening, closing))
 
   for i in 0..3 {
-    if are_far_apart(first[i], again[i]) { fail Fault.resistance_changed }
+    if are_far_apart(opening[i], closing[i]) { fail Fault.resistance_changed }
     for j in 0..3 {
-      if first[i] * again[j] * 100 > first[j] * again[i] * (100 + max_shift_percent) {
+      if opening[i] * closing[j] * 100 > opening[j] * closing[i] * (100 + max_shift_percent) {
         fail Fault.resistance_changed
       }
     }
   }
 }
 
-// Between tries, a plug may get slightly worse, since each try allows for the resistances that it
-// finds. But it would also take three windings that have shorted alike for another motor.
-pub fn check_not_fallen(first: [Milliohms; 3], again: [Milliohms; 3]) {
-  claim if has_fallen(first, again) { fails :resistance_changed } else { succeeds }
+// A pair is two Wires, so it shows only about half of a fall in one of them. This sees all of it,
+// but needs a first test that passed.
+pub fn check_wires_against_first_try(first: [Milliohms; 3], later: [Milliohms; 3]) {
+  claim if has_fallen(first, later) { fails :resistance_changed } else { succeeds }
 
   for i in 0..3 {
-    if is_far_below(again[i], first[i]) { fail Fault.resistance_changed }
+    if is_far_below(later[i], first[i]) { fail Fault.resistance_changed }
   }
 }
 
 // Unlike a Wire's, a pair's resistance is true even if the test failed, or the motor changed in it.
-pub fn check_pairs_unchanged(first: PairMilliohms, again: PairMilliohms) {
-  claim if pairs_are_close(first, again) { succeeds } else { fails :resistance_changed }
+pub fn check_pairs_against_first_try(first: PairMilliohms, later: PairMilliohms) {
+  claim if pairs_are_close(first, later) { succeeds } else { fails :resistance_changed }
 
   for i in 0..3 {
     one = first[i] else continue
-    other = again[i] else fail Fault.resistance_changed
+    other = later[i] else fail Fault.resistance_changed
     if are_far_apart(one, other) { fail Fault.resistance_changed }
   }
 }

@@ -61,7 +61,7 @@ test judge {
 }
 
 test "the resistances may change by 20% together, but only by 2% against each other" {
-  expect check_unchanged(
+  expect check_closing_against_opening(
     [200; 3],
     each([250; 3], [160; 3], [204, 200, 200], [240, 240, 244]),
   ) succeeds
@@ -73,15 +73,15 @@ test "the resistances may change by 20% together, but only by 2% against each ot
     [203, 198, 200],
   ]
   for again in changed {
-    expect check_unchanged([200; 3], again) fails :resistance_changed
+    expect check_closing_against_opening([200; 3], again) fails :resistance_changed
   }
 }
 
 test "a pair that was measured may change by 20% of the higher, up or down" {
-  expect check_pairs_unchanged([400, 400, none], [500, 320, 9999]) succeeds
+  expect check_pairs_against_first_try([400, 400, none], [500, 320, 9999]) succeeds
   changed: [PairMilliohms] = [[501, 400, 400], [400, 319, 400], [none, 400, 400]]
   for again in changed {
-    expect check_pairs_unchanged([400, 400, none], again) fails :resistance_changed
+    expect check_pairs_against_first_try([400, 400, none], again) fails :resistance_changed
   }
 }
 
