@@ -1,23 +1,17 @@
 // The whole test of a motor, from the first current to the last.
-import ./array
 import ./board { Board, Coils, Pattern }
 import ./commutation { Table }
 import ./controller { Controller }
+import ./diagnosis
 import ./doubt
 import ./fault { Fault }
-import ./field { Order, Strength }
 import ./hookup { Advice, Hookup }
-import ./positions { Positions }
+import ./positions
 import ./power { Limit }
 import ./spin { Cruise }
-import ./sweep { Sweeps }
+import ./survey { Survey }
+import ./sweep
 import ./windings { Milliohms, WindingTest }
-
-// Damage that appears during the second retest is found by the third, and confirmed by the fourth.
-const max_retests = 4
-
-// What the winding test and the sweeps found.
-pub data Survey { milliohms: [Milliohms; 3], order: Order, agreed: Positions }
 
 // `cruise` is from the spin with `table`. There's only advice if a controller was given.
 pub data Findings { survey: Survey, table: Table, cruise: Cruise, advice: Advice? }
@@ -154,14 +148,14 @@ pub fn try_once(limit: Limit, controller: Controller?, edit baseline: Baseline) 
 
   // A symptom is never reported without being diagnosed.
   claim if fails {
-    any diagnose(_, _) returned cause { fails cause }
+    any diagnosis.find_cause(_, _) returned cause { fails cause }
   }
 
   claim never allocates
   claim terminates
 
   findings = examine(limit, controller, edit baseline) catch symptom {
-    cause = diagnose(symptom, limit)
+    cause = diagnosis.find_cause(symptom, limit)
     Board.cut()
     fail cause
   }
@@ -179,9 +173,9 @@ fn examine(limit: Limit, controller: Controller?, edit baseline: Baseline) -> Fi
   }
 
   known = baseline
-  (survey, sweeps) = take_survey(open_try(limit, edit baseline), limit)
-  table = Table(survey.agreed, survey.order)
-  duty = test_duty(survey.milliohms, limit)
+  (surveyed, sweeps) = survey.measure(open_try(limit, edit baseline), limit)
+  table = Table(surveyed.agreed, surveyed.order)
+  duty = survey.test_duty(surveyed.milliohms, limit)
   cruise = spin.run(table, duty, limit)
 
   var advice: Advice? = none
@@ -193,14 +187,14 @@ fn examine(limit: Limit, controller: Controller?, edit baseline: Baseline) -> Fi
   // A spinning wheel would carry on past a winding that broke.
   power.coast(limit, table.patterns())
   closing = windings.run_test(limit, table.patterns())
-  windings.check_closing_against_opening(survey.milliohms, closing.wires())
+  windings.check_closing_against_opening(surveyed.milliohms, closing.wires())
   if known is :tried(first) {
     windings.check_pairs_against_first_try(first.pairs, closing.pairs)
   }
 
   // This comes last, since most other faults would also raise doubt, and have a better reason.
   doubt.check(sweeps)
-  Findings { survey, table, cruise, advice }
+  Findings { survey: surveyed, table, cruise, advice }
 }
 
 // The opening winding test. After an earlier try, the wheel is left to stop first.
@@ -249,71 +243,4 @@ fn try_hookup(
   _ = spin.run(chosen.table(table, controller), duty, limit) catch :ran_roughly {
     fail Fault.hookup_ran_roughly
   }
-}
-
-fn take_survey(milliohms: [Milliohms; 3], limit: Limit) -> (Survey, Sweeps) {
-  claim power.stayed_within(limit) or fails :overcurrent(_)
-
-  amplitude = test_duty([array.highest(milliohms); 3], limit) / 2
-  sweeps = sweep.both_ways(Strength { amplitude, milliohms }, limit)
-  agreed = positions.agreed_by(sweeps.forward.crossings, sweeps.backward.crossings)
-  positions.check_repeated(sweeps.forward.crossings, sweeps.again.crossings)
-  (Survey { milliohms, order: sweeps.order, agreed }, sweeps)
-}
-
-// A part that fails in the middle of a measurement can make another look guilty. So this surveys
-// the motor again until a fault repeats. One that has gone away still stands, but names no part.
-fn diagnose(symptom: Fault, limit: Limit) -> Fault {
-  claim before Board.drive(_) {
-    symptom is not :overcurrent(_) and power.stayed_within(limit)
-  }
-
-  // A part is only blamed if two tests in a row found the same.
-  claim if result is :bad_windings(_) | :bad_sensors(_) {
-    retest.calls.size >= 1
-      and finding(symptom, retest.calls, retest.calls.size) == result
-      and finding(symptom, retest.calls, retest.calls.size - 1) is some(earlier)
-      and result.is_like(earlier)
-  }
-
-  var latest = symptom
-  for _ in 0..max_retests {
-    invariant power.stayed_within(limit) or latest is :overcurrent(_)
-    invariant finding(symptom, retest.calls, retest.calls.size) == latest
-
-    if latest is :overcurrent(_) { break }
-
-    // A retest would take three shorted windings for healthy, and their weakness for a lock.
-    if latest is :resistance_changed { break }
-
-    // The wheel has had all the time that it gets, and a retest would begin with another wait.
-    if latest is :never_stopped { break }
-
-    again = retest(limit) else break
-    if again.is_like(latest) { return again }
-    latest = again
-  }
-
-  if latest.blames_parts() { :intermittent } else { latest }
-}
-
-// What had been found after this many retests.
-spec fn finding(symptom: Fault, retests: [CallOf<retest>], count: Int) -> Fault? {
-  call = retests.get(count - 1) else return symptom
-  call.result else none
-}
-
-fn retest(limit: Limit) -> Fault? {
-  claim power.stayed_within(limit) or result is some(:overcurrent(_))
-
-  power.coast(limit) catch fault { return fault }
-  _ = take_survey(windings.run_test(limit).wires(), limit) catch fault { return fault }
-  none
-}
-
-// The duty that sends the test current through two of these windings at rest, or as near as the
-// supply can get.
-fn test_duty(milliohms: [Milliohms; 3], limit: Limit) -> board.Duty {
-  millivolts = 2 * milliohms.sum() * power.test_current(limit) / 3000
-  min(millivolts * board.full_duty / board.supply_millivolts, board.full_duty)
 }

@@ -4,10 +4,11 @@ import ./board { Pattern, Sensor, Wire, all_patterns }
 import ./commutation { Row, Table }
 import ./fault { Fault }
 import ./hookup { Advice, Hookup }
-import ./identify { Findings, Survey }
+import ./identify { Findings }
 import ./positions { Lateness }
 import ./recorder
 import ./spin { Cruise }
+import ./survey { Survey }
 import ./windings
 import ./wiring
 
