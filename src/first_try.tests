@@ -1,7 +1,8 @@
 // For the tests that need just one try.
 import ./controller { Controller }
-import ./identify { Baseline, Findings }
+import ./identify { Findings }
 import ./power { Limit }
+import ./tries { Baseline }
 
 pub fn run(limit: Limit, controller: Controller? = none) -> Findings {
   var baseline = Baseline.untried

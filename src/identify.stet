@@ -11,20 +11,11 @@ import ./power { Limit }
 import ./spin { Cruise }
 import ./survey { Survey }
 import ./sweep
-import ./windings { Milliohms, WindingTest }
+import ./tries { Baseline }
+import ./windings
 
 // `cruise` is from the spin with `table`. There's only advice if a controller was given.
 pub data Findings { survey: Survey, table: Table, cruise: Cruise, advice: Advice? }
-
-// All that a try knows of earlier ones, which is the first one's opening winding test.
-pub type Baseline = untried | tried(WindingTest)
-
-// Whether it holds the very first winding test.
-pub spec fn is_from_opening(baseline: Baseline) -> Bool {
-  baseline is :tried(first)
-    and windings.run_test.calls.first() is some(opening)
-    and opening.result == first
-}
 
 pub fn try_once(limit: Limit, controller: Controller?, edit baseline: Baseline) -> Findings {
   // No tick follows one in which the current passed the limit, and such a test gives no table.
@@ -125,21 +116,6 @@ pub fn try_once(limit: Limit, controller: Controller?, edit baseline: Baseline) 
 
   claim if succeeds { spin.run(table: result.table) returned result.cruise }
 
-  // The first try sets the baseline by its opening winding test, and no later try changes it.
-  claim if old baseline is :untried { is_from_opening(baseline) } else { baseline == old baseline }
-
-  // There's no table if a wire has under 80% of the resistance that it had then.
-  claim if succeeds and baseline is :tried(first) and first.verdict is :passed(milliohms) {
-    not windings.has_fallen(milliohms, result.survey.milliohms)
-  }
-
-  // Nor is there in a later try if a pair has changed by over 20%, in either of its winding tests.
-  claim if succeeds and old baseline is :tried(first) {
-    every windings.run_test(_, _) returned found {
-      windings.pairs_are_close(first.pairs, found.pairs)
-    }
-  }
-
   // Only the very first winding test can begin without the wheel having been seen to stop.
   claim before windings.run_test(_, _) {
     (old baseline is :untried and windings.run_test never called)
@@ -172,8 +148,8 @@ fn examine(limit: Limit, controller: Controller?, edit baseline: Baseline) -> Fi
     }
   }
 
-  known = baseline
-  (surveyed, sweeps) = survey.measure(open_try(limit, edit baseline), limit)
+  earlier = baseline
+  (surveyed, sweeps) = survey.measure(baseline.open_try(limit), limit)
   table = Table(surveyed.agreed, surveyed.order)
   duty = survey.test_duty(surveyed.milliohms, limit)
   cruise = spin.run(table, duty, limit)
@@ -188,31 +164,11 @@ fn examine(limit: Limit, controller: Controller?, edit baseline: Baseline) -> Fi
   power.coast(limit, table.patterns())
   closing = windings.run_test(limit, table.patterns())
   windings.check_closing_against_opening(surveyed.milliohms, closing.wires())
-  if known is :tried(first) {
-    windings.check_pairs_against_first_try(first.pairs, closing.pairs)
-  }
+  earlier.check_closing(closing)
 
   // This comes last, since most other faults would also raise doubt, and have a better reason.
   doubt.check(sweeps)
   Findings { survey: surveyed, table, cruise, advice }
-}
-
-// The opening winding test. After an earlier try, the wheel is left to stop first.
-fn open_try(limit: Limit, edit baseline: Baseline) -> [Milliohms; 3] {
-  claim power.stayed_within(limit) or fails :overcurrent(_)
-
-  :tried(first) = baseline else {
-    opening = windings.run_test(limit)
-    baseline = :tried(opening)
-    return opening.wires()
-  }
-
-  power.coast(limit)
-  opening = windings.run_test(limit)
-  milliohms = opening.wires()
-  if first.verdict is :passed(wires) { windings.check_wires_against_first_try(wires, milliohms) }
-  windings.check_pairs_against_first_try(first.pairs, opening.pairs)
-  milliohms
 }
 
 // Lets the wheel stop, and spins it again as the controller would.

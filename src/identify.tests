@@ -4,7 +4,7 @@ import ./controller { Kind }
 import ./first_try { run }
 import ./simulator { Damage, Motor, SensorDamage, Simulator, Winding, WindingDamage }
 import ./tries
-import ./windings { PairMilliohms }
+import ./windings { Milliohms, PairMilliohms, WindingTest }
 import ./wiring
 
 const arrangements: [[Winding; 3]; 6] = [

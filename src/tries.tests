@@ -127,3 +127,11 @@ test "whenever three wires change alike, no table has a pair that's over 20% fro
     }
   }
 }
+
+test "a pair that was measured may change by 20% of the higher, up or down" {
+  expect check_pairs_against_first_try([400, 400, none], [500, 320, 9999]) succeeds
+  changed: [PairMilliohms] = [[501, 400, 400], [400, 319, 400], [none, 400, 400]]
+  for again in changed {
+    expect check_pairs_against_first_try([400, 400, none], again) fails :resistance_changed
+  }
+}

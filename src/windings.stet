@@ -73,20 +73,6 @@ pub spec fn are_in_proportion(one: [Milliohms; 3], other: [Milliohms; 3]) -> Boo
   }
 }
 
-// Some Wire has under 80% of the resistance that it had.
-pub spec fn has_fallen(first: [Milliohms; 3], again: [Milliohms; 3]) -> Bool {
-  any i in 0..3 { 5 * again[i] < 4 * first[i] }
-}
-
-// Each pair that has a resistance in `first` has one in `again`, within 20% of the higher one.
-pub spec fn pairs_are_close(first: PairMilliohms, again: PairMilliohms) -> Bool {
-  every i in 0..3 {
-    if first[i] is some(one) {
-      again[i] is some(other) and 5 * (one - other).abs() <= max(one, other)
-    }
-  }
-}
-
 pub spec fn are_balanced(milliohms: [Milliohms; 3]) -> Bool {
   every one in milliohms {
     every other in milliohms { 5 * one >= 4 * other }
@@ -113,7 +99,7 @@ pub fn run_test(limit: Limit, possible: PatternSet = board.any_pattern) -> Windi
 
 // Compares a try's two winding tests, each of which would pass three windings that have shorted
 // alike. The sweeps relied on the opening one's proportions, so even a slightly worse contact fails
-// here. Between tries it may pass, since each try allows for the resistances that it finds.
+// here. src/tries.stet asks less between tries, since each allows for the resistances it finds.
 pub fn check_closing_against_opening(opening: [Milliohms; 3], closing: [Milliohms; 3]) {
   claim succeeds == (are_close(opening, closing) and are_in_proportion(opening, closing))
 
@@ -124,27 +110,6 @@ pub fn check_closing_against_opening(opening: [Milliohms; 3], closing: [Milliohm
         fail Fault.resistance_changed
       }
     }
-  }
-}
-
-// A pair is two Wires, so it shows only about half of a fall in one of them. This sees all of it,
-// but needs a first test that passed.
-pub fn check_wires_against_first_try(first: [Milliohms; 3], later: [Milliohms; 3]) {
-  claim if has_fallen(first, later) { fails :resistance_changed } else { succeeds }
-
-  for i in 0..3 {
-    if is_far_below(later[i], first[i]) { fail Fault.resistance_changed }
-  }
-}
-
-// Unlike a Wire's, a pair's resistance is true even if the test failed, or the motor changed in it.
-pub fn check_pairs_against_first_try(first: PairMilliohms, later: PairMilliohms) {
-  claim if pairs_are_close(first, later) { succeeds } else { fails :resistance_changed }
-
-  for i in 0..3 {
-    one = first[i] else continue
-    other = later[i] else fail Fault.resistance_changed
-    if are_far_apart(one, other) { fail Fault.resistance_changed }
   }
 }
 
@@ -318,9 +283,11 @@ fn compare(wire: Wire, milliohms: [Milliohms; 3], is_shorted: [Bool; 3]) -> Heal
   :ok(own)
 }
 
-fn is_far_below(lower: Milliohms, higher: Milliohms) -> Bool { lower * 100 < higher * even_percent }
+pub fn is_far_below(lower: Milliohms, higher: Milliohms) -> Bool {
+  lower * 100 < higher * even_percent
+}
 
-fn are_far_apart(one: Milliohms, other: Milliohms) -> Bool {
+pub fn are_far_apart(one: Milliohms, other: Milliohms) -> Bool {
   is_far_below(min(one, other), max(one, other))
 }
 

@@ -77,14 +77,6 @@ test "the resistances may change by 20% together, but only by 2% against each ot
   }
 }
 
-test "a pair that was measured may change by 20% of the higher, up or down" {
-  expect check_pairs_against_first_try([400, 400, none], [500, 320, 9999]) succeeds
-  changed: [PairMilliohms] = [[501, 400, 400], [400, 319, 400], [none, 400, 400]]
-  for again in changed {
-    expect check_pairs_against_first_try([400, 400, none], again) fails :resistance_changed
-  }
-}
-
 test have_lost_turns {
   [510, 600, 510]   => [false, false, false]
   [509, 600, 509]   => [true, false, false]
