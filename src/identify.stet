@@ -1,4 +1,4 @@
-// The whole test of a motor, from the first current to the last.
+// One try: the whole test of a motor, from the first current to the last.
 import ./board { Board, Coils, Pattern }
 import ./commutation { Table }
 import ./controller { Controller }
@@ -6,13 +6,12 @@ import ./diagnosis
 import ./doubt
 import ./fault { Fault }
 import ./hookup { Advice, Hookup }
-import ./positions
 import ./power { Limit }
 import ./spin { Cruise }
 import ./survey { Survey }
 import ./sweep
 import ./tries { Baseline }
-import ./windings
+import ./windings { Milliohms }
 
 // `cruise` is from the spin with `table`. There's only advice if a controller was given.
 pub data Findings { survey: Survey, table: Table, cruise: Cruise, advice: Advice? }
@@ -27,94 +26,11 @@ pub fn try_once(limit: Limit, controller: Controller?, edit baseline: Baseline) 
   claim after Board.drive(_) returned _ { Board.cut called }
   claim never panics
 
-  // The sweeps agreed on six distinct positions, and the forward sweep could be repeated. The
-  // table has rows for just those, and they're where the sweeps saw them.
-  claim if succeeds {
-    any sweep.both_ways(_, _) returned sweeps {
-      positions.sweeps_agree(sweeps.forward.crossings, sweeps.backward.crossings)
-        and positions.is_repeated(sweeps.forward.crossings, sweeps.again.crossings)
-        and result.survey.agreed.is_placed_by(sweeps.forward.crossings, sweeps.backward.crossings)
-        and result.survey.order == sweeps.order
-        and every pattern: Pattern {
-          result.table.has_row(pattern)
-            == sweeps.forward.crossings.any(crossing => crossing.pattern == pattern)
-        }
-    }
-  }
-
-  // Each row has the coils that turn the wheel forward best at its position.
-  claim if succeeds {
-    result.table.suits(result.survey.agreed, result.survey.order)
-  }
-
-  // That very table has spun the wheel, and the wheel was seen to go forward.
-  claim if succeeds { spin.run(table: result.table) returned _ }
-  claim if succeeds { Board.wheel_motion returned some(:forward) }
-
-  // It has a row for every pattern that was read after the sweeps, with or without power.
-  claim if succeeds {
-    after sweep.both_ways(_, _) returned _ {
-      every Board.drive(_) returned reading { result.table.has_row(reading.pattern) }
-    }
-  }
-
-  // The windings were measured after the spin too, and each resistance that's reported is within
-  // 20% of every measurement of it.
-  claim if succeeds {
-    after spin.run(_, _, _) returned _ { windings.run_test returned _ }
-  }
-
-  claim if succeeds {
-    every windings.run_test(_, _) returned found {
-      found.verdict is :passed(measured) and windings.are_close(result.survey.milliohms, measured)
-    }
-  }
-
-  // In none of those measurements did a winding have under 80% of another's resistance.
-  claim if succeeds {
-    every windings.run_test(_, _) returned found {
-      found.verdict is :passed(measured) and windings.are_balanced(measured)
-    }
-  }
-
-  // The sweeps allowed for the reported resistances, and every measurement found those in the same
-  // proportions. Otherwise the field would have been bent, and the corrections with it.
-  claim if succeeds {
-    every sweep.both_ways(strength, _) returned _ { strength.milliohms == result.survey.milliohms }
-  }
-
-  claim if succeeds {
-    every windings.run_test(_, _) returned found {
-      found.verdict is :passed(measured)
-        and windings.are_in_proportion(result.survey.milliohms, measured)
-    }
-  }
-
-  // Nor did those sweeps show signs of a plug that was worse in between.
-  claim if succeeds {
-    after sweep.both_ways(_, _) returned sweeps { doubt.check(sweeps) returned _ }
-  }
-
-  // A hookup fits that table, and has spun the wheel with the given controller.
-  claim if succeeds { (result.advice is none) == (controller is none) }
-  claim if succeeds and result.advice is some(:use(chosen)) and controller is some(given) {
-    chosen.fits(result.table, given) and try_hookup(chosen, given) returned _
-  }
-
-  // Another kind of controller is only called for if no hookup fits.
-  claim if succeeds and result.advice is some(:no_fit(given)) {
-    controller == given and every way: Hookup { not way.fits(result.table, given) }
-  }
-
-  // With no hookup to try, there's no second spin.
-  claim if succeeds and result.advice is not some(:use(_)) { spin.run.calls.size == 1 }
-
-  // The resistances and the spin's figures were measured in this try, like the positions.
-  claim if succeeds {
-    any windings.run_test(_, _) returned found { found.verdict == :passed(result.survey.milliohms) }
-  }
-
-  claim if succeeds { spin.run(table: result.table) returned result.cruise }
+  // What each part of the findings rests on. These are spelled out at the end of this file.
+  claim if succeeds { table_is_from_sweeps(result.table, result.survey) }
+  claim if succeeds { table_passed_spin(result.table, result.cruise) }
+  claim if succeeds { resistances_held(result.survey.milliohms) }
+  claim if succeeds { advice_is_sound(result.advice, result.table, controller) }
 
   // Only the very first winding test can begin without the wheel having been seen to stop.
   claim before windings.run_test(_, _) {
@@ -142,11 +58,8 @@ pub fn try_once(limit: Limit, controller: Controller?, edit baseline: Baseline) 
 
 fn examine(limit: Limit, controller: Controller?, edit baseline: Baseline) -> Findings {
   claim power.stayed_within(limit) or fails :overcurrent(_)
-  claim if succeeds {
-    after sweep.both_ways(_, _) returned _ {
-      every Board.drive(_) returned reading { result.table.has_row(reading.pattern) }
-    }
-  }
+  claim if succeeds { table_is_from_sweeps(result.table, result.survey) }
+  claim if succeeds { has_row_for_all_read(result.table) }
 
   earlier = baseline
   (surveyed, sweeps) = survey.measure(baseline.open_try(limit), limit)
@@ -198,5 +111,63 @@ fn try_hookup(
   power.coast(limit, table.patterns())
   _ = spin.run(chosen.table(table, controller), duty, limit) catch :ran_roughly {
     fail Fault.hookup_ran_roughly
+  }
+}
+
+// The table has rows for just the six positions that the sweeps agreed on. Each row has the coils
+// that turn the wheel forward best there.
+spec fn table_is_from_sweeps(table: Table, surveyed: Survey) -> Bool {
+  any sweep.both_ways(_, _) returned sweeps { surveyed.is_from(sweeps) }
+    and every pattern: Pattern { table.has_row(pattern) == surveyed.agreed.has(pattern) }
+    and table.suits(surveyed.agreed, surveyed.order)
+}
+
+// That very table has spun the wheel with these figures, and the wheel was seen to go forward.
+spec fn table_passed_spin(table: Table, cruise: Cruise) -> Bool {
+  spin.run(table: table) returned cruise
+    and Board.wheel_motion returned some(:forward)
+    and has_row_for_all_read(table)
+}
+
+// It has a row for every pattern that was read after the sweeps, with or without power.
+spec fn has_row_for_all_read(table: Table) -> Bool {
+  after sweep.both_ways(_, _) returned _ {
+    every Board.drive(_) returned reading { table.has_row(reading.pattern) }
+  }
+}
+
+spec fn resistances_held(reported: [Milliohms; 3]) -> Bool {
+  // They were measured in this try, and the windings were tested again after each spin.
+  any windings.run_test(_, _) returned found { found.verdict == :passed(reported) }
+    and after spin.run(_, _, _) returned _ { windings.run_test returned _ }
+    // Every test passed, with no winding under 80% of another. It found each resistance within 20%
+    // of the reported one, and all in the same proportions.
+    and every windings.run_test(_, _) returned found {
+      found.verdict is :passed(measured)
+        and windings.are_balanced(measured)
+        and windings.are_close(reported, measured)
+        and windings.are_in_proportion(reported, measured)
+    }
+    // The sweeps allowed for those, and showed no signs of a plug that was worse in between.
+    // Otherwise the field would have been bent, and the corrections with it.
+    and every sweep.both_ways(strength, _) returned _ { strength.milliohms == reported }
+    and after sweep.both_ways(_, _) returned sweeps { doubt.check(sweeps) returned _ }
+}
+
+// There's advice just when a controller was given, and a second spin just when that's a hookup.
+spec fn advice_is_sound(advice: Advice?, table: Table, controller: Controller?) -> Bool {
+  match advice {
+    none => controller is none and spin.run.calls.size == 1
+    some(:too_far_out) => controller is not none and spin.run.calls.size == 1
+
+    // Another kind of controller is only called for if no hookup fits.
+    some(:no_fit(given)) => controller == given
+      and spin.run.calls.size == 1
+      and every way: Hookup { not way.fits(table, given) }
+
+    // A hookup fits the table, and has spun the wheel with the given controller.
+    some(:use(chosen)) => controller is some(given)
+      and chosen.fits(table, given)
+      and try_hookup(chosen, given) returned _
   }
 }

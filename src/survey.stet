@@ -1,6 +1,6 @@
 // Finds a motor's wire order and positions, once its windings have passed their test.
 import ./array
-import ./board { Duty }
+import ./board { Duty, Pattern }
 import ./field { Order, Strength }
 import ./positions { Positions }
 import ./power { Limit }
@@ -10,8 +10,25 @@ import ./windings { Milliohms }
 // What the winding test and the sweeps found.
 pub data Survey { milliohms: [Milliohms; 3], order: Order, agreed: Positions }
 
+// The sweeps agreed on six distinct positions, and the forward sweep could be repeated. The survey
+// has just those positions, where the sweeps saw them.
+pub spec fn Survey.is_from(self, sweeps: Sweeps) -> Bool {
+  opaque
+  (forward, backward) = (sweeps.forward.crossings, sweeps.backward.crossings)
+  positions.sweeps_agree(forward, backward)
+    and positions.is_repeated(forward, sweeps.again.crossings)
+    and @agreed.is_placed_by(forward, backward)
+    and @order == sweeps.order
+    and every pattern: Pattern {
+      @agreed.has(pattern) == forward.any(crossing => crossing.pattern == pattern)
+    }
+}
+
 pub fn measure(milliohms: [Milliohms; 3], limit: Limit) -> (Survey, Sweeps) {
   claim power.stayed_within(limit) or fails :overcurrent(_)
+  claim if succeeds {
+    any sweep.both_ways(_, _) returned sweeps { result.0.is_from(sweeps) }
+  }
 
   amplitude = test_duty([array.highest(milliohms); 3], limit) / 2
   sweeps = sweep.both_ways(Strength { amplitude, milliohms }, limit)
