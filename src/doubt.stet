@@ -6,7 +6,7 @@ import ./array
 import ./board { Milliamps }
 import ./fault { Fault }
 import ./field { Strength }
-import ./recorder { Sweep }
+import ./recorder { Turn }
 import ./sweep { Sweeps }
 
 // The most that the two signs may add up to, in twentieths of a degree. That leaves 0.1° of the 1°
@@ -38,15 +38,15 @@ pub fn check(sweeps: Sweeps) {
 // degree. The rotor may still swing in the first turn of `again`, and a brake may start to rub in
 // its second, so the one that agrees better counts.
 fn largest_shift(sweeps: Sweeps) -> Int {
-  back_first = by_pattern(sweeps.backward.crossings)
+  back_first = by_pattern(sweeps.backward.first_turn)
   back_second = by_pattern(sweeps.backward.second_turn)
-  again_first = by_pattern(sweeps.again.crossings)
+  again_first = by_pattern(sweeps.again.first_turn)
   again_second = by_pattern(sweeps.again.second_turn)
 
   var largest = 0
-  for i, edge in sweeps.forward.crossings {
+  for i, edge in sweeps.forward.first_turn {
     // Going backward, this edge leads into the position before.
-    previous = sweeps.forward.crossings[(i + 5) % 6].pattern
+    previous = sweeps.forward.first_turn[(i + 5) % 6].pattern
     back = angle.between(back_first[previous], back_second[previous])
     one = back + angle.between(edge.at, again_first[edge.pattern])
     other = back + angle.between(edge.at, again_second[edge.pattern])
@@ -56,7 +56,7 @@ fn largest_shift(sweeps: Sweeps) -> Int {
   largest
 }
 
-fn by_pattern(crossings: Sweep) -> [Angle; 8] {
+fn by_pattern(crossings: Turn) -> [Angle; 8] {
   var angles: [Angle; 8] = [0; 8]
   for crossing in crossings { angles[crossing.pattern] = crossing.at }
   angles

@@ -1,10 +1,11 @@
 // Decides whether two sweeps agree, and where the six positions really begin. The rotor trails the
 // field by the same angle in both directions, so the middle of two readings is the true one.
+// Each sweep is given by its first turn.
 import ./angle { Angle, Offset }
 import ./array
 import ./board { Pattern }
 import ./fault { Fault }
-import ./recorder { Crossing, Sweep }
+import ./recorder { Crossing, Turn }
 
 const max_gap = 90 * angle.degree  // between an edge's forward and backward readings
 const max_gap_spread = 6 * angle.degree
@@ -44,27 +45,27 @@ proof fn stays_possible(patterns: [Pattern], rotated: [Pattern], first: Int) {
 
 // The forward sweep saw six possible positions, and the backward one saw the same in reverse, at
 // angles that agree.
-pub spec fn sweeps_agree(forward: Sweep, backward: Sweep) -> Bool {
+pub spec fn sweeps_agree(forward: Turn, backward: Turn) -> Bool {
   is_possible(forward.map(crossing => crossing.pattern))
     and is_reverse(forward, backward)
     and gaps_agree(forward, backward)
 }
 
-spec fn is_reverse(forward: Sweep, backward: Sweep) -> Bool {
+spec fn is_reverse(forward: Turn, backward: Turn) -> Bool {
   any start in 0..6 {
     every i in 0..6 { backward[(start + 6 - i) % 6].pattern == forward[i].pattern }
   }
 }
 
 // How far the forward sweep's edge i is past the place where the backward sweep crossed it.
-spec fn gap(forward: Sweep, backward: Sweep, i: Int) -> Int {
+spec fn gap(forward: Turn, backward: Turn, i: Int) -> Int {
   previous = forward[(i + 5).floor_mod(6)].pattern
   back = backward.find_where(crossing => crossing.pattern == previous) else 0
   (forward[i.floor_mod(6)].at - backward[back].at).floor_mod(3600)
 }
 
 // Each gap is at most 90°, and they're all within 6° of each other.
-spec fn gaps_agree(forward: Sweep, backward: Sweep) -> Bool {
+spec fn gaps_agree(forward: Turn, backward: Turn) -> Bool {
   opaque
   every i in 0..6 {
     gap(forward, backward, i) <= 900
@@ -73,13 +74,13 @@ spec fn gaps_agree(forward: Sweep, backward: Sweep) -> Bool {
 }
 
 // Halfway between the two readings of the forward sweep's edge i.
-spec fn middle(forward: Sweep, backward: Sweep, i: Int) -> Int {
+spec fn middle(forward: Turn, backward: Turn, i: Int) -> Int {
   opaque
   (forward[i.floor_mod(6)].at - gap(forward, backward, i) / 2).floor_mod(3600)
 }
 
 // Each position, with its lateness, begins where the sweeps saw its pattern begin.
-pub spec fn Positions.is_placed_by(self, forward: Sweep, backward: Sweep) -> Bool {
+pub spec fn Positions.is_placed_by(self, forward: Turn, backward: Turn) -> Bool {
   any first in 0..6 {
     every i in 0..6 {
       @in_order[i].pattern == forward[(first + i) % 6].pattern
@@ -90,7 +91,7 @@ pub spec fn Positions.is_placed_by(self, forward: Sweep, backward: Sweep) -> Boo
 }
 
 // The second forward sweep met each of the first one's edges, no more than 1° away.
-pub spec fn is_repeated(forward: Sweep, again: Sweep) -> Bool {
+pub spec fn is_repeated(forward: Turn, again: Turn) -> Bool {
   every first in forward {
     any second in again {
       second.pattern == first.pattern and not (10 < (second.at - first.at).abs() < 3590)
@@ -98,7 +99,7 @@ pub spec fn is_repeated(forward: Sweep, again: Sweep) -> Bool {
   }
 }
 
-pub fn agreed_by(forward: Sweep, backward: Sweep) -> Positions {
+pub fn agreed_by(forward: Turn, backward: Turn) -> Positions {
   claim if succeeds { sweeps_agree(forward, backward) }
   claim if succeeds { result.is_placed_by(forward, backward) }
   claim if succeeds {
@@ -112,7 +113,7 @@ pub fn agreed_by(forward: Sweep, backward: Sweep) -> Positions {
 }
 
 // Numbers the forward sweep's positions, which begin at `starts`, and works out how late each is.
-fn place(forward: Sweep, starts: [Angle; 6]) -> Positions {
+fn place(forward: Turn, starts: [Angle; 6]) -> Positions {
   proved require is_possible(forward.map(crossing => crossing.pattern))
   claim if succeeds {
     any first in 0..6 {
@@ -148,7 +149,7 @@ fn place(forward: Sweep, starts: [Angle; 6]) -> Positions {
 // The middle of two readings is only true if the friction was the same both ways. If a brake began
 // to rub in between, every edge would shift alike, and the sweeps would still agree with each
 // other. But a second forward sweep would trail further behind than the first.
-pub fn check_repeated(forward: Sweep, again: Sweep) {
+pub fn check_repeated(forward: Turn, again: Turn) {
   claim succeeds == is_repeated(forward, again)
 
   for first in forward {
@@ -161,10 +162,10 @@ fn is_same_edge(first: Crossing, second: Crossing) -> Bool {
 }
 
 // Whether each sensor switches once in the first three edges, and the last three repeat those.
-fn switches_in_turn(sweep: Sweep) -> Bool {
-  claim result == is_possible(sweep.map(crossing => crossing.pattern))
+fn switches_in_turn(forward: Turn) -> Bool {
+  claim result == is_possible(forward.map(crossing => crossing.pattern))
 
-  [a, b, c, d, e, f] = array.map(sweep, crossing => crossing.pattern)
+  [a, b, c, d, e, f] = array.map(forward, crossing => crossing.pattern)
   (a ^ b).count_ones() == 1
     and (b ^ c).count_ones() == 1
     and (c ^ d).count_ones() == 1
@@ -174,7 +175,7 @@ fn switches_in_turn(sweep: Sweep) -> Bool {
 }
 
 // Where each of the forward sweep's positions begins.
-fn true_starts(forward: Sweep, backward: Sweep) -> [Angle; 6] {
+fn true_starts(forward: Turn, backward: Turn) -> [Angle; 6] {
   proved require is_possible(forward.map(crossing => crossing.pattern))
   claim if succeeds { is_reverse(forward, backward) }
   claim if succeeds { gaps_agree(forward, backward) }

@@ -1,8 +1,8 @@
 import ./samples
 
-fn agree(sweeps: (Sweep, Sweep)) -> Positions { agreed_by(sweeps.0, sweeps.1) }
+fn agree(sweeps: (Turn, Turn)) -> Positions { agreed_by(sweeps.0, sweeps.1) }
 
-fn rotated(sweep: Sweep, by_places: Int) -> Sweep { array.from_fn(i => sweep[(i + by_places) % 6]) }
+fn rotated(turn: Turn, by_places: Int) -> Turn { array.from_fn(i => turn[(i + by_places) % 6]) }
 
 type Mild = Int where -275 <= it <= 275
 type Lag = Int where 0 <= it <= 450

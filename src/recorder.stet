@@ -17,7 +17,7 @@ const max_skew = 3 * angle.degree   // of a sensor's two edges, from half a turn
 pub data Crossing { pattern: Pattern, at: Angle }
 
 // One turn's crossings, in the order that they came.
-pub type Sweep = [Crossing; 6]
+pub type Turn = [Crossing; 6]
 
 pub type Health = ok | stuck_low | stuck_high | erratic | bridged(Sensor)
 
@@ -59,7 +59,7 @@ pub fn Recorder.note(edit self, pattern: Pattern, at: Angle) {
 }
 
 // The caller has to know that the wheel turned, or a sensor would be blamed for standing still.
-pub fn Recorder.finish(self) -> Sweep {
+pub fn Recorder.finish(self) -> Turn {
   health: [Health; 3] = array.from_fn(i => @health(Sensor.all[i]))
   if health != [:ok, :ok, :ok] { fail Fault.bad_sensors(health) }
   if not (min_crossings <= @crossing_count <= max_crossings) { fail Fault.impossible_patterns }
@@ -74,7 +74,7 @@ pub fn Recorder.finish(self) -> Sweep {
 }
 
 // The crossings of `finish`, as they came again. One that the sweep ended before is left as it was.
-pub fn Recorder.second_turn(self) -> Sweep {
+pub fn Recorder.second_turn(self) -> Turn {
   array.from_fn(i => @crossings[if i + 6 < @crossing_count { i + 6 } else { i }])
 }
 

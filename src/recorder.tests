@@ -1,7 +1,7 @@
 const one_turn: List<Pattern> = [0b101, 0b100, 0b110, 0b010, 0b011, 0b001]
 
 // Plays patterns a sixth of a turn apart, with the second turn `drift` later.
-fn replay(patterns: [Pattern], drift: Int = 0) -> Sweep {
+fn replay(patterns: [Pattern], drift: Int = 0) -> Turn {
   var recorder = Recorder(0b001)
   for i, pattern in patterns {
     recorder.note(pattern, angle.wrap(i * angle.sixth + i / 6 * drift))
@@ -11,9 +11,9 @@ fn replay(patterns: [Pattern], drift: Int = 0) -> Sweep {
 }
 
 test "two like turns give the first, even if an edge at the end comes or goes" {
-  sweep = replay((one_turn + one_turn + one_turn)[..each(11, 12, 13)])
-  expect sweep.map(crossing => crossing.pattern) == one_turn
-  expect sweep.map(crossing => crossing.at) == [0, 600, 1200, 1800, 2400, 3000]
+  first = replay((one_turn + one_turn + one_turn)[..each(11, 12, 13)])
+  expect first.map(crossing => crossing.pattern) == one_turn
+  expect first.map(crossing => crossing.at) == [0, 600, 1200, 1800, 2400, 3000]
 }
 
 test "the second turn is kept too, with the first one's edge for any that it missed" {
@@ -52,7 +52,7 @@ test "more edges than can be counted are still too many" {
 }
 
 // H1 and H2 rise together at 10°, and `drift` later on the second turn. H3 is stuck low.
-fn replay_twins(width: Int, drift: Int = 0) -> Sweep {
+fn replay_twins(width: Int, drift: Int = 0) -> Turn {
   var recorder = Recorder(0b000)
   for rise in [100, 100 + drift] {
     recorder.note(0b110, angle.wrap(rise))

@@ -3,7 +3,7 @@ import ./angle
 import ./array
 import ./board { Pattern }
 import ./positions { Positions }
-import ./recorder { Crossing, Sweep }
+import ./recorder { Crossing, Turn }
 
 pub const standard: [Pattern; 6] = [0b101, 0b100, 0b110, 0b010, 0b011, 0b001]
 
@@ -12,11 +12,11 @@ pub fn sweeps(
   late: [Int; 6] = [0; 6],
   lag: Int = 100,
   patterns: [Pattern; 6] = standard,
-) -> (Sweep, Sweep) {
+) -> (Turn, Turn) {
   edges: [Int; 6] = array.from_fn(i => i * 600 + late[i])
-  forward: Sweep =
+  forward: Turn =
     array.from_fn(i => Crossing { pattern: patterns[i], at: angle.wrap(edges[i] + lag) })
-  backward: Sweep = array.from_fn(i => {
+  backward: Turn = array.from_fn(i => {
     Crossing { pattern: patterns[(10 - i) % 6], at: angle.wrap(edges[5 - i] - lag) }
   })
 

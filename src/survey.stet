@@ -14,9 +14,9 @@ pub data Survey { milliohms: [Milliohms; 3], order: Order, agreed: Positions }
 // has just those positions, where the sweeps saw them.
 pub spec fn Survey.is_from(self, sweeps: Sweeps) -> Bool {
   opaque
-  (forward, backward) = (sweeps.forward.crossings, sweeps.backward.crossings)
+  (forward, backward) = (sweeps.forward.first_turn, sweeps.backward.first_turn)
   positions.sweeps_agree(forward, backward)
-    and positions.is_repeated(forward, sweeps.again.crossings)
+    and positions.is_repeated(forward, sweeps.again.first_turn)
     and @agreed.is_placed_by(forward, backward)
     and @order == sweeps.order
     and every pattern: Pattern {
@@ -32,8 +32,8 @@ pub fn measure(milliohms: [Milliohms; 3], limit: Limit) -> (Survey, Sweeps) {
 
   amplitude = test_duty([array.highest(milliohms); 3], limit) / 2
   sweeps = sweep.both_ways(Strength { amplitude, milliohms }, limit)
-  agreed = positions.agreed_by(sweeps.forward.crossings, sweeps.backward.crossings)
-  positions.check_repeated(sweeps.forward.crossings, sweeps.again.crossings)
+  agreed = positions.agreed_by(sweeps.forward.first_turn, sweeps.backward.first_turn)
+  positions.check_repeated(sweeps.forward.first_turn, sweeps.again.first_turn)
   (Survey { milliohms, order: sweeps.order, agreed }, sweeps)
 }
 

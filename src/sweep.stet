@@ -4,7 +4,7 @@ import ./board { Board, Direction, Milliamps, Pattern }
 import ./fault { Fault }
 import ./field { Order, Strength }
 import ./power { Limit }
-import ./recorder { Recorder, Sweep }
+import ./recorder { Recorder, Turn }
 
 // A step is a tenth of a degree, so a turn takes 1.44 s at 4 A. A weaker field has to turn more
 // slowly, or the rotor's own voltage would hold it far behind.
@@ -12,12 +12,12 @@ fn ticks_per_step(limit: Limit) -> Size { 16_000 / power.test_current(limit) }
 
 pub const half_turns = 2 * recorder.turns
 
-// What one sweep saw. In each half turn, each Wire carries the most current for one sixth of a
-// turn, and `milliamps` has the average over that sixth.
-pub data Pass { crossings: Sweep, second_turn: Sweep, milliamps: [[Milliamps; 3]; half_turns] }
+// What one sweep saw in its two turns. In each half turn, each Wire carries the most current for
+// one sixth of a turn, and `milliamps` has the average over that sixth.
+pub data Sweep { first_turn: Turn, second_turn: Turn, milliamps: [[Milliamps; 3]; half_turns] }
 
 // `again` is a second forward sweep, which shows whether the friction changed on the way.
-pub data Sweeps { order: Order, strength: Strength, forward: Pass, backward: Pass, again: Pass }
+pub data Sweeps { order: Order, strength: Strength, forward: Sweep, backward: Sweep, again: Sweep }
 
 data Sweeper { order: Order, strength: Strength, limit: Limit }
 
@@ -56,7 +56,7 @@ fn find_order(strength: Strength, limit: Limit) -> Order {
   }
 }
 
-fn Sweeper.record(self, direction: Direction) -> Pass {
+fn Sweeper.record(self, direction: Direction) -> Sweep {
   claim power.stayed_within(@limit) or fails :overcurrent(_)
   claim if succeeds { Sweeper.watch(direction: direction) returned result }
 
@@ -65,7 +65,7 @@ fn Sweeper.record(self, direction: Direction) -> Pass {
   @watch(pattern, direction)
 }
 
-fn Sweeper.watch(self, first: Pattern, direction: Direction) -> Pass {
+fn Sweeper.watch(self, first: Pattern, direction: Direction) -> Sweep {
   // A locked wheel still rocks, so it has to be seen to follow the field in each sixth of a turn.
   claim if succeeds { Board.wheel_motion.calls.size == 12 }
   claim if succeeds {
@@ -89,7 +89,7 @@ fn Sweeper.watch(self, first: Pattern, direction: Direction) -> Pass {
     milliamps[sixth / 3][Int(wire)] = total / (angle.sixth * ticks_per_step(@limit))
   }
 
-  Pass { crossings: seen.finish(), second_turn: seen.second_turn(), milliamps }
+  Sweep { first_turn: seen.finish(), second_turn: seen.second_turn(), milliamps }
 }
 
 // Points the field here for one step, and returns the sum of its ticks' currents.

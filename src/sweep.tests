@@ -8,11 +8,11 @@ fn sweep_motor(motor: Motor) -> Sweeps {
 
 test "a sweep meets the six patterns in order, each a little after its place" {
   sweeps = sweep_motor(Motor {})
-  expect sweeps.forward.crossings.map(seen => seen.pattern)
+  expect sweeps.forward.first_turn.map(seen => seen.pattern)
     == [0b101, 0b100, 0b110, 0b010, 0b011, 0b001]
-  expect sweeps.backward.crossings.map(seen => seen.pattern)
+  expect sweeps.backward.first_turn.map(seen => seen.pattern)
     == [0b001, 0b011, 0b010, 0b110, 0b100, 0b101]
-  for i, seen in sweeps.forward.crossings { expect 100 < seen.at - i * angle.sixth < 200 }
+  for i, seen in sweeps.forward.first_turn { expect 100 < seen.at - i * angle.sixth < 200 }
 }
 
 test "each wire's current is noted in each half turn, whichever way the field turns" {
@@ -21,8 +21,8 @@ test "each wire's current is noted in each half turn, whichever way the field tu
   var damage = Damage {}
   damage.plug_milliohms[weak] = 30
   sweeps = sweep_motor(Motor { windings, damage })
-  for pass in [sweeps.forward, sweeps.backward] {
-    for milliamps in pass.milliamps {
+  for one in [sweeps.forward, sweeps.backward] {
+    for milliamps in one.milliamps {
       for i, own in milliamps {
         expect if i == weak { 3300 < own < 3450 } else { 3550 < own < 3700 }
       }
