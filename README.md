@@ -159,7 +159,7 @@ src/identify.stet runs these steps against the port in src/board.stet, in intege
    and **spin** drives it again with the controller's table.
 7. The windings are measured once more, and compared with the first time. The sensors are watched until
    the end, even while the wheel coasts.
-8. **doubt** goes back over the sweeps for signs of a plug that was worse in between: wires whose currents
+8. **recovered_plug** goes back over the sweeps for signs of a plug that was worse in between: wires whose currents
    were uneven, or an edge that moved from one turn to the next.
 
 That's one try, and src/tries.stet repeats it. All that it passes from one to the next is the first try's

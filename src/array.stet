@@ -11,5 +11,6 @@ pub fn map<T, U: Plain, n>(items: [T; n], convert: fn(T) -> U) -> [U; n] {
 }
 
 pub fn highest<T: Plain + Ordered>(items: [T; 3]) -> T { max(items[0], max(items[1], items[2])) }
+pub fn lowest<T: Plain + Ordered>(items: [T; 3]) -> T { min(items[0], min(items[1], items[2])) }
 
 expect map([1, 2, 3], number => number * 10) == [10, 20, 30]

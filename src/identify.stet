@@ -3,7 +3,7 @@ import ./board { Board, Coils, Pattern }
 import ./commutation { Table }
 import ./controller { Controller }
 import ./diagnosis
-import ./doubt
+import ./recovered_plug
 import ./fault { Fault }
 import ./hookup { Advice, Hookup }
 import ./power { Limit }
@@ -79,8 +79,8 @@ fn examine(limit: Limit, controller: Controller?, edit baseline: Baseline) -> Fi
   windings.check_closing_against_opening(surveyed.milliohms, closing.wires())
   earlier.check_closing(closing)
 
-  // This comes last, since most other faults would also raise doubt, and have a better reason.
-  doubt.check(sweeps)
+  // This comes last, since most other faults would show the same signs, and have a better reason.
+  recovered_plug.check(sweeps)
   Findings { survey: surveyed, table, cruise, advice }
 }
 
@@ -151,7 +151,7 @@ spec fn resistances_held(reported: [Milliohms; 3]) -> Bool {
     // The sweeps allowed for those, and showed no signs of a plug that was worse in between.
     // Otherwise the field would have been bent, and the corrections with it.
     and every sweep.both_ways(strength, _) returned _ { strength.milliohms == reported }
-    and after sweep.both_ways(_, _) returned sweeps { doubt.check(sweeps) returned _ }
+    and after sweep.both_ways(_, _) returned sweeps { recovered_plug.check(sweeps) returned _ }
 }
 
 // There's advice just when a controller was given, and a second spin just when that's a hookup.

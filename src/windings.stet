@@ -10,8 +10,10 @@ const steps_per_watch = 80  // about a quarter of a second
 const max_watches = 40
 const steady_percent = 1
 const open_milliohms = 10_000
-const even_percent = 80      // of the higher of two resistances
-const max_shift_percent = 2  // in the ratio of two resistances. Each 1% bends the field by 0.2°.
+const even_percent = 80  // of the higher of two resistances
+
+// The most that the ratio of two resistances may change. Each 1% of that bends the field by 0.2°.
+const max_shift_percent = 2
 
 // Inductance goes with the square of the turns. So a short that leaves under 80% of a winding's
 // resistance leaves under 64% of its inductance.
