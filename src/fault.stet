@@ -2,14 +2,15 @@ import ./board { Milliamps }
 import ./recorder
 import ./windings
 
-// Every reason for which a motor gets no table.
+// Every reason for which a motor gets no table. The report words `unsteady` and `never_stopped`
+// alike, since a mechanic would do the same about both, but only `unsteady` gets a retest.
 pub type Fault =
   | overcurrent(Milliamps)
   | bad_windings([windings.Health; 3])  // by Wire
-  | bad_sensors([recorder.Health; 3])   // by Sensor
-  | intermittent                        // A part failed one test, and not the next.
-  | unsteady
-  | never_stopped
+  | bad_sensors([recorder.Health; 3])  // by Sensor
+  | intermittent  // A part failed one test, and not the next.
+  | unsteady  // Under power, the wheel or the current didn't settle in a winding test.
+  | never_stopped  // Without power, the wheel was still rolling at the end of the wait for it.
   | uneven  // It could be a bad contact or a shorted winding.
   | resistance_changed
   | blocked

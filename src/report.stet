@@ -12,12 +12,20 @@ import ./survey { Survey }
 import ./windings
 import ./wiring
 
+// Why there's no table, and what to do about it.
+data Explanation { reason: Text, advice: Text? = none }
+
+// Which parts get a line.
+type Listed = all | blamed
+
 pub fn accepted(findings: Findings) -> Text {
   claim result.contains(table_section(findings.table))
   claim if findings.advice is some(:use(chosen)) { result.contains(pin_lines(chosen)) }
 
   var sections: List<Text> = [
-    windings_section(findings.survey.milliohms.map(milliohms => windings.Health.ok(milliohms))),
+    windings_section(
+      array.map(findings.survey.milliohms, milliohms => windings.Health.ok(milliohms))
+    ),
     wiring_section(findings.survey),
     table_section(findings.table),
     spin_section(findings.cruise),
@@ -35,7 +43,10 @@ pub fn refused(fault: Fault) -> Text {
     else => ""
   }
 
-  "{details}No table: {explain(fault)}\n"
+  explanation = explain(fault)
+  var text = "{details}No table: {explanation.reason}\n"
+  if explanation.advice is some(advice) { text.add("{advice}\n") }
+  text
 }
 
 // What goes before the last try's report.
@@ -47,8 +58,7 @@ pub fn earlier_tries(faults: [Fault?]) -> Text {
   var text = ""
   for i, found in faults {
     fault = found else continue
-    (reason, _) = explain(fault).cut('\n')
-    text.add("Try {i + 1} failed: {reason}\n")
+    text.add("Try {i + 1} failed: {explain(fault).reason}\n")
     text.add(named_parts(fault))
   }
 
@@ -72,91 +82,90 @@ fn named_parts(fault: Fault) -> Text {
     }
   }
 
-  var text = ""
   match fault {
-    :bad_windings(health) => for i, found in health {
-      if found.has_failed() or found.has_bad_contact() {
-        text.add(winding_line(Wire.all[i], found))
-      }
-    }
-    :bad_sensors(health) => for i, found in health {
-      if found is not :ok { text.add(sensor_line(Sensor.all[i], found)) }
-    }
-    else => {}
-  }
-
-  text
-}
-
-fn explain(fault: Fault) -> Text {
-  match fault {
-    :overcurrent(milliamps) => """
-      the current passed the limit, and was cut at {amps(milliamps)} A.
-      Look for a short circuit, or for something that stopped the wheel.
-      """
-    :bad_windings(health) if has_only_bad_contacts(health) => """
-      a power wire has a bad contact.
-      Clean or replace its plug, and test again before you open the hub.
-      """
-    :bad_windings(_) => """
-      the windings failed their test.
-      Check the power wires and their plug before you open the hub.
-      """
-    :bad_sensors(_) => """
-      the sensors failed their test.
-      Check the sensor wires and their plug before you open the hub.
-      """
-    :intermittent => """
-      a sensor, a winding or a plug failed one test, but not the next.
-      Look for a bad contact, and try again.
-      """
-    :unsteady | :never_stopped => """
-      the windings couldn't be measured, as the wheel or the current never settled.
-      Keep the wheel still, and look for a bad contact.
-      """
-    :uneven => """
-      the windings' resistances are uneven.
-      Look for a bad contact or a shorted winding, or allow more current.
-      """
-    :resistance_changed => """
-      the windings' resistance changed during the test.
-      Look for a short in all three windings, or a bad contact.
-      """
-    :blocked => """
-      the wheel didn't turn freely.
-      Check the lock and the brake. A very low current limit can cause this too.
-      """
-    :impossible_patterns => """
-      the sensors gave patterns that a turning wheel can't.
-      Look for a loose sensor or a bad contact.
-      """
-    :sweeps_disagree => """
-      the sweeps didn't agree on where the positions are.
-      Look for a loose sensor or a rubbing brake, or allow more current.
-      """
-    :misplaced_sensors => """
-      the six positions are too uneven to correct.
-      A sensor has probably come out of its slot.
-      """
-    :ran_roughly => """
-      the current surged in the spin test.
-      Look for a bad contact or something that catches the wheel, or allow more current.
-      """
-    :hookup_ran_roughly => """
-      the current surged with the controller's table.
-      Allow more current, or test again without --controller.
-      """
-    :turned_backward => "the spin test didn't turn the wheel forward."
+    :bad_windings(health) => winding_lines(health, :blamed)
+    :bad_sensors(health) => sensor_lines(health, :blamed)
+    else => ""
   }
 }
 
-fn has_only_bad_contacts(health: [windings.Health]) -> Bool {
+fn explain(fault: Fault) -> Explanation {
+  match fault {
+    :overcurrent(milliamps) => Explanation {
+      reason: "the current passed the limit, and was cut at {amps(milliamps)} A.",
+      advice: "Look for a short circuit, or for something that stopped the wheel.",
+    }
+    :bad_windings(health) if has_only_bad_contacts(health) => Explanation {
+      reason: "a power wire has a bad contact.",
+      advice: "Clean or replace its plug, and test again before you open the hub.",
+    }
+    :bad_windings(_) => Explanation {
+      reason: "the windings failed their test.",
+      advice: "Check the power wires and their plug before you open the hub.",
+    }
+    :bad_sensors(_) => Explanation {
+      reason: "the sensors failed their test.",
+      advice: "Check the sensor wires and their plug before you open the hub.",
+    }
+    :intermittent => Explanation {
+      reason: "a sensor, a winding or a plug failed one test, but not the next.",
+      advice: "Look for a bad contact, and try again.",
+    }
+    :unsteady | :never_stopped => Explanation {
+      reason: "the windings couldn't be measured, as the wheel or the current never settled.",
+      advice: "Keep the wheel still, and look for a bad contact.",
+    }
+    :uneven => Explanation {
+      reason: "the windings' resistances are uneven.",
+      advice: "Look for a bad contact or a shorted winding, or allow more current.",
+    }
+    :resistance_changed => Explanation {
+      reason: "the windings' resistance changed during the test.",
+      advice: "Look for a short in all three windings, or a bad contact.",
+    }
+    :blocked => Explanation {
+      reason: "the wheel didn't turn freely.",
+      advice: "Check the lock and the brake. A very low current limit can cause this too.",
+    }
+    :impossible_patterns => Explanation {
+      reason: "the sensors gave patterns that a turning wheel can't.",
+      advice: "Look for a loose sensor or a bad contact.",
+    }
+    :sweeps_disagree => Explanation {
+      reason: "the sweeps didn't agree on where the positions are.",
+      advice: "Look for a loose sensor or a rubbing brake, or allow more current.",
+    }
+    :misplaced_sensors => Explanation {
+      reason: "the six positions are too uneven to correct.",
+      advice: "A sensor has probably come out of its slot.",
+    }
+    :ran_roughly => Explanation {
+      reason: "the current surged in the spin test.",
+      advice: "Look for a bad contact or something that catches the wheel, or allow more current.",
+    }
+    :hookup_ran_roughly => Explanation {
+      reason: "the current surged with the controller's table.",
+      advice: "Allow more current, or test again without --controller.",
+    }
+    :turned_backward => Explanation { reason: "the spin test didn't turn the wheel forward." }
+  }
+}
+
+fn has_only_bad_contacts(health: [windings.Health; 3]) -> Bool {
   health.any(found => found.has_bad_contact()) and not health.any(found => found.has_failed())
 }
 
-fn windings_section(health: [windings.Health]) -> Text {
-  var text = "Windings\n"
-  for i, wire in Wire.all { text.add(winding_line(wire, health[i])) }
+fn windings_section(health: [windings.Health; 3]) -> Text {
+  "Windings\n{winding_lines(health, :all)}"
+}
+
+fn winding_lines(health: [windings.Health; 3], listed: Listed) -> Text {
+  var text = ""
+  for i, found in health {
+    is_blamed = found.has_failed() or found.has_bad_contact()
+    if listed is :all or is_blamed { text.add(winding_line(Wire.all[i], found)) }
+  }
+
   text
 }
 
@@ -175,9 +184,14 @@ fn describe_winding(health: windings.Health) -> Text {
   }
 }
 
-fn sensors_section(health: [recorder.Health]) -> Text {
-  var text = "Sensors\n"
-  for i, sensor in Sensor.all { text.add(sensor_line(sensor, health[i])) }
+fn sensors_section(health: [recorder.Health; 3]) -> Text { "Sensors\n{sensor_lines(health, :all)}" }
+
+fn sensor_lines(health: [recorder.Health; 3], listed: Listed) -> Text {
+  var text = ""
+  for i, found in health {
+    if listed is :all or found is not :ok { text.add(sensor_line(Sensor.all[i], found)) }
+  }
+
   text
 }
 
