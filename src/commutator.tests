@@ -23,9 +23,9 @@ fn pattern_at(tenths: Int, late: [Int; 3]) -> Pattern {
   u8(pattern)
 }
 
-type Shift = Int where -275 <= it <= 275
+type TenthsLate = Int where -275 <= it <= 275
 
-test "at a steady speed, misplaced sensors still give the best coils" (shifts: [Shift; 3]) {
+test "at a steady speed, misplaced sensors still give the best coils" (shifts: [TenthsLate; 3]) {
   late = array.map(shifts, shift => Int(shift))
   agreed = samples.agreed([late[0], late[2], late[1], late[0], late[2], late[1]])
   var commutator = Commutator(Table(agreed, :abc), pattern_at(0, late))

@@ -1,59 +1,22 @@
 import ./array
 import ./board { Sensor, Wire }
 import ./controller { Kind }
-import ./first_try { run }
-import ./simulator { Damage, Motor, SensorDamage, Simulator, Winding, WindingDamage }
+import ./helpers { DegreesLate, Mystery, UsableLimit, expect_truth, first_try, scrambled }
+import ./simulator { Damage, Motor, SensorDamage, Simulator, WindingDamage }
 import ./tries
 import ./windings { Milliohms, PairMilliohms, WindingTest }
-import ./wiring
-
-const arrangements: [[Winding; 3]; 6] = [
-  [:u, :v, :w],
-  [:v, :w, :u],
-  [:w, :u, :v],
-  [:u, :w, :v],
-  [:v, :u, :w],
-  [:w, :v, :u],
-]
-
-type Arrangement = Int where 0 <= it < 6
-type Shift = Int where -25 <= it <= 25
-
-data Mystery { phases: Arrangement, halls: Arrangement, inverted: [Bool; 3], late: [Shift; 3] }
-
-fn Mystery.motor(self) -> Motor {
-  Motor {
-    windings: arrangements[@phases],
-    sensors: arrangements[@halls],
-    inverted: @inverted,
-    degrees_late: [F64(@late[0]), F64(@late[1]), F64(@late[2])],
-  }
-}
-
-// The tolerance is in tenths of a degree.
-fn expect_truth(findings: Findings, mystery: Mystery, tolerance: Int = 3) {
-  motor = mystery.motor()
-  expect findings.survey.milliohms.all(milliohms => (milliohms - 200).abs() <= 1)
-  expect findings.survey.order == if mystery.phases < 3 { :abc } else { :acb }
-  for i, sensor in Sensor.all {
-    found = wiring.of_sensor(sensor, findings.survey.agreed, findings.survey.order)
-    expect motor.windings[Int(found.wire)] == motor.sensors[i]
-    expect found.is_inverted == motor.inverted[i]
-    expect (Int(found.late) - 10 * mystery.late[i]).abs() <= tolerance
-  }
-}
 
 test "any wiring is found, and each sensor's place to within 0.3°" (mystery: Mystery) {
   with Board = Simulator(mystery.motor()) {
-    expect_truth(run(8000), mystery)
+    expect_truth(first_try(8000), mystery)
     expect Board.outputs == board.all_floating
   }
 }
 
-const scrambled = Mystery { phases: 4, halls: 2, inverted: [false, true, false], late: [12, 0, -7] }
-
 test "a low limit gives the same answer" {
-  with Board = Simulator(scrambled.motor()) { expect_truth(run(each(2500, 3000, 5000)), scrambled) }
+  with Board = Simulator(scrambled.motor()) {
+    expect_truth(first_try(each(2500, 3000, 5000)), scrambled)
+  }
 }
 
 type Play = Int where 0 <= it <= 180     // in the wheel's degrees
@@ -108,7 +71,7 @@ fn is_fair(fault: Fault, mishap: Mishap, limit: Limit) -> Bool {
 // of a turn. Three angles that were drawn freely would hardly ever do that.
 type Slot = Int where -3 <= it < 3
 
-data Placing { slots: [Slot; 3], shift: Shift, inverted: [Bool; 3] }
+data Placing { slots: [Slot; 3], shift: DegreesLate, inverted: [Bool; 3] }
 
 fn Placing.motor(self) -> Motor {
   degrees_late = array.map(@slots, slot => F64(60 * slot + @shift))
@@ -118,7 +81,7 @@ fn Placing.motor(self) -> Motor {
 // Whether each Sensor is reported as failed.
 fn blamed_sensors(motor: Motor, limit: Limit, controller: Controller? = none) -> [Bool; 3] {
   with Board = Simulator(motor) {
-    _ = run(limit, controller) catch fault {
+    _ = first_try(limit, controller) catch fault {
       expect fault is not :bad_windings(_) | :intermittent
       if fault is :bad_sensors(health) { return array.map(health, found => found is not :ok) }
     }
@@ -171,7 +134,7 @@ const at_full_speed = 210_200  // for the scrambled motor
 test "the tests of damage at full speed come just before the spin ends" {
   with Board = Simulator(scrambled.motor()) {
     with Board = Stopwatch {} {
-      _ = run(8000)
+      _ = first_try(8000)
       expect ticks_to_notice <= Board.let_go_at - at_full_speed <= 2 * ticks_to_notice
     }
   }
@@ -186,7 +149,7 @@ fn try_mishap(
 ) {
   with Board = Simulator(Motor { ..mystery.motor(), damage: mishap.damage(), healthy_ticks }) {
     var stopwatch = Stopwatch {}
-    findings = with Board = edit stopwatch { run(limit, controller) } catch fault {
+    findings = with Board = edit stopwatch { first_try(limit, controller) } catch fault {
       expect is_fair(fault, mishap, limit)
       expect Board.outputs == board.all_floating
       return
@@ -229,15 +192,14 @@ test "a sensor that dies at full speed is named, wherever the rotor is" {
   try_mishap(scrambled, :sensor(:h1, :stuck_low), at_full_speed - 25 * each(0..12))
 }
 
-type UsableLimit = Int where 2500 <= it <= 30_000
 type Second = Int where 0 <= it < 30
-type Tick = Int where 0 <= it < board.ticks_per_second
+type TickOfSecond = Int where 0 <= it < board.ticks_per_second
 
 test "damage at any moment never gives a wrong table" (
   mystery: Mystery,
   mishap: Mishap,
   second: Second,
-  tick: Tick,
+  tick: TickOfSecond,
 ) {
   try_mishap(mystery, mishap, second * board.ticks_per_second + tick)
 }
@@ -246,7 +208,7 @@ test "nor does it under any limit that's enough for a table" (
   mystery: Mystery,
   mishap: Mishap,
   second: Second,
-  tick: Tick,
+  tick: TickOfSecond,
   limit: UsableLimit,
 ) {
   // The sweeps are slower under a low limit, and at 2.5 A the whole test takes twice as long.
@@ -261,7 +223,7 @@ test "a brake that starts to rub in any stage never gives wrong corrections" {
 test "a short circuit in any stage is the last tick of the test" {
   healthy_ticks = each(20_000, 60_000, 100_000, 140_000, at_full_speed, 268_000)
   with Board = Simulator(Motor { damage: Damage { is_pinched: true }, healthy_ticks }) {
-    expect run(8000) fails :overcurrent(_)
+    expect first_try(8000) fails :overcurrent(_)
     expect Board.ticks == healthy_ticks + 1
   }
 }
@@ -284,7 +246,7 @@ StickyRoller is Board {
 }
 
 test "a fault that has gone by the retest still gives no table" with Board = Simulator(Motor {}) {
-  with Board = StickyRoller { until_tick: 70_000 } { expect run(8000) fails :blocked }
+  with Board = StickyRoller { until_tick: 70_000 } { expect first_try(8000) fails :blocked }
 }
 
 // Interference that spoils what the board reads from a healthy motor for a while.
@@ -310,7 +272,7 @@ test "a part that fails once, and then passes, isn't blamed" with Board = Simula
     Interference { noise: :on_sensor, from_tick: 80_000, until_tick: 80_001 },
     Interference { noise: :on_ammeter, from_tick: 0, until_tick: 20_000 },
   ) {
-    expect run(8000) fails :intermittent
+    expect first_try(8000) fails :intermittent
   }
 }
 
@@ -329,13 +291,13 @@ Glitch is Board {
 
 test "one impossible pattern gives no table, from the rest before the spin to the last tick" {
   last_tick = with Board = Simulator(Motor {}) {
-    _ = run(8000)
+    _ = first_try(8000)
     Board.ticks
   }
 
   with Board = Simulator(Motor {}) {
     with Board = Glitch { at_tick: each(190_000, 200_000, 230_000, 260_000, last_tick) } {
-      expect run(8000) fails :impossible_patterns
+      expect first_try(8000) fails :impossible_patterns
     }
 
     expect Board.outputs == board.all_floating
@@ -364,7 +326,7 @@ test "windings whose resistance all seems to change aren't blamed"
     Interference { noise: :on_ammeter, from_tick: 0, until_tick: 80_000 },
     Interference { noise: :on_ammeter, from_tick: 230_000, until_tick: 1_000_000 },
   ) {
-    expect run(30_000) fails :resistance_changed
+    expect first_try(30_000) fails :resistance_changed
   }
 }
 
@@ -375,14 +337,14 @@ test "a healthy motor isn't blamed for where its rotor stopped" {
     (Mystery { phases: 0, halls: 5, inverted: [false; 3], late: [-7, 14, 6] }, 15_000),
   )
 
-  with Board = Simulator(mystery.motor()) { expect_truth(run(limit), mystery) }
+  with Board = Simulator(mystery.motor()) { expect_truth(first_try(limit), mystery) }
 }
 
 test "a brake that starts to rub between the sweeps gives no table" {
   damage = Damage { brake_torque: each(0.1, 1.5) }
   with Board =
       Simulator(Motor { damage, healthy_ticks: each(100_000, 105_000, 110_000, 115_000) }) {
-    expect run(8000) fails :sweeps_disagree
+    expect first_try(8000) fails :sweeps_disagree
   }
 }
 
@@ -390,13 +352,8 @@ test "a brake that starts to rub between the sweeps gives no table" {
 test "damage that appears during a retest is still named" {
   damage = Damage { windings: [:open, none, none] }
   with Board = Simulator(Motor { damage, healthy_ticks: 750_000 }) {
-    expect run(2000) fails :bad_windings([:open, :conducts, :conducts])
+    expect first_try(2000) fails :bad_windings([:open, :conducts, :conducts])
   }
-}
-
-// The kind of controller that this motor needs.
-fn Mystery.kind(self) -> Kind {
-  if @inverted == [false; 3] or @inverted == [true; 3] { :one_twenty } else { :sixty }
 }
 
 // Checks each powered tick of the second spin against a controller that's wired with this hookup.
@@ -438,7 +395,7 @@ test "the second spin starts from rest, and switches as the controller would, ri
   wired = Hookup { power: :bgy, sensors: :ygb }
   with Board = Simulator(scrambled.motor()) {
     with Board = Witness { controller, wired, from_tick: at_full_speed + 2 * ticks_to_notice } {
-      expect run(8000, controller).advice == :use(wired)
+      expect first_try(8000, controller).advice == :use(wired)
       expect Board.edges == spin.edges
     }
 
@@ -448,7 +405,7 @@ test "the second spin starts from rest, and switches as the controller would, ri
 
 // Returns the findings, and how many ticks the test took.
 fn run_timed(motor: Motor, controller: Controller?) -> (Findings, Int) {
-  with Board = Simulator(motor) { (run(8000, controller), Board.ticks) }
+  with Board = Simulator(motor) { (first_try(8000, controller), Board.ticks) }
 }
 
 test "a controller changes nothing but the advice, and only a hookup makes the test longer" (
@@ -476,7 +433,7 @@ const at_full_speed_again = 266_000  // for the scrambled motor
 test "the tests of damage in the second spin come just before it ends" {
   with Board = Simulator(scrambled.motor()) {
     with Board = Stopwatch {} {
-      _ = run(8000, scrambled.kind().standard())
+      _ = first_try(8000, scrambled.kind().standard())
       expect ticks_to_notice <= Board.let_go_at - at_full_speed_again <= 2 * ticks_to_notice
     }
   }
@@ -509,16 +466,16 @@ test "one impossible pattern gives no hookup, from the end of the first spin to 
   (_, last_tick) = run_timed(Motor {}, controller)
   with Board = Simulator(Motor {}) {
     with Board = Glitch { at_tick: each(230_000, 247_000, 260_000, 290_000, last_tick) } {
-      expect run(8000, controller) fails :impossible_patterns
+      expect first_try(8000, controller) fails :impossible_patterns
     }
   }
 }
 
 test "a surge that only the controller's table causes is put down to it" {
   motor = Motor { degrees_late: [-15.0, 0.0, 15.0] }
-  with Board = Simulator(motor) { expect run(4000).advice is none }
+  with Board = Simulator(motor) { expect first_try(4000).advice is none }
   with Board = Simulator(motor) {
-    expect run(4000, Kind.one_twenty.standard()) fails :hookup_ran_roughly
+    expect first_try(4000, Kind.one_twenty.standard()) fails :hookup_ran_roughly
     expect Board.outputs == board.all_floating
   }
 }
@@ -526,7 +483,7 @@ test "a surge that only the controller's table causes is put down to it" {
 test "a surge in the first spin isn't" {
   with Board = Simulator(Motor {}) {
     with Board = Spike { at_tick: 200_000 } {
-      expect run(8000, Kind.one_twenty.standard()) fails :ran_roughly
+      expect first_try(8000, Kind.one_twenty.standard()) fails :ran_roughly
     }
   }
 }
@@ -550,7 +507,7 @@ test "with a controller, damage at any moment never gives a wrong table either" 
   mystery: Mystery,
   mishap: Mishap,
   second: LongSecond,
-  tick: Tick,
+  tick: TickOfSecond,
 ) {
   // Small corrections leave a hookup to try.
   tame = Mystery { ..mystery, late: array.map(mystery.late, degrees => degrees * 3 / 5) }

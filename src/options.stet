@@ -12,7 +12,7 @@ type Amps = F64 where 0.1 <= it <= 30.0, "has to be from 0.1 to 30"
 type Shift = F64 where -180.0 <= it <= 180.0, "has to be from -180 to 180"
 type Play = F64 where 0.0 <= it <= 180.0, "has to be from 0 to 180"
 type Torque = F64 where 0.0 <= it <= F64.max_value(), "can't be negative"
-type Corrosion = Int where 1 <= it <= 1000, "has to be from 1 to 1000"
+pub type Corrosion = Int where 1 <= it <= 1000, "has to be from 1 to 1000"
 type Delay = Duration where it >= 0s, "can't be negative"
 type Arrangement = uvw | uwv | vuw | vwu | wuv | wvu
 

@@ -2,16 +2,15 @@
 import ./array
 import ./board { Board, Sensor, Wire }
 import ./fault { Fault }
-import ./first_try
+import ./helpers { DegreesLate, UsableLimit, first_try }
 import ./identify { Findings }
+import ./options { Corrosion }
 import ./power { Limit }
 import ./report
 import ./simulator { BadSpell, Damage, Motor, Simulator, Wheel }
 
-type Corrosion = Int where 1 <= it <= 1000
 type Condition = clean | corroded(Corrosion) | shorted
-type UsableLimit = Int where 2500 <= it <= 30_000
-type Tick = Int where 0 <= it < 30 * board.ticks_per_second
+type TickInOneTry = Int where 0 <= it < 30 * board.ticks_per_second
 
 fn motor_with(wires: [Condition; 3], healthy_ticks: Int = 0) -> Motor {
   var damage = Damage {}
@@ -29,7 +28,7 @@ fn motor_with(wires: [Condition; 3], healthy_ticks: Int = 0) -> Motor {
 // Whether each Wire's winding is reported as failed.
 fn blamed_windings(motor: Motor, limit: Limit) -> [Bool; 3] {
   with Board = Simulator(motor) {
-    _ = first_try.run(limit) catch fault {
+    _ = first_try(limit) catch fault {
       expect fault is not :bad_sensors(_)
       if fault is :bad_windings(health) { return array.map(health, found => found.has_failed()) }
     }
@@ -52,7 +51,7 @@ test "whatever the state of the plugs, just the shorted windings are blamed" (
 test "nor is a winding that works blamed under a low limit, or when the damage comes later" (
   wires: [Condition; 3],
   limit: Limit,
-  healthy_ticks: Tick,
+  healthy_ticks: TickInOneTry,
 ) {
   for i, is_blamed in blamed_windings(motor_with(wires, healthy_ticks), limit) {
     if is_blamed { expect wires[i] is :shorted }
@@ -62,16 +61,20 @@ test "nor is a winding that works blamed under a low limit, or when the damage c
 // If it comes between two pairs' measurements, the first test takes another wire for corroded too.
 test "a contact that goes bad in any stage is named, and no other" {
   with Board = Simulator(motor_with([:corroded(100), :clean, :clean], 15_000 * each(1..19))) {
-    expect first_try.run(8000) fails :bad_windings([:bad_contact(300), :ok(200), :ok(200)])
+    expect first_try(8000) fails :bad_windings([:bad_contact(300), :ok(200), :ok(200)])
   }
 }
 
-type Shift = Int where -25 <= it <= 25
-type Excess = Int where 0 <= it <= 24
+type PassableExcess = Int where 0 <= it <= 24
 
 // A motor whose resistances are even enough for a table. Each Wire has `excess` percent more than
 // its winding and the corrosion that all the plugs share.
-data Weathered { common: Corrosion?, excess: [Excess; 3], is_mirrored: Bool, late: [Shift; 3] }
+data Weathered {
+  common: Corrosion?,
+  excess: [PassableExcess; 3],
+  is_mirrored: Bool,
+  late: [DegreesLate; 3],
+}
 
 fn Weathered.motor(self, healthy_ticks: Int = 0) -> Motor {
   milliohms = 200 + (@common else 0)
@@ -86,7 +89,7 @@ fn Weathered.motor(self, healthy_ticks: Int = 0) -> Motor {
 }
 
 // Each row's correction has to be that of the sensor whose edge leads into it.
-fn expect_corrections(findings: Findings, late: [Shift; 3], within_tenths: Int) {
+fn expect_corrections(findings: Findings, late: [DegreesLate; 3], within_tenths: Int) {
   for position in findings.survey.agreed.in_order {
     row = findings.table.lookup(position.pattern) else panic("each position has a row")
     for i, sensor in Sensor.all {
@@ -101,7 +104,7 @@ fn expect_corrections(findings: Findings, late: [Shift; 3], within_tenths: Int) 
 fn expect_true_table(drawn: Weathered) {
   within_tenths = if drawn.common is none { 5 } else { 10 }
   with Board = Simulator(drawn.motor()) {
-    expect_corrections(first_try.run(8000), drawn.late, within_tenths)
+    expect_corrections(first_try(8000), drawn.late, within_tenths)
   }
 }
 
@@ -120,24 +123,24 @@ fn expect_fair_reason(fault: Fault) {
   }
 }
 
-type OpeningTick = Int where 0 <= it < 5 * board.ticks_per_second
+type TickInOpeningTest = Int where 0 <= it < 5 * board.ticks_per_second
 
 test "when only plugs are dirty, no reason says that only a sensor or a winding can have failed" (
   slight: Weathered,
   plugs: [Corrosion?; 3],
-  healthy_ticks: OpeningTick,
+  healthy_ticks: TickInOpeningTest,
 ) {
   damage = Damage { plug_milliohms: array.map(plugs, milliohms => milliohms else 0) }
   for motor in [slight.motor(healthy_ticks), Motor { damage, healthy_ticks }] {
     with Board = Simulator(motor) {
-      _ = first_try.run(8000) catch fault { expect_fair_reason(fault) }
+      _ = first_try(8000) catch fault { expect_fair_reason(fault) }
     }
   }
 }
 
 fn expect_no_false_table(drawn: Weathered, healthy_ticks: Int, limit: Limit) {
   with Board = Simulator(drawn.motor(healthy_ticks)) {
-    findings = first_try.run(limit) catch fault {
+    findings = first_try(limit) catch fault {
       expect not fault.blames_parts()
       return
     }
@@ -148,7 +151,7 @@ fn expect_no_false_table(drawn: Weathered, healthy_ticks: Int, limit: Limit) {
 
 test "whenever plugs corrode, no correction is over 1° out" (
   drawn: Weathered,
-  healthy_ticks: Tick,
+  healthy_ticks: TickInOneTry,
   limit: UsableLimit,
 ) {
   expect_no_false_table(drawn, healthy_ticks, limit)
@@ -169,14 +172,12 @@ test "a plug that's worse throughout the sweeps, and then recovers, gives no tab
     until_tick: 195_000,
   }
 
-  with Board = Simulator(Motor { bad_spell }) {
-    expect first_try.run(8000) fails :resistance_changed
-  }
+  with Board = Simulator(Motor { bad_spell }) { expect first_try(8000) fails :resistance_changed }
 }
 
 fn expect_true_or_none(drawn: Weathered, bad_spell: BadSpell, limit: Limit = 8000) {
   with Board = Simulator(Motor { ..drawn.motor(), bad_spell }) {
-    findings = first_try.run(limit) catch fault {
+    findings = first_try(limit) catch fault {
       if fault is :bad_windings(health) { expect not health.any(found => found.has_failed()) }
       expect fault is not :bad_sensors(_)
       return
@@ -190,7 +191,7 @@ test "whenever a plug gets worse and recovers, and by however much, no correctio
   drawn: Weathered,
   wire: Wire,
   milliohms: Corrosion,
-  moments: (Tick, Tick),
+  moments: (TickInOneTry, TickInOneTry),
   limit: UsableLimit,
 ) {
   // Under a limit of 8 A, the sweeps are slower in proportion.
@@ -206,12 +207,12 @@ type AfterSweeps = Int where 185_000 <= it < 245_000
 type InBackwardSweep = Int where 112_000 <= it < 146_000
 type Instant = Int where 1 <= it <= 300
 
-fn clean_plugs(late: [Shift; 3]) -> Weathered {
+fn clean_plugs(late: [DegreesLate; 3]) -> Weathered {
   Weathered { common: none, excess: [0; 3], is_mirrored: false, late }
 }
 
 test "nor is one if the spell lasts through the sweeps" (
-  late: [Shift; 3],
+  late: [DegreesLate; 3],
   wire: Wire,
   milliohms: Slight,
   from_tick: BeforeSweeps,
@@ -231,7 +232,7 @@ test "nor if it's only in the backward sweep, which isn't repeated" (
 }
 
 test "nor if it's over in an instant, and only jolts the rotor" (
-  late: [Shift; 3],
+  late: [DegreesLate; 3],
   wire: Wire,
   milliohms: Corrosion,
   from_tick: InBackwardSweep,
@@ -244,9 +245,7 @@ test "nor if it's over in an instant, and only jolts the rotor" (
 test "a jolt that shifts just one reading of one edge gives no table" {
   from_tick = each(117_800, 122_200)
   bad_spell = BadSpell { wire: :a, milliohms: 200, from_tick, until_tick: from_tick + 200 }
-  with Board = Simulator(Motor { bad_spell }) {
-    expect first_try.run(8000) fails :resistance_changed
-  }
+  with Board = Simulator(Motor { bad_spell }) { expect first_try(8000) fails :resistance_changed }
 }
 
 // This was 1.1° out with no bound on the currents alone.
@@ -258,33 +257,33 @@ test "nor does a slight spell that a heavy wheel makes more of" {
     bad_spell: BadSpell { wire: :b, milliohms: 8, from_tick: 44_639, until_tick: 229_161 },
   }
 
-  with Board = Simulator(motor) { expect first_try.run(16_000) fails :resistance_changed }
+  with Board = Simulator(motor) { expect first_try(16_000) fails :resistance_changed }
 }
 
 test "a spell that already spoiled the sweeps is refused for that" {
   bad_spell = BadSpell { wire: :a, milliohms: 200, from_tick: 46_000, until_tick: 110_000 }
-  with Board = Simulator(Motor { bad_spell }) { expect first_try.run(8000) fails :sweeps_disagree }
+  with Board = Simulator(Motor { bad_spell }) { expect first_try(8000) fails :sweeps_disagree }
 }
 
-type Rubbing = Int where 0 <= it <= 100  // in hundredths of a newton-meter
+type LightRubbing = Int where 0 <= it <= 100  // in hundredths of a newton-meter
 
 // The rotor's own voltage makes such a motor's currents uneven too.
 test "uneven plugs that don't change raise no doubt, whatever the brake and the limit" (
   drawn: Weathered,
-  rubbing: Rubbing,
+  rubbing: LightRubbing,
   limit: UsableLimit,
 ) {
   var motor = drawn.motor()
   motor.damage.brake_torque = F64(rubbing) / 100.0
   with Board = Simulator(motor) {
-    _ = first_try.run(limit) catch fault { expect fault is not :resistance_changed }
+    _ = first_try(limit) catch fault { expect fault is not :resistance_changed }
   }
 }
 
-test "nor does a brake that starts to rub" (rubbing: Rubbing, healthy_ticks: Tick) {
+test "nor does a brake that starts to rub" (rubbing: LightRubbing, healthy_ticks: TickInOneTry) {
   for brake_torque in [F64(rubbing) / 100.0, F64(rubbing) / 1500.0] {
     with Board = Simulator(Motor { damage: Damage { brake_torque }, healthy_ticks }) {
-      _ = first_try.run(8000) catch fault { expect fault is not :resistance_changed }
+      _ = first_try(8000) catch fault { expect fault is not :resistance_changed }
     }
   }
 }
@@ -292,6 +291,6 @@ test "nor does a brake that starts to rub" (rubbing: Rubbing, healthy_ticks: Tic
 test "plugs that get 2% worse, or 5% worse all alike, keep their table whenever they do" {
   damage = Damage { plug_milliohms: each([4, 0, 0], [10, 10, 10]) }
   with Board = Simulator(Motor { damage, healthy_ticks: 50_000 + 7000 * each(0..20) }) {
-    expect first_try.run(8000) succeeds
+    expect first_try(8000) succeeds
   }
 }

@@ -1,7 +1,8 @@
 import ./array
 import ./board { Board, Pattern }
 import ./controller { Kind }
-import ./first_try
+import ./helpers { first_try }
+import ./options { Corrosion }
 import ./simulator { Damage, Motor, Simulator }
 
 fn Outcome.tries_made(self) -> Int { 1 + @earlier.count(fault => fault is not none) }
@@ -23,7 +24,7 @@ fn run_timed(
 test "a table ends the tries, even with no hookup" {
   controller: Controller? = each(none, Kind.one_twenty.standard(), Kind.sixty.standard())
   with Board = Simulator(Motor {}) {
-    verdict = Verdict.accepted(first_try.run(8000, controller))
+    verdict = Verdict.accepted(first_try(8000, controller))
     expect run_timed(Motor {}, 5, 8000, controller)
       == (Outcome { earlier: [none; 4], verdict }, Board.ticks)
   }
@@ -99,11 +100,10 @@ test "the wheel stops between tries" {
   }
 }
 
-type Corrosion = Int where 1 <= it <= 1000
-type Excess = Int where 0 <= it <= 20  // in percent
+type SlightExcess = Int where 0 <= it <= 20  // in percent
 
 // Damage that's so alike in the three wires that a winding test passes.
-type Decline = shorted | corroded(Corrosion, [Excess; 3])
+type Decline = shorted | corroded(Corrosion, [SlightExcess; 3])
 
 fn Decline.damage(self) -> Damage {
   :corroded(common, excess) = self else return Damage { windings: [:shorted; 3] }
@@ -111,12 +111,12 @@ fn Decline.damage(self) -> Damage {
 }
 
 // The first try has measured its first pair of wires by 2 s, and its last by 5 s.
-type OpeningTick = Int where 20_000 <= it < 50_000
-type LaterTick = Int where 50_000 <= it < 250_000
+type TickAfterFirstPair = Int where 20_000 <= it < 50_000
+type TickAfterOpeningTest = Int where 50_000 <= it < 250_000
 
 test "whenever three wires change alike, no table has a pair that's over 20% from the first" (
   decline: Decline,
-  moments: (OpeningTick, LaterTick),
+  moments: (TickAfterFirstPair, TickAfterOpeningTest),
 ) {
   for healthy_ticks in [moments.0, moments.1] {
     (outcome, _) = run_timed(Motor { damage: decline.damage(), healthy_ticks }, 2, 30_000)

@@ -1,7 +1,7 @@
 // Whole tests of healthy motors whose wheels take longer to stop.
 import ./board { Board }
 import ./controller { Kind }
-import ./first_try
+import ./helpers { first_try }
 import ./hookup { Hookup }
 import ./simulator { Damage, Motor, Simulator, Wheel }
 import ./tries
@@ -14,10 +14,10 @@ fn wheel_with(inertia: F64 = 1.0, friction: F64 = 1.0) -> Wheel {
 
 test "a wheel that's heavy or runs freely gets its table, and its hookup" {
   motor = Motor { wheel: each(wheel_with(inertia: 2.7), wheel_with(friction: 1.0 / 3.0)) }
-  with Board = Simulator(motor) { expect first_try.run(8000).table.largest_correction() <= 1 }
+  with Board = Simulator(motor) { expect first_try(8000).table.largest_correction() <= 1 }
 
   with Board = Simulator(motor) {
-    expect first_try.run(8000, Kind.one_twenty.standard()).advice
+    expect first_try(8000, Kind.one_twenty.standard()).advice
       == :use(Hookup { power: :ygb, sensors: :ygb })
   }
 }
@@ -52,13 +52,13 @@ Onlooker is Board {
 test "a wheel that's still moving after 30 s is refused there and then" {
   motor = Motor { wheel: wheel_with(friction: 1.0 / 20.0) }
   with Board = Onlooker { simulator: Simulator(motor) } {
-    expect first_try.run(8000) fails :never_stopped
+    expect first_try(8000) fails :never_stopped
     expect Board.idle_ticks == 30 * board.ticks_per_second and Board.is_turning
   }
 }
 
 type Tenths = Int where 10 <= it <= 35
-type Tick = Int where 0 <= it < 60 * board.ticks_per_second
+type TickInTwoTries = Int where 0 <= it < 60 * board.ticks_per_second
 
 // The slowest of these takes 23 s to stop.
 fn drawn_wheel(heavier: Tenths, freer: Tenths) -> Wheel {
@@ -68,7 +68,7 @@ fn drawn_wheel(heavier: Tenths, freer: Tenths) -> Wheel {
 test "whatever the wheel, it has stopped before a spin, a winding test, a retest or a try" (
   heavier: Tenths,
   freer: Tenths,
-  healthy_ticks: Tick,
+  healthy_ticks: TickInTwoTries,
 ) {
   damage = Damage { sensors: [:flickering, none, none] }
   motor = Motor { wheel: drawn_wheel(heavier, freer), damage, healthy_ticks }
