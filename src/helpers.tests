@@ -1,5 +1,5 @@
 // Helpers that the tests of whole motors share.
-import ./board { Sensor }
+import ./board { Board, Outputs, Reading, Sensor }
 import ./controller { Controller, Kind }
 import ./identify { Findings }
 import ./power { Limit }
@@ -66,5 +66,31 @@ pub fn expect_truth(findings: Findings, mystery: Mystery, tolerance: Int = 3) {
     expect motor.windings[Int(found.wire)] == motor.sensors[i]
     expect found.is_inverted == motor.inverted[i]
     expect (Int(found.late) - 10 * mystery.late[i]).abs() <= tolerance
+  }
+}
+
+pub type Noise = flipped_sensor | impossible_pattern | halved_current | surge
+
+// Spoils what the board reads from a healthy motor for a while.
+pub data Interference { noise: Noise, from_tick: Int, until_tick: Int, ticks: Int = 0 }
+
+// Interference that lasts one tick.
+pub fn glitch(noise: Noise, tick: Int) -> Interference {
+  Interference { noise, from_tick: tick, until_tick: tick + 1 }
+}
+
+pub Interference is Board {
+  forward cut, wheel_motion
+
+  fn drive(edit self, outputs: Outputs) -> Reading {
+    @ticks += 1
+    reading = Board.drive(outputs)
+    if not (@from_tick <= @ticks < @until_tick) { return reading }
+    match @noise {
+      :flipped_sensor => Reading { ..reading, pattern: reading.pattern ^ Sensor.h2.mask }
+      :impossible_pattern => Reading { ..reading, pattern: 0b111 }
+      :halved_current => Reading { ..reading, milliamps: reading.milliamps / 2 }
+      :surge => Reading { ..reading, milliamps: 7000 }
+    }
   }
 }

@@ -1,7 +1,9 @@
 import ./array
 import ./board { Sensor, Wire }
 import ./controller { Kind }
-import ./helpers { DegreesLate, Mystery, UsableLimit, expect_truth, first_try, scrambled }
+import ./helpers {
+  DegreesLate, Interference, Mystery, UsableLimit, expect_truth, first_try, glitch, scrambled,
+}
 import ./simulator { Damage, Motor, SensorDamage, Simulator, WindingDamage }
 import ./tries
 import ./windings { Milliohms, PairMilliohms, WindingTest }
@@ -249,43 +251,13 @@ test "a fault that has gone by the retest still gives no table" with Board = Sim
   with Board = StickyRoller { until_tick: 70_000 } { expect first_try(8000) fails :blocked }
 }
 
-// Interference that spoils what the board reads from a healthy motor for a while.
-type Noise = on_sensor | on_ammeter
-type Interference { noise: Noise, from_tick: Int, until_tick: Int, ticks: Int = 0 }
-
-Interference is Board {
-  forward cut, wheel_motion
-
-  fn drive(edit self, outputs: board.Outputs) -> board.Reading {
-    @ticks += 1
-    reading = Board.drive(outputs)
-    if not (@from_tick <= @ticks < @until_tick) { return reading }
-    match @noise {
-      :on_sensor => board.Reading { ..reading, pattern: reading.pattern ^ Sensor.h2.mask }
-      :on_ammeter => board.Reading { ..reading, milliamps: reading.milliamps / 2 }
-    }
-  }
-}
-
 test "a part that fails once, and then passes, isn't blamed" with Board = Simulator(Motor {}) {
-  with Board = each(
-    Interference { noise: :on_sensor, from_tick: 80_000, until_tick: 80_001 },
-    Interference { noise: :on_ammeter, from_tick: 0, until_tick: 20_000 },
-  ) {
+  with Board = each(glitch(:flipped_sensor, 80_000), Interference {
+    noise: :halved_current,
+    from_tick: 0,
+    until_tick: 20_000,
+  }) {
     expect first_try(8000) fails :intermittent
-  }
-}
-
-// Reads 111 from a healthy motor for one tick.
-type Glitch { at_tick: Int, ticks: Int = 0 }
-
-Glitch is Board {
-  forward cut, wheel_motion
-
-  fn drive(edit self, outputs: board.Outputs) -> board.Reading {
-    @ticks += 1
-    reading = Board.drive(outputs)
-    if @ticks == @at_tick { board.Reading { ..reading, pattern: 0b111 } } else { reading }
   }
 }
 
@@ -296,7 +268,7 @@ test "one impossible pattern gives no table, from the rest before the spin to th
   }
 
   with Board = Simulator(Motor {}) {
-    with Board = Glitch { at_tick: each(190_000, 200_000, 230_000, 260_000, last_tick) } {
+    with Board = glitch(:impossible_pattern, each(190_000, 200_000, 230_000, 260_000, last_tick)) {
       expect first_try(8000) fails :impossible_patterns
     }
 
@@ -305,7 +277,7 @@ test "one impossible pattern gives no table, from the rest before the spin to th
 }
 
 test "it only costs the try that it came in" with Board = Simulator(Motor {}) {
-  with Board = Glitch { at_tick: 200_000 } {
+  with Board = glitch(:impossible_pattern, 200_000) {
     outcome = tries.run(8000, none, 2)
     expect outcome.earlier[0] == :impossible_patterns and outcome.verdict is :accepted(_)
   }
@@ -323,8 +295,8 @@ test "a sensor that fails while the wheel coasts is named" {
 test "windings whose resistance all seems to change aren't blamed"
     with Board = Simulator(Motor {}) {
   with Board = each(
-    Interference { noise: :on_ammeter, from_tick: 0, until_tick: 80_000 },
-    Interference { noise: :on_ammeter, from_tick: 230_000, until_tick: 1_000_000 },
+    Interference { noise: :halved_current, from_tick: 0, until_tick: 80_000 },
+    Interference { noise: :halved_current, from_tick: 230_000, until_tick: 1_000_000 },
   ) {
     expect first_try(30_000) fails :resistance_changed
   }
@@ -465,7 +437,7 @@ test "one impossible pattern gives no hookup, from the end of the first spin to 
   controller = Kind.one_twenty.standard()
   (_, last_tick) = run_timed(Motor {}, controller)
   with Board = Simulator(Motor {}) {
-    with Board = Glitch { at_tick: each(230_000, 247_000, 260_000, 290_000, last_tick) } {
+    with Board = glitch(:impossible_pattern, each(230_000, 247_000, 260_000, 290_000, last_tick)) {
       expect first_try(8000, controller) fails :impossible_patterns
     }
   }
@@ -482,22 +454,9 @@ test "a surge that only the controller's table causes is put down to it" {
 
 test "a surge in the first spin isn't" {
   with Board = Simulator(Motor {}) {
-    with Board = Spike { at_tick: 200_000 } {
+    with Board = glitch(:surge, 200_000) {
       expect first_try(8000, Kind.one_twenty.standard()) fails :ran_roughly
     }
-  }
-}
-
-// Reads 7 A from a healthy motor for one tick.
-type Spike { at_tick: Int, ticks: Int = 0 }
-
-Spike is Board {
-  forward cut, wheel_motion
-
-  fn drive(edit self, outputs: board.Outputs) -> board.Reading {
-    @ticks += 1
-    reading = Board.drive(outputs)
-    if @ticks == @at_tick { board.Reading { ..reading, milliamps: 7000 } } else { reading }
   }
 }
 
