@@ -3,7 +3,7 @@ import ./board { Board, Outputs, Reading, Sensor }
 import ./controller { Controller, Kind }
 import ./identify { Findings }
 import ./power { Limit }
-import ./simulator { Motor, Winding }
+import ./simulator { Motor, Simulator, Winding }
 import ./tries { Baseline }
 import ./wiring
 
@@ -93,4 +93,50 @@ pub Interference is Board {
       :surge => Reading { ..reading, milliamps: 7000 }
     }
   }
+}
+
+// The power came back at this tick, when the wheel had stood for `still_ticks`.
+pub data Restart { tick: Int, follows_cut: Bool, still_ticks: Int }
+
+// Checks that after a cut, or over a second without power, it only comes back to a wheel at rest.
+// It asks the simulator, and not the roller.
+pub data Onlooker {
+  simulator: Simulator,
+  restarts: List<Restart> = [],
+  is_cut: Bool = false,
+  idle_ticks: Int = 0,
+  still_ticks: Int = 0,
+}
+
+pub Onlooker is Board {
+  fn drive(edit self, outputs: Outputs) -> Reading {
+    before = @simulator.angle
+    reading = with Board = edit @simulator { Board.drive(outputs) }
+    if outputs == board.all_floating { @idle_ticks += 1 } else { @note_power() }
+    @still_ticks = if @simulator.angle == before { @still_ticks + 1 } else { 0 }
+    reading
+  }
+
+  fn cut(edit self) {
+    @is_cut = true
+    with Board = edit @simulator { Board.cut() }
+  }
+
+  fn wheel_motion(edit self) -> board.Direction? {
+    with Board = edit @simulator { Board.wheel_motion() }
+  }
+}
+
+fn Onlooker.note_power(edit self) {
+  if @is_cut or @idle_ticks > board.ticks_per_second {
+    expect @still_ticks > 0
+    @restarts.push(Restart {
+      tick: @simulator.ticks,
+      follows_cut: @is_cut,
+      still_ticks: @still_ticks,
+    })
+  }
+
+  @is_cut = false
+  @idle_ticks = 0
 }

@@ -2,7 +2,8 @@ import ./array
 import ./board { Sensor, Wire }
 import ./controller { Kind }
 import ./helpers {
-  DegreesLate, Interference, Mystery, UsableLimit, expect_truth, first_try, glitch, scrambled,
+  DegreesLate, Interference, Mystery, Onlooker, UsableLimit, expect_truth, first_try, glitch,
+  scrambled,
 }
 import ./simulator { Damage, Motor, SensorDamage, Simulator, WindingDamage }
 import ./tries
@@ -336,7 +337,7 @@ type Witness {
   ticks: Int = 0,
   pattern: Pattern = 0,
   edges: Int = 0,
-  last_edge_at: Int = 0,
+  began_at: Int? = none,
 }
 
 Witness is Board {
@@ -352,11 +353,10 @@ Witness is Board {
         expect (outputs[i] == 0) == (pin == pair.low)
       }
 
-      if @edges == 0 { expect @ticks - @last_edge_at > board.ticks_per_second }  // It had stopped.
+      if @began_at is none { @began_at = @ticks }
       if reading.pattern != @pattern { @edges += 1 }
     }
 
-    if reading.pattern != @pattern { @last_edge_at = @ticks }
     @pattern = reading.pattern
     reading
   }
@@ -365,13 +365,13 @@ Witness is Board {
 test "the second spin starts from rest, and switches as the controller would, right at each edge" {
   controller = Kind.sixty.standard()
   wired = Hookup { power: :bgy, sensors: :ygb }
-  with Board = Simulator(scrambled.motor()) {
-    with Board = Witness { controller, wired, from_tick: at_full_speed + 2 * ticks_to_notice } {
-      expect first_try(8000, controller).advice == :use(wired)
-      expect Board.edges == spin.edges
-    }
-
-    expect Board.outputs == board.all_floating
+  var witness = Witness { controller, wired, from_tick: at_full_speed + 2 * ticks_to_notice }
+  with Board = Onlooker { simulator: Simulator(scrambled.motor()) } {
+    with Board = edit witness { expect first_try(8000, controller).advice == :use(wired) }
+    expect witness.edges == spin.edges
+    expect witness.began_at == Board.restarts[0].tick
+    expect Board.restarts[0].still_ticks > board.ticks_per_second
+    expect Board.simulator.outputs == board.all_floating
   }
 }
 

@@ -1,7 +1,7 @@
 import ./array
-import ./board { Board, Pattern }
+import ./board { Board }
 import ./controller { Kind }
-import ./helpers { first_try }
+import ./helpers { Onlooker, first_try }
 import ./options { Corrosion }
 import ./simulator { Damage, Motor, Simulator }
 
@@ -62,41 +62,12 @@ test "a short circuit in any try is the last tick of them all" {
   expect outcome.tries_made() == made and ticks_pinched == ticks
 }
 
-// Checks that the wheel has stood for a second whenever the power comes back after a cut.
-type RestWatcher {
-  is_cut: Bool = false,
-  pattern: Pattern = 0,
-  still_ticks: Int = 0,
-  restarts: Int = 0,
-}
-
-RestWatcher is Board {
-  forward wheel_motion
-
-  fn cut(edit self) {
-    @is_cut = true
-    Board.cut()
-  }
-
-  fn drive(edit self, outputs: board.Outputs) -> board.Reading {
-    if outputs != board.all_floating and replace(edit @is_cut, false) {
-      expect @still_ticks > board.ticks_per_second
-      @restarts += 1
-    }
-
-    reading = Board.drive(outputs)
-    @still_ticks = if reading.pattern == @pattern { @still_ticks + 1 } else { 0 }
-    @pattern = reading.pattern
-    reading
-  }
-}
-
 test "the wheel stops between tries" {
-  with Board = Simulator(Motor { damage: Damage { brake_torque: 0.5 }, healthy_ticks: 100_000 }) {
-    with Board = RestWatcher {} {
-      expect run(8000, none, 3).verdict is :accepted(_)
-      expect Board.restarts == 1
-    }
+  motor = Motor { damage: Damage { brake_torque: 0.5 }, healthy_ticks: 100_000 }
+  with Board = Onlooker { simulator: Simulator(motor) } {
+    expect run(8000, none, 3).verdict is :accepted(_)
+    later_tries = Board.restarts.filter(restart => restart.follows_cut)
+    expect later_tries.size == 1 and later_tries[0].still_ticks > board.ticks_per_second
   }
 }
 

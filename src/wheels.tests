@@ -1,7 +1,7 @@
 // Whole tests of healthy motors whose wheels take longer to stop.
 import ./board { Board }
 import ./controller { Kind }
-import ./helpers { first_try }
+import ./helpers { Onlooker, first_try }
 import ./hookup { Hookup }
 import ./simulator { Damage, Motor, Simulator, Wheel }
 import ./tries
@@ -22,38 +22,11 @@ test "a wheel that's heavy or runs freely gets its table, and its hookup" {
   }
 }
 
-// Checks that whenever the power has been off for over a second, it only comes back to a wheel at
-// rest. It asks the simulator, and not the roller.
-type Onlooker { simulator: Simulator, idle_ticks: Int = 0, is_turning: Bool = false }
-
-Onlooker is Board {
-  fn drive(edit self, outputs: board.Outputs) -> board.Reading {
-    if outputs == board.all_floating {
-      @idle_ticks += 1
-    } else if replace(edit @idle_ticks, 0) > board.ticks_per_second {
-      expect not @is_turning
-    }
-
-    before = @simulator.angle
-    reading = with Board = edit @simulator { Board.drive(outputs) }
-    @is_turning = @simulator.angle != before
-    reading
-  }
-
-  fn cut(edit self) {
-    with Board = edit @simulator { Board.cut() }
-  }
-
-  fn wheel_motion(edit self) -> board.Direction? {
-    with Board = edit @simulator { Board.wheel_motion() }
-  }
-}
-
 test "a wheel that's still moving after 30 s is refused there and then" {
   motor = Motor { wheel: wheel_with(friction: 1.0 / 20.0) }
   with Board = Onlooker { simulator: Simulator(motor) } {
     expect first_try(8000) fails :never_stopped
-    expect Board.idle_ticks == 30 * board.ticks_per_second and Board.is_turning
+    expect Board.idle_ticks == 30 * board.ticks_per_second and Board.still_ticks == 0
   }
 }
 
