@@ -1,7 +1,7 @@
 import ./array
 import ./board { Board }
 import ./controller { Kind }
-import ./helpers { Onlooker, first_try }
+import ./helpers { Onlooker, expect_truth, first_try, glitch, scrambled }
 import ./options { Corrosion }
 import ./simulator { Damage, Motor, Simulator }
 
@@ -42,6 +42,13 @@ test "after a plug gets slightly worse, the second try gives a table with its ow
   (outcome, _) = run_timed(motor, each(2, 5))
   expect outcome.earlier == [:resistance_changed, none, none, none]
   expect outcome.verdict is :accepted(findings) and findings.survey.milliohms == [240, 200, 200]
+}
+
+test "it only costs the try that it came in" with Board = Simulator(Motor {}) {
+  with Board = glitch(:impossible_pattern, 200_000) {
+    outcome = run(8000, none, 2)
+    expect outcome.earlier[0] == :impossible_patterns and outcome.verdict is :accepted(_)
+  }
 }
 
 test "three windings that short alike are refused in every later try" {
@@ -104,5 +111,103 @@ test "a pair that was measured may change by 20% of the higher, up or down" {
   changed: [PairMilliohms] = [[501, 400, 400], [400, 319, 400], [none, 400, 400]]
   for again in changed {
     expect check_pairs_against_first_try([400, 400, none], again) fails :resistance_changed
+  }
+}
+
+fn passed_with(milliohms: [Milliohms; 3]) -> Baseline {
+  [a, b, c] = milliohms
+  :tried(WindingTest { pairs: [a + b, b + c, c + a], verdict: :passed(milliohms) })
+}
+
+fn failed_with(pairs: PairMilliohms, fault: Fault = :unsteady) -> Baseline {
+  :tried(WindingTest { pairs, verdict: :failed(fault) })
+}
+
+test "the first try keeps its opening winding test, whatever it finds later" {
+  (healthy_ticks, expected) = each(
+    (0, failed_with([500, 400, 500], :bad_windings([:bad_contact(300), :ok(200), :ok(200)]))),
+    (
+      20_000,
+      failed_with([400, 400, 500], :bad_windings([:bad_contact(250), :ok(150), :bad_contact(250)])),
+    ),
+    (100_000, passed_with([200; 3])),
+  )
+
+  damage = Damage { plug_milliohms: [100, 0, 0] }
+  var baseline = Baseline.untried
+  with Board = Simulator(Motor { damage, healthy_ticks }) {
+    expect identify.try_once(8000, none, edit baseline) fails :bad_windings(_)
+  }
+
+  expect baseline == expected
+}
+
+test "a later try is refused if any wire has under 80% of its first resistance" {
+  var first: [Milliohms; 3] = [210; 3]
+  first[each(0..3)] = 251
+  var baseline = passed_with(first)
+  with Board = Simulator(Motor {}) {
+    expect identify.try_once(8000, none, edit baseline) fails :resistance_changed
+    expect Board.outputs == board.all_floating
+  }
+
+  expect baseline == passed_with(first)
+}
+
+test "or if any pair has changed by over 20%, whether or not the first test passed" {
+  var pairs: PairMilliohms = [none; 3]
+  pairs[each(0..3)] = each(319, 501)
+  verdict: windings.Verdict = each(:failed(:unsteady), :passed([200; 3]))
+  var baseline = Baseline.tried(WindingTest { pairs, verdict })
+  with Board = Simulator(Motor {}) {
+    expect identify.try_once(8000, none, edit baseline) fails :resistance_changed
+    expect Board.ticks < 90_000  // It didn't go on to the sweeps.
+  }
+}
+
+test "or if a pair only passes 20% in the later try's closing test" {
+  var baseline = passed_with([180; 3])
+  damage = Damage { plug_milliohms: [30; 3] }
+  with Board = Simulator(Motor { damage, healthy_ticks: 230_000 }) {
+    expect identify.try_once(8000, none, edit baseline) fails :resistance_changed
+  }
+}
+
+test "but not at 20% either way, after a change of proportions, or with nothing to compare" {
+  earlier = each(
+    passed_with([250; 3]),
+    passed_with([160; 3]),
+    passed_with([240, 200, 200]),
+    failed_with([500, 320, none]),
+    failed_with([none; 3]),
+  )
+
+  var baseline = copy earlier
+  with Board = Simulator(scrambled.motor()) {
+    expect_truth(identify.try_once(8000, none, edit baseline), scrambled)
+  }
+
+  expect baseline == earlier
+}
+
+test "a first test that's cut short keeps the pairs that it had measured" {
+  var baseline = Baseline.untried
+  with Board = Simulator(Motor { damage: Damage { is_pinched: true }, healthy_ticks: 20_000 }) {
+    expect identify.try_once(8000, none, edit baseline) fails :overcurrent(_)
+  }
+
+  expect baseline is :tried(first)
+    and first.pairs == [400, none, none]
+    and first.verdict is :failed(:overcurrent(_))
+}
+
+test "a winding that fails a later try's opening test is named, and not just called changed" {
+  var baseline = passed_with([200; 3])
+  with Board = Simulator(Motor { damage: Damage { windings: [none, :shorted, none] } }) {
+    expect identify.try_once(8000, none, edit baseline) fails :bad_windings([
+      :ok(_),
+      :shorted(60),
+      :ok(_),
+    ])
   }
 }
