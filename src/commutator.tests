@@ -38,7 +38,7 @@ test "at a steady speed, misplaced sensors still give the best coils" (shifts: [
   }
 }
 
-test "it won't start from an impossible pattern" {
+test "a commutator won't start from an impossible pattern" {
   expect Commutator(Table(samples.agreed(), :abc), each(0b000, 0b111)) fails :impossible_patterns
 }
 

@@ -26,7 +26,7 @@ test "swapping the coils of two rows never gives another table" {
   }
 }
 
-test "anything else is refused" {
+test "a text that isn't 120, 60 or one of their tables is refused" {
   text = each(
     "",
     "90",

@@ -193,7 +193,7 @@ test "damage at any moment never gives a wrong table" (
   try_mishap(mystery, mishap, second * board.ticks_per_second + tick)
 }
 
-test "nor does it under any limit that's enough for a table" (
+test "damage at any moment never gives a wrong table, under any usable limit" (
   mystery: Mystery,
   mishap: Mishap,
   second: Second,
@@ -267,7 +267,7 @@ test "a sensor that fails while the wheel coasts after the second spin is named"
 
 type LongSecond = Int where 0 <= it < 36
 
-test "with a controller, damage at any moment never gives a wrong table either" (
+test "with a controller, damage at any moment never gives a wrong table" (
   mystery: Mystery,
   mishap: Mishap,
   second: LongSecond,

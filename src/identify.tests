@@ -9,7 +9,7 @@ test "any wiring is found, and each sensor's place to within 0.3°" (mystery: My
   }
 }
 
-test "a low limit gives the same answer" {
+test "a scrambled motor's wiring and corrections are found under a low limit" {
   with Board = Simulator(scrambled.motor()) {
     expect_truth(first_try(each(2500, 3000, 5000)), scrambled)
   }

@@ -99,7 +99,7 @@ test "a bad contact is told from a shorted winding" with scenarios {
   })
 }
 
-test "with too little current to tell them apart, neither is named" with scenarios {
+test "with too little current, neither a bad contact nor a short is named" with scenarios {
   with_tool(() => {
     stdout = """
       No table: the windings' resistances are uneven.
@@ -373,7 +373,7 @@ test "a brake that starts to rub only costs one try" with scenarios {
   })
 }
 
-test "so does a plug that gets slightly worse, and the hookup is from the next" with scenarios {
+test "a plug that gets slightly worse costs one try, and the next has a hookup" with scenarios {
   with_tool(() => {
     motor = "--corroded a 40 --controller 120"
     line = "Try 1 failed: the windings' resistance changed during the test."
@@ -436,7 +436,7 @@ test "a later try is refused if a pair of wires has changed by over 20%" with sc
   })
 }
 
-test "but not if each has changed by less" with scenarios {
+test "a later try gets its table if each pair has changed by under 20%" with scenarios {
   with_tool(() => {
     motor = "--corroded a 30 --corroded b 45 --corroded c 45"
     line = "Try 1 failed: the windings' resistance changed during the test."

@@ -48,7 +48,7 @@ test "whatever the state of the plugs, just the shorted windings are blamed" (
     == if shorted == [true; 3] { [false; 3] } else { shorted }
 }
 
-test "nor is a winding that works blamed under a low limit, or when the damage comes later" (
+test "a winding that works isn't blamed under a low limit, or when the damage comes later" (
   wires: [Condition; 3],
   limit: Limit,
   healthy_ticks: TickInOneTry,
@@ -112,7 +112,7 @@ test "plugs that are corroded nearly alike give a table, with true corrections" 
   expect_true_table(drawn)
 }
 
-test "so do three that are badly corroded" {
+test "three plugs that are badly corroded alike give a table, with true corrections" {
   expect_true_table(Weathered { common: 952, excess: [8; 3], is_mirrored: true, late: [0, 7, 0] })
 }
 
@@ -158,7 +158,7 @@ test "whenever plugs corrode, no correction is over 1° out" (
 }
 
 // The sweeps can't notice these, since they all see the same field.
-test "nor is it if one corrodes during the first winding test, or just after it" {
+test "a plug that corrodes in the opening test, or just after it, puts no correction over 1° out" {
   var drawn = Weathered { common: none, excess: [0; 3], is_mirrored: false, late: [15; 3] }
   drawn.excess[each(0..3)] = each(2, 3, 6)
   expect_no_false_table(drawn, each(20_000, 35_000, 50_000), 8000)
@@ -211,7 +211,7 @@ fn clean_plugs(late: [DegreesLate; 3]) -> Weathered {
   Weathered { common: none, excess: [0; 3], is_mirrored: false, late }
 }
 
-test "nor is one if the spell lasts through the sweeps" (
+test "a bad spell that lasts through the sweeps puts no correction over 1° out" (
   late: [DegreesLate; 3],
   wire: Wire,
   milliohms: Slight,
@@ -221,7 +221,7 @@ test "nor is one if the spell lasts through the sweeps" (
   expect_true_or_none(clean_plugs(late), BadSpell { wire, milliohms, from_tick, until_tick })
 }
 
-test "nor if it's only in the backward sweep, which isn't repeated" (
+test "a bad spell in the backward sweep, which isn't repeated, puts no correction over 1° out" (
   drawn: Weathered,
   wire: Wire,
   milliohms: Slight,
@@ -231,7 +231,7 @@ test "nor if it's only in the backward sweep, which isn't repeated" (
   expect_true_or_none(drawn, BadSpell { wire, milliohms, from_tick, until_tick })
 }
 
-test "nor if it's over in an instant, and only jolts the rotor" (
+test "a bad spell that only jolts the rotor puts no correction over 1° out" (
   late: [DegreesLate; 3],
   wire: Wire,
   milliohms: Corrosion,
@@ -249,7 +249,7 @@ test "a jolt that shifts just one reading of one edge gives no table" {
 }
 
 // This was 1.1° out with no bound on the currents alone.
-test "nor does a slight spell that a heavy wheel makes more of" {
+test "a slight bad spell that a heavy wheel makes more of gives no table" {
   motor = Motor {
     degrees_late: [13.7, 13.6, 1.3],
     wheel: Wheel { inertia: 0.27 },
@@ -260,7 +260,7 @@ test "nor does a slight spell that a heavy wheel makes more of" {
   with Board = Simulator(motor) { expect first_try(16_000) fails :resistance_changed }
 }
 
-test "a spell that already spoiled the sweeps is refused for that" {
+test "a bad spell that makes the sweeps disagree is refused for that" {
   bad_spell = BadSpell { wire: :a, milliohms: 200, from_tick: 46_000, until_tick: 110_000 }
   with Board = Simulator(Motor { bad_spell }) { expect first_try(8000) fails :sweeps_disagree }
 }
@@ -268,7 +268,7 @@ test "a spell that already spoiled the sweeps is refused for that" {
 type LightRubbing = Int where 0 <= it <= 100  // in hundredths of a newton-meter
 
 // The rotor's own voltage makes such a motor's currents uneven too.
-test "uneven plugs that don't change raise no doubt, whatever the brake and the limit" (
+test "steady, uneven plugs aren't taken for one that recovered, whatever the brake and the limit" (
   drawn: Weathered,
   rubbing: LightRubbing,
   limit: UsableLimit,
@@ -280,7 +280,10 @@ test "uneven plugs that don't change raise no doubt, whatever the brake and the 
   }
 }
 
-test "nor does a brake that starts to rub" (rubbing: LightRubbing, healthy_ticks: TickInOneTry) {
+test "a brake that starts to rub isn't taken for a plug that recovered" (
+  rubbing: LightRubbing,
+  healthy_ticks: TickInOneTry,
+) {
   for brake_torque in [F64(rubbing) / 100.0, F64(rubbing) / 1500.0] {
     with Board = Simulator(Motor { damage: Damage { brake_torque }, healthy_ticks }) {
       _ = first_try(8000) catch fault { expect fault is not :resistance_changed }

@@ -52,7 +52,7 @@ test "a coast takes 3 s, or until the wheel has stood for a quarter of a second"
   }
 }
 
-test "but no more than 30 s" with Board = Rolling { until_tick: 297_501 } {
+test "a coast takes no more than 30 s" with Board = Rolling { until_tick: 297_501 } {
   expect coast(8000) fails :never_stopped
   expect Board.ticks == 300_000
 }

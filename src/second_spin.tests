@@ -99,7 +99,7 @@ test "a surge that only the controller's table causes is put down to it" {
   }
 }
 
-test "a surge in the first spin isn't" {
+test "a surge in the first spin isn't put down to the controller's table" {
   with Board = Simulator(Motor {}) {
     with Board = glitch(:surge, 200_000) {
       expect first_try(8000, Kind.one_twenty.standard()) fails :ran_roughly

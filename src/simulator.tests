@@ -21,7 +21,7 @@ test "a corroded plug adds to its own wire's resistance, once its time has come"
   }
 }
 
-test "a bad spell adds to that, between its two moments" {
+test "a bad spell adds to a plug's corrosion, between its two moments" {
   second = board.ticks_per_second
   bad_spell = BadSpell { wire: :a, milliohms: 100, from_tick: second, until_tick: 3 * second }
   with Board = Simulator(Motor { damage: Damage { plug_milliohms: [100, 0, 0] }, bad_spell }) {

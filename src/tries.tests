@@ -44,7 +44,7 @@ test "after a plug gets slightly worse, the second try gives a table with its ow
   expect outcome.verdict is :accepted(findings) and findings.survey.milliohms == [240, 200, 200]
 }
 
-test "it only costs the try that it came in" with Board = Simulator(Motor {}) {
+test "an impossible pattern only costs the try that it came in" with Board = Simulator(Motor {}) {
   with Board = glitch(:impossible_pattern, 200_000) {
     outcome = run(8000, none, 2)
     expect outcome.earlier[0] == :impossible_patterns and outcome.verdict is :accepted(_)
@@ -154,7 +154,7 @@ test "a later try is refused if any wire has under 80% of its first resistance" 
   expect baseline == passed_with(first)
 }
 
-test "or if any pair has changed by over 20%, whether or not the first test passed" {
+test "a later try is refused if any pair has changed by over 20%, even if the first test failed" {
   var pairs: PairMilliohms = [none; 3]
   pairs[each(0..3)] = each(319, 501)
   verdict: windings.Verdict = each(:failed(:unsteady), :passed([200; 3]))
@@ -165,7 +165,7 @@ test "or if any pair has changed by over 20%, whether or not the first test pass
   }
 }
 
-test "or if a pair only passes 20% in the later try's closing test" {
+test "a later try is refused if a pair's change only passes 20% in its closing test" {
   var baseline = passed_with([180; 3])
   damage = Damage { plug_milliohms: [30; 3] }
   with Board = Simulator(Motor { damage, healthy_ticks: 230_000 }) {
@@ -173,7 +173,7 @@ test "or if a pair only passes 20% in the later try's closing test" {
   }
 }
 
-test "but not at 20% either way, after a change of proportions, or with nothing to compare" {
+test "a later try passes at 20% either way, with new proportions, or with nothing to compare" {
   earlier = each(
     passed_with([250; 3]),
     passed_with([160; 3]),

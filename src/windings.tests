@@ -106,7 +106,7 @@ test "a rotor that breaks away late doesn't spoil the measurement" {
 }
 
 // Through 2.4 Ω, friction holds the rotor for 57° around there.
-test "nor does one that creeps away, as the plugs leave it little current" {
+test "a rotor that creeps away, as the plugs leave it little current, doesn't spoil a measurement" {
   damage = Damage { plug_milliohms: [1000, 1000, 0] }
   with Board = Simulator(Motor { damage, resting_degrees: 356.6 + F64(each(0..40)) / 50.0 }) {
     expect Meter { limit: 8000 }.settle(Coils { high: :a, low: :b }).resistance()
