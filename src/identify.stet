@@ -11,7 +11,7 @@ import ./spin { Cruise }
 import ./survey { Survey }
 import ./sweep
 import ./tries { Baseline }
-import ./windings { Milliohms }
+import ./windings { Milliohms, WindingTest }
 
 // `cruise` is from the spin with `table`. There's only advice if a controller was given.
 pub data Findings { survey: Survey, table: Table, cruise: Cruise, advice: Advice? }
@@ -59,7 +59,7 @@ pub fn try_once(limit: Limit, controller: Controller?, edit baseline: Baseline) 
 fn examine(limit: Limit, controller: Controller?, edit baseline: Baseline) -> Findings {
   claim power.stayed_within(limit) or fails :overcurrent(_)
   claim if succeeds { table_is_from_sweeps(result.table, result.survey) }
-  claim if succeeds { has_row_for_all_read(result.table) }
+  claim if succeeds { knows_patterns_after_sweeps(result.table) }
 
   earlier = baseline
   (surveyed, sweeps) = survey.measure(baseline.open_try(limit), limit)
@@ -73,9 +73,7 @@ fn examine(limit: Limit, controller: Controller?, edit baseline: Baseline) -> Fi
     if advice is some(:use(chosen)) { try_hookup(chosen, given, table, duty, limit) }
   }
 
-  // A spinning wheel would carry on past a winding that broke.
-  power.coast(limit, table.patterns())
-  closing = windings.run_test(limit, table.patterns())
+  closing = run_closing_test(table, limit)
   windings.check_closing_against_opening(surveyed.milliohms, closing.wires())
   earlier.check_closing(closing)
 
@@ -99,6 +97,7 @@ fn try_hookup(
   }
 
   claim before spin.run(_, _, _) { last Board.wheel_motion returned none }
+  claim if succeeds { knows_patterns_read(table) }
 
   // It only ever powers the coils that the controller would, at the latest pattern.
   claim before Board.drive(outputs) {
@@ -114,6 +113,18 @@ fn try_hookup(
   }
 }
 
+// Lets the wheel stop, and tests the windings again. A spinning wheel would carry on past a winding
+// that broke.
+fn run_closing_test(table: Table, limit: Limit) -> WindingTest {
+  claim power.stayed_within(limit)
+    or fails :overcurrent(_)
+    or (succeeds and result.verdict is :failed(:overcurrent(_)))
+  claim if succeeds and result.verdict is :passed(_) { knows_patterns_read(table) }
+
+  power.coast(limit, table.patterns())
+  windings.run_test(limit, table.patterns())
+}
+
 // The table has rows for just the six positions that the sweeps agreed on. Each row has the coils
 // that turn the wheel forward best there.
 spec fn table_is_from_sweeps(table: Table, surveyed: Survey) -> Bool {
@@ -126,14 +137,16 @@ spec fn table_is_from_sweeps(table: Table, surveyed: Survey) -> Bool {
 spec fn table_passed_spin(table: Table, cruise: Cruise) -> Bool {
   spin.run(table: table) returned cruise
     and Board.wheel_motion returned some(:forward)
-    and has_row_for_all_read(table)
+    and knows_patterns_after_sweeps(table)
 }
 
 // It has a row for every pattern that was read after the sweeps, with or without power.
-spec fn has_row_for_all_read(table: Table) -> Bool {
-  after sweep.both_ways(_, _) returned _ {
-    every Board.drive(_) returned reading { table.has_row(reading.pattern) }
-  }
+spec fn knows_patterns_after_sweeps(table: Table) -> Bool {
+  after sweep.both_ways(_, _) returned _ { knows_patterns_read(table) }
+}
+
+spec fn knows_patterns_read(table: Table) -> Bool {
+  every Board.drive(_) returned reading { table.has_row(reading.pattern) }
 }
 
 spec fn resistances_held(reported: [Milliohms; 3]) -> Bool {

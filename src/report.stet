@@ -57,6 +57,10 @@ pub fn earlier_tries(faults: [Fault?]) -> Text {
 
   var text = ""
   for i, found in faults {
+    invariant every listed in faults[..i] {
+      if listed is some(fault) { text.contains(named_parts(fault)) }
+    }
+
     fault = found else continue
     text.add("Try {i + 1} failed: {explain(fault).reason}\n")
     text.add(named_parts(fault))

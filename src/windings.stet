@@ -40,6 +40,8 @@ pub type Verdict = passed([Milliohms; 3]) | failed(Fault)
 
 // Returns each Wire's resistance, or fails with the test's fault.
 pub fn WindingTest.wires(self) -> [Milliohms; 3] {
+  claim if succeeds { @verdict == :passed(result) }
+
   match @verdict {
     :passed(milliohms) => milliohms
     :failed(fault) => fail fault
