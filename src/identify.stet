@@ -3,10 +3,10 @@ import ./board { Board, Coils, Pattern }
 import ./commutation { Table }
 import ./controller { Controller }
 import ./diagnosis
-import ./recovered_plug
 import ./fault { Fault }
 import ./hookup { Advice, Hookup }
 import ./power { Limit }
+import ./recovered_plug
 import ./spin { Cruise }
 import ./survey { Survey }
 import ./sweep
@@ -61,7 +61,7 @@ fn examine(limit: Limit, controller: Controller?, edit baseline: Baseline) -> Fi
   claim if succeeds { table_is_from_sweeps(result.table, result.survey) }
   claim if succeeds { knows_patterns_after_sweeps(result.table) }
 
-  earlier = baseline
+  earlier = baseline  // A first try sets the baseline, but isn't held to it.
   (surveyed, sweeps) = survey.measure(baseline.open_try(limit), limit)
   table = Table(surveyed.agreed, surveyed.order)
   duty = survey.test_duty(surveyed.milliohms, limit)
