@@ -1,14 +1,15 @@
 # motorid
 
-Finds out how an unlabeled hub motor's power and sensor wires are connected, then builds and tests
-the commutation table that turns it smoothly.
+motorid is for a bike workshop that has to fit a new controller to a hub motor with unmarked wires. It
+gently powers the motor's coils and watches its three position sensors, to find out how they're wired.
+Then it builds a commutation table, which says which coils to power at each position, and tests that
+table by spinning the wheel. If a sensor, a winding or a plug has failed, it names the part instead.
 
-The motor is simulated. The options scramble or damage it, and the identifier has to find that out
-from three Hall sensors, an ammeter and the direction in which the wheel moves.
+The motor is simulated, and nothing here has been tried on real hardware. Most of the options scramble or
+damage that motor, and the test has to find out what they did.
 
 ## Running it
-Build it with `stet build`, which writes tmp/main.
-
+    $ stet build
     $ tmp/main --phases vuw --halls wuv --inverted h2 --late h1 12 --late h3 -7.5
     Windings
       A   ok, 200 mΩ
@@ -39,229 +40,104 @@ Build it with `stet build`, which writes tmp/main.
     Table accepted. Every sensor and winding passed its tests.
 
 A, B and C are the controller's power wires, H1 to H3 are its sensor inputs, and u, v and w are the
-motor's windings. The printed angles are electrical. `--help` lists every option.
+motor's windings. The angles are electrical. The test simulates about half a minute, and runs in a few
+hundredths of a second. `--help` lists every option, and these are the main ones:
 
-    tmp/main --stuck-low h2          # names the failed sensor
-    tmp/main --open b --after 20s    # a winding breaks during the spin test
-    tmp/main --corroded a 100        # a plug adds 100 mΩ, and is named as a bad contact
-    tmp/main --lock 10               # the ring lock was left on
-    tmp/main --pinched --limit 5     # a short in the cable, so the current is cut
+- **Damage.** Try `--stuck-low h2` for a dead sensor, `--corroded a 100` for a plug that adds 100 mΩ, or
+  `--open b --after 20s` for a winding that breaks during the test.
+- **`--limit AMPS`** sets the current at which the power is cut, from 0.1 to 30 A. The default is 8 A.
+- **`--controller TABLE`** finds a hookup, which is a way to plug the motor into a controller whose table
+  is fixed. Give it `120`, `60`, or the data sheet's six rows, such as
+  `101:yg,100:yb,110:gb,010:gy,011:by,001:bg`. The digits are the levels of the yellow, green and blue
+  sensor pins, and current goes in by the first letter's power pin and out by the second's. Such a
+  controller can't apply corrections, so there's no hookup if one is over 15.0°. A hookup is tried in a
+  second spin, and if that fails there's no table either. Under a limit of 7 A, a healthy motor may fail it.
+- **`--tries N`** allows up to N tries, from 1 to 5, and the default is 1. A table ends the tries, even with
+  no hookup, and so does passing the current limit. Damage stays, and `--after` counts from the start of the
+  first try. The report and the exit code are the last try's, after a line for each earlier one.
 
-The current limit is 8 A, unless `--limit` sets another from 0.1 to 30 A.
-
-It exits with 0 for an accepted table, 1 for no table, 2 for a wrong option, 3 if the report couldn't
-be written, and 4 for a table with no hookup. A whole test simulates about 28 seconds, or 34 if it
-tries a hookup, in a few hundredths of a second. A wheel that's heavier or runs more freely takes longer,
-as it gets up to 30 seconds to stop after each spin.
-
-## A controller with a fixed table
-Most replacement controllers can't load a table. `--controller` says how to plug the motor into one.
-Give it `120`, `60`, or the six rows from the data sheet:
-
-    120 means 101:yg,100:yb,110:gb,010:gy,011:by,001:bg
-    60 means  111:yg,110:yb,100:gb,000:gy,001:by,011:bg
-
-The digits are the levels of the yellow, green and blue sensor pins. Current goes in by the first
-letter's power pin, and out by the second's. With `--controller 60`, the report above goes on:
-
-    Hookup
-      A to blue, B to green, C to yellow
-      H1 to yellow, H2 to green, H3 to blue
-      The controller's table turned the wheel forward, switching up to 12.0° out.
-
-With `--controller 120`, none of the 36 ways fits that motor:
-
-    No hookup: this motor needs a 60° controller.
-    Use one, or invert the signal of H2.
-
-Such a controller can't apply corrections, so there's no hookup if one is over 15.0°. A hookup is tried
-in a second spin before it's printed, and if that fails there's no table either. Under a limit of 7 A,
-even a healthy motor may surge in that spin.
-
-## Trying again
-A brake that starts to rub during the test, or a plug that gets slightly worse, can cost you the table.
-With `--tries N`, the wheel is left to stop and the whole test starts again, up to N tries in all. N is
-from 1 to 5, and 1 by default. The report and the exit code are the last try's:
-
-    $ tmp/main --brake 0.5 --after 10s --tries 3
-    Try 1 failed: the sweeps didn't agree on where the positions are.
-
-    Windings
-      A   ok, 200 mΩ
-    ...
-
-Any part that an earlier try named is listed under its line:
-
-    Try 1 failed: the sensors failed their test.
-      H1  FAILED: switches erratically
-    Try 2 failed: the wheel didn't turn freely.
-
-A table ends the tries, even with no hookup. **So does passing the current limit,** since the current
-never comes back on after that.
-
-It's the same motor throughout, so `--after` counts from the start of the first try, and damage stays.
-A later try is refused if a wire has under 80% of the resistance that it had in the first try's opening
-winding test, provided that test passed. Passed or not, it's also refused if a pair of wires that the
-test measured has since changed by over 20% of the higher resistance, up or down.
+The command exits with 0 for an accepted table, 1 for no table, 2 for a wrong option, 3 if the report
+couldn't be written, and 4 for a table with no hookup.
 
 ## What it can miss
-**Take the chain off a rear wheel before you test it.** The wheel is taken to turn equally freely both
-ways, and with the chain on it drags the pedals when it goes backward. Then the table is still accepted,
-with no warning, but every correction is shifted: 0.5 N·m of drag puts them 4.4° out.
-
-**Three windings that are shorted alike from the start, or three plugs that are corroded alike, look
-like another motor.** They're printed as ok, and can get a table. If the windings are too weak for one,
-the lock or the brake is suspected. The same goes if that happens before the first pair of wires has been
-measured, which takes about 1.5 seconds.
-
-**A fault that comes and goes can fail one try and miss the next.** Then the "Try 1 failed" line, with
-any part that's named under it, is the only sign of it.
-
-**A failure late in the test can go unreported.** The table and any hookup are then right for the motor
-as it was. If a hookup is tried, its spin catches what went wrong after the first one, and the gap comes
-at the end of the longer test. At the default limit, these can be missed:
-- A sensor that sticks in the last 6 seconds, or 6.5 with a hookup. The wheel has almost stopped by
-  then, and may never reach the position where that sensor gives an impossible pattern.
-- A sensor that starts to flicker, or two whose wires start to touch, after the last spin. That's the
-  last 7.5 seconds, or about 8 with a hookup. Those needn't give an impossible pattern at all.
-- A wheel that's blocked after the last spin, or locked too late to use up the lock's play.
-- Winding B or its plug in the last 1.5 seconds, while the other two are measured.
-
-**A plug that gets worse and then recovers** is refused as a change of resistance if it could have put a
-correction over 1° out. It's only named if two winding tests see it. No option does this, and these limits
-remain:
-- A spell that's too slight to matter, or that misses the sweeps, can pass with no sign.
-- The 1° was tested with one spell of one plug, on wheels up to 2.7 times as heavy as the usual one. A
-  heavier wheel makes more of a slight spell: 1.1° was seen at 3.5 times, and 1.6° at 5 times. Several
-  spells that move an edge alike in each turn could pass too.
-- A wheel that's about twice as heavy, with three badly corroded plugs, keeps swinging even with no spell.
-  One such motor in thousands passed 1.1° out.
-- The check errs on the safe side. A plug that changes can cost a table that was only 0.5° out. So, rarely,
-  can a rotor that keeps swinging, as NOTES.md explains.
-
-A plug that adds about 10 Ω or more looks like an open winding. `--corroded` can't add that much.
+- **Take the chain off a rear wheel first.** The wheel is taken to turn equally freely both ways. Dragging
+  the pedals shifts every correction with no warning, by 4.4° for 0.5 N·m of drag.
+- **"ok" only compares a wire with the other whole ones,** so it can be said of 1199 mΩ beside a short.
+- **Three windings that are shorted alike, or three plugs that are corroded alike, look like another motor,**
+  unless that happens after the first measurement, about 1.5 seconds in. They're printed as ok and can get a
+  table. If they're too weak for one, the lock or the brake is suspected.
+- **A short of under 20% of a winding's turns can pass,** and shift the corrections, by 3.2° at 18%.
+- **A plug that adds about 10 Ω or more looks like an open winding.**
+- **Cogging isn't simulated,** and could shift the corrections or cost the table. The simulator has one kind
+  of direct-drive motor, and no ammeter noise.
+- **A fault that comes and goes can fail one try and miss the next,** so read any "Try 1 failed" line. A
+  sensor's passing glitch before the sweeps, or in the run-up to one, isn't noticed.
+- **A failure late in the test can go unreported.** The table and any hookup are then right for the motor as
+  it was. At the default limit, the test can miss:
+  - a sensor that sticks in the last 6 seconds, or 6.5 with a hookup
+  - a sensor that starts to flicker, or two that start to touch, in the last 7.5 seconds, or 8 with a hookup
+  - a wheel that's blocked after the last spin, or locked too late to use up the lock's play
+  - winding B or its plug in the last 1.5 seconds.
+- **A plug that gets worse and then recovers** is refused if it could have put a correction over 1° out, but
+  it's only named if two winding tests see it. A spell that's slight or misses the sweeps leaves no sign.
+  - The 1° was tested with one spell of one plug, on wheels up to 2.7 times as heavy as the usual one. An
+    error of 1.1° was seen at 3.5 times, and 1.6° at 5 times. Several spells that move an edge alike in each
+    turn could pass too.
+  - With three badly corroded plugs, a wheel that's twice as heavy keeps swinging even with no spell. One
+    such motor in thousands passed 1.1° out.
+  - The check errs on the safe side. A plug that changes can cost a table that was only 0.5° out. So, rarely,
+    can a rotor that keeps swinging, as it may with those plugs or with a wheel over ten times as heavy.
 
 ## How it works
-src/identify.stet runs these steps against the port in src/board.stet, in integer arithmetic.
-
-1. **windings** ramps a small current through each pair of wires, and measures its resistance
-   once the wheel is still. If the resistances are uneven, it also times the current's rise. That
-   gives the inductance, which a short lowers and a bad contact doesn't.
-2. **sweep** drags the rotor two electrical turns forward, backward and forward again, and notes
-   where the sensors switch. Each wire's voltage is in proportion to its resistance, so that a
-   slightly corroded plug doesn't bend the field.
-3. **positions** compares the sweeps. The average of the first two cancels friction and the sensors'
-   hysteresis, and the third shows that the forward friction is still the same.
-4. **commutation** makes a table with a slot for each of the eight sensor patterns.
-5. **spin** drives the wheel. At each edge, **commutator** looks up one row, and sets timers for its
-   corrections.
-6. With `--controller`, **hookup** looks for a way that fits. If there's one, the wheel is left to stop,
-   and **spin** drives it again with the controller's table.
-7. The windings are measured once more, and compared with the first time. The sensors are watched until
-   the end, even while the wheel coasts.
-8. **recovered_plug** goes back over the sweeps for signs of a plug that was worse in between: wires whose currents
-   were uneven, or an edge that moved from one turn to the next.
-
-That's one try, and src/tries.stet repeats it. All that it passes from one to the next is the first try's
-opening winding test.
+One try, in src/identify.stet, measures the windings a pair of wires at a time. It then sweeps the rotor
+slowly forward, backward and forward again, to see where the sensors switch. It builds the table, spins the
+wheel with it, tries any hookup, and measures the windings again. After a failure, src/diagnosis.stet looks
+for the cause, and src/tries.stet decides on another try. NOTES.md has the exact rules.
 
 ## What's proved
-These hold whatever the board reports. The sweeps, spins and measurements that they speak of are those
-of one try.
+`stet prove` proves these, whatever the motor does.
 
-1. **Agreement.** A table is accepted only if the forward sweep saw six distinct patterns that three
-   sensors can give, and the backward sweep saw the same in reverse. Each edge's two readings are at
-   most 90° apart, and those gaps are within 6° of each other. A second forward sweep repeated the
-   first to within 1°. Recording each sweep's six edges is only tested.
-2. **The limit.** A reading above the limit is followed by a cut. Nothing is powered again, in that try
-   or another, and there's no table.
-3. **No guesses.** A sweep counts only if the wheel was seen to follow it at all twelve checks. A table
-   has rows for just the six patterns that were seen. It has spun the wheel, and the wheel was seen
-   to go forward.
-4. **The right coils.** Each position begins halfway between the two sweeps' readings of its edge. Its
-   row has that correction, and the coils with the most forward torque there, for an ideal
-   three-phase motor in the wire order that the sweeps used. A spin only powers the coils of the
-   latest pattern's row, or a neighbor's where a correction calls for that. The report has a line for
-   each pattern, with the coils of that same table.
-5. **No power.** Whether the motor passes or fails, it's left without power. The test always ends, and
-   nothing in it can crash, including the simulator. Being killed isn't covered, so a real board
-   would need a watchdog.
-6. **Blame.** A part or a contact is only named if two tests in a row found alike. That a working part
-   is never blamed is only tested, apart from these pieces. The wires are measured in pairs.
-   - A resistance only counts if the last look at the wheel found it still. †
-   - A winding isn't called open if a pair with it has a resistance. †
-   - If every pair has one, a winding is only failed for its inductance, and never when the pairs'
-     inductances are within 10% of each other. †
-   - A contact is only blamed if a good wire has under 80% of its resistance, and never when the pairs'
-     resistances are within 5% of each other. †
-7. **Contacts.** A table is accepted only if the sweeps allowed for the reported resistances, and the
-   windings were measured again after the last spin. In every measurement:
-   - each winding had at least 80% of the highest one's resistance
-   - each differed from its reported resistance by at most 20% of the higher of the two
-   - any two were in the reported ratio, to within 2%
+- **The current.** A reading above the limit is followed by a cut. Nothing is powered again, and there's no
+  table. The tries always end without a crash, and leave the motor without power. Being killed isn't covered,
+  so a real board would need a watchdog.
+- **The positions.** A table needs forward and backward sweeps that agree on six distinct positions, a second
+  forward sweep that repeats the first, and a wheel that was seen to follow them. It has rows for just those
+  six patterns, and no other pattern was read from the end of the sweeps to the end of that try.
+- **The coils.** Each row has the correction that the sweeps gave, and the coils with the most forward torque
+  for an ideal motor in the wire order that they used. That table has spun the wheel, which was seen to go
+  forward, and the report prints its coils. A sensor edge takes at most one lookup, and no try uses the heap.
+- **The resistances.** A table needs a winding test before the sweeps and another after the last spin. In each,
+  no wire had under 80% of another's resistance. They were within 20% of the reported resistances, which the
+  sweeps allowed for, and in the same proportions to within 2%.
+- **Blame.** A part or a contact is only named if two tests in a row found alike. The line of every part that
+  an earlier try named is in the report.
+- **The hookup.** It gives each wire and sensor its own pin, and the controller then powers the table's coils
+  at all six positions. It's only reported with a table, after it has turned the wheel forward itself. Another
+  kind of controller is only called for if none of the 36 ways fits.
+- **The tries.** There are never more than you allow, and only a table or passing the limit ends them early.
+  A table and its figures come from one whole try. If that's a later one, no pair of wires was over 20% from
+  what the very first winding test measured. If that test passed, no wire is reported under 80% of it either.
+- **The wait.** Every winding test but the very first, and the second spin, come after the stand's roller has
+  shown the wheel still. A wait for that takes 3 to 30 seconds.
 
-   The sweeps were also checked for signs of a plug that recovered. That all this keeps the corrections
-   within 1° is only tested, with plugs that corrode, or get worse and recover, at drawn moments and limits.
-8. **Impossible patterns.** A table is accepted only if it has a row for every pattern that was read
-   from the end of the sweeps to the end of its try. That one during a sweep is noticed is only
-   tested. A passing glitch before the sweeps, or in the run-up to one, isn't noticed.
-9. **The hookup.** It gives each wire and each sensor its own pin, and the report lists those pins. At
-   each of the accepted table's six patterns, the given controller then powers that row's coils.
-   - If a way with A on yellow fits, the hookup has A on yellow. †
-10. **Its trial.** A hookup is only reported with an accepted table, and after a spin in which the wheel
-    was seen to go forward. That spin only powered the coils that the controller would, through that
-    hookup, at the latest pattern. A table with no hookup had no second spin.
-11. **No hookup.** Another kind of controller is only called for if none of the 36 ways fits.
-    - A motor is turned down for its corrections just when one is over 15.0°. †
-    - The suggested kind of controller fits, and so would yours with the suggested sensor inverted.
-      Both are checked on every call, and it's the lowest-numbered sensor that would do. †
-12. **Tries.** There are never more than `--tries` allows, and none after a table. Only a table or a
-    refusal for passing the limit leaves any unused.
-13. **One whole try.** The resistances, positions, table, spin figures and hookup that go to the report
-    are those that the last try found, and that try passed. If the very first winding test passed, none
-    of those resistances is under 80% of what it was then.
-14. **Changed pairs.** If a later try gives a table, each pair's resistance in both of its winding tests
-    was within 20% of any that the very first winding test left, whether or not that passed. That a
-    winding test leaves every pair that it measured is only tested.
-15. **Named parts.** The report begins with the earlier tries, and that part has the line of every winding,
-    contact and sensor that one of them named. What those lines say and where they stand is only tested,
-    as is the last try's own list.
-
-† This is proved just of the step that decides it. That the step gets the right figures, and that its
-answer is the one in your report, is only tested.
-
-A wait for the wheel to stop takes 3 to 30 seconds, and the test only goes on if the roller then showed
-it still. Such a look at the roller comes before the second spin, and before every winding test but the
-very first. Also, an edge takes at most one lookup, a whole spin takes at most 361, and the test never
-uses the heap.
+Some rules are proved only of the step that decides them, and it's only tested that the step gets the right
+figures and that its answer is printed. Those are that equal windings aren't blamed for small errors of
+measurement, that a winding which conducts isn't failed for its resistance, the 15.0° bound, and the choice
+among hookups. The suggested kind of controller, and the sensor to invert, are checked on every call.
 
 ## What's only tested
-- That a healthy motor gets a table, and at the default limit its hookup. A program that refused every
-  motor would pass the proofs.
-- That the sweeps record the right angles and find the right wire order, and that a sweep's second
-  turn has to repeat its first. So that the wiring and corrections are true of the motor is tested,
-  on all 288 wirings, with sensors up to 25° out of place.
-- That the resistances and inductances are measured correctly, with the wheel still throughout.
-- That the resistances, the wiring, the corrections and the refusals are printed correctly, and that
-  `--limit` is converted to milliamps correctly.
-- That `--controller` reads just the right tables, and that the reasons for no hookup are printed
-  correctly.
-- That the wheel really has stopped when the roller says so, that the wait is no longer than it needs, and
-  that a heavy or free-running wheel gets its table and hookup.
-- That a motor whose plugs don't change isn't taken for one whose plug recovered.
-- That a motor that doesn't fit always has a kind of controller and a sensor to name. That's tried on
-  every wiring with every controller.
-- That a motor whose trouble has settled gets its table in another try, and that the earlier tries' lines
-  are printed correctly.
-- That a spin lasts its 360 edges, and that the coils switch at the right moment, so that the
-  corrections make the motor run smoothly.
-- That a blocked wheel is noticed, that the right part is named and no other, and which findings
-  count as alike. Every kind of damage is tried at drawn moments and limits, including a rubbing
-  brake, a lock with play and two faults at once.
+- A healthy motor gets its table and hookup, even with a heavy wheel or after trouble that has settled. A
+  program that refused every motor would pass the proofs.
+- The measurements are right and complete, so the wiring and corrections are true of the motor. That's tried on
+  all 288 wirings, with sensors up to 25° out of place.
+- A bad plug leaves the corrections within 1°, and a steady one isn't taken for one that recovered.
+- A blocked wheel, or an impossible pattern during a sweep, is noticed. The right findings count as alike, and
+  the right part is named and no other. Every kind of damage is tried at drawn moments and limits.
+- The wheel really has stopped when the roller says so. A spin lasts its 360 edges, and switches the coils at
+  the right moments.
+- The options are read correctly, and the rest of the report is printed correctly. A motor that doesn't fit
+  always has a kind of controller and a sensor to suggest. Reading the options and writing the report aren't
+  proved free of crashes, but the motor has no power then.
 
-`stet test --scripts` tries 2,200 drawn motors on the built program. Some faults show in only one motor
-in thousands, so run slow/many_motors.sh, which tries 110,000, after changing how anything is measured.
-
-Before and after the test, when the motor has no power, a few operations in reading the options and
-writing the report are checked at run time. The simulator has one kind of direct-drive motor, with no
-cogging or ammeter noise. Nothing here has been tried on real hardware.
+`stet test --scripts` runs the tests, and tries 2,200 drawn motors on the built program. Some faults show in
+only one motor in thousands, so run slow/many_motors.sh, which tries 110,000, after changing a measurement.
